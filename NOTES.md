@@ -1,0 +1,19 @@
+# Notes
+
+## Open questions about the spec
+SPEC.md is a brief, so these are decisions that the owner may want to change.
+- **What is "most specific"?** The path counts first, and then the number of other conditions.
+  README.md has the exact order.
+- **Who is an author, and who is a tester?** One server has one set of stubs, which all its authors
+  share. The operator gives each author a token. An author adds a tester, who gets a secret base URL.
+- **What is a "call"?** A request below a tester's base URL that the server accepts. One that it
+  turns away unread (too large, not HTTP, or while it's overloaded or its disk is full), and a
+  browser's CORS preflight, move no scenario and aren't in the journal.
+
+## Rules that must always hold
+1. If any stub matches my call, the most specific one answers it, and of equals the oldest.
+2. Nobody else's calls move my scenarios, and nobody else's scenarios decide my replies.
+3. Each of my calls is in my journal exactly once, in order, with the stub that answered it or none.
+4. When nothing matches, I'm shown the closest stubs, with just the conditions that each failed.
+5. A stub that I'm told is hidden can never answer.
+6. Only an author can change stubs, and only someone with my key can see my journal or scenarios.
