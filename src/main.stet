@@ -1,0 +1,58 @@
+// A server of mock endpoints. README.md describes its API, and NOTES.md the rules that must hold.
+
+import cores
+import keys
+import settings
+import system
+import server/auth
+import server/config
+import server/http
+import server/saved_state
+import ./state { database }
+import ./testers
+
+fn add_routes(edit router: http.Router<Text>) {
+  testers.add_routes(edit router)
+  router.health("/healthz", () => true)
+}
+
+fn author_token() -> keys.Key {
+  token = Keys.get("AUTHOR_TOKEN") else fail settings.invalid("AUTHOR_TOKEN", "it isn't set")
+  if not keys.has_min_size(token, 16) {
+    fail settings.invalid("AUTHOR_TOKEN", "it must have at least 16 bytes")
+  }
+
+  token
+}
+
+fn sign_in(request: http.SignInRequest, token: keys.Key) -> auth.SignIn<Text> {
+  proof = auth.verify_key("AUTHOR_TOKEN", request.bearer(), token) catch e {
+    return auth.key_unavailable(e)
+  }
+
+  auth.by_proof(proof, 0)
+}
+
+fn main() {
+  system.private_file_modes()  // so that this machine's other users can't read what it saves
+  host = settings.host("HOST") else "127.0.0.1"
+  port = settings.port("PORT") else 8080
+  token = author_token()
+  http_config = http.Config { logged_params: ["id"] }
+
+  // Check the settings first, since opening the data may upgrade it, and that can't be undone.
+  http_config.validate(host)
+  with saved_state.Store = database.open() {
+    cores.each(config.core_count(port), _ => {
+      http.serve(
+        host,
+        port,
+        http_config,
+        request => sign_in(request, token),
+        http.coded_errors,
+        add_routes,
+        store: database.upkeep(),
+      )
+    })
+  }
+}
