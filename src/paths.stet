@@ -1,0 +1,79 @@
+// Path patterns, such as /users/:id/files/*, and the paths that fit them.
+
+pub const max_parts = 32
+
+pub type Part = literal(Text) | param(Text)
+
+// `is_open` says that the pattern ends in `*`, which stands for any number of segments, even none.
+pub data Pattern { parts: List<Part>, is_open: Bool }
+
+pub type BadPattern = no_slash | has_query | inner_star | bad_name | repeated_name | too_long
+
+// Splits a path, which begins with a slash, into its decoded segments. Empty ones are kept, so /a
+// and /a/ differ, as they do on most real servers. A segment that can't be decoded stays as it is.
+pub fn segments_of(path: Str) -> List<Text> { path.trim_prefix("/").split('/').map(decoded) }
+
+fn decoded(segment: Str) -> Text { segment.percent_decode() else copy segment }
+
+const name_bytes = ascii_set_where(c => c.is_letter() or c.is_digit() or c == '_' or c == '-')
+
+fn is_name(name: Str) -> Bool {
+  not name.is_empty() and name.bytes.all(c => name_bytes.has(c))
+}
+
+pub fn parse(text: Str) -> Pattern {
+  rest = text.strip_prefix("/") else fail BadPattern.no_slash
+  if rest.has('?') or rest.has('#') { fail BadPattern.has_query }
+
+  var pattern = Pattern { parts: [], is_open: false }
+  for segment in rest.split('/') {
+    if pattern.is_open { fail BadPattern.inner_star }
+    if segment == "*" {
+      pattern.is_open = true
+    } else if segment.strip_prefix(":") is some(name) {
+      if not is_name(name) { fail BadPattern.bad_name }
+      if pattern.position_of(name) is not none { fail BadPattern.repeated_name }
+      pattern.parts.push(:param(name))
+    } else {
+      if segment.has('*') { fail BadPattern.inner_star }
+      pattern.parts.push(:literal(decoded(segment)))
+    }
+
+    if pattern.parts.size > max_parts { fail BadPattern.too_long }
+  }
+
+  pattern
+}
+
+// Returns which segment of a path the parameter `name` stands for.
+pub fn Pattern.position_of(self, name: Str) -> Int? {
+  @parts.find_where(part => part is :param(own) and own == name)
+}
+
+pub fn Part.fits(self, segment: Str) -> Bool {
+  match self {
+    :literal(text) => segment == text
+    :param(_) => not segment.is_empty()
+  }
+}
+
+pub fn Pattern.fits(self, segments: [Text]) -> Bool {
+  claim result == @describes(segments)
+
+  if segments.size < @parts.size or (segments.size > @parts.size and not @is_open) { return false }
+  for at, part in @parts {
+    if not part.fits(segments[at]) { return false }
+  }
+
+  true
+}
+
+pub spec fn Pattern.describes(self, segments: [Text]) -> Bool {
+  (segments.size == @parts.size or (@is_open and segments.size > @parts.size))
+    and every at in 0..@parts.size {
+      match @parts[at] {
+        :literal(text) => segments[at] == text
+        :param(_) => segments[at] != ""
+      }
+    }
+}

@@ -1,0 +1,30 @@
+fn fits(pattern: Str, path: Str) -> Bool { parse(pattern).fits(segments_of(path)) }
+
+test "a literal segment fits only itself, however it's escaped" {
+  expect fits("/users", "/users") and fits("/", "/")
+  expect not fits("/users", each("/Users", "/users/", "/users/1", "/", "//users"))
+  expect fits("/café", "/caf%C3%A9") and fits("/caf%c3%a9", "/café")
+  expect fits("/%3Aid/%2A", "/:id/*") and not fits("/%3Aid", "/7")
+  expect fits("/100%", "/100%")
+}
+
+test "a parameter fits one segment that isn't empty" {
+  expect fits("/users/:id", each("/users/7", "/users/a%2Fb", "/users/%ff"))
+  expect not fits("/users/:id", each("/users", "/users/", "/users/a/b"))
+}
+
+test "a final star fits any number of segments" {
+  expect fits("/files/*", each("/files", "/files/", "/files/a", "/files/a//b"))
+  expect not fits("/files/*", each("/", "/filesystem"))
+  expect fits("/*", "/")
+}
+
+test "a pattern that can't mean what its author wanted is refused" {
+  expect parse(each("", "users")) fails :no_slash
+  expect parse(each("/users?active=1", "/users#top")) fails :has_query
+  expect parse(each("/*/users", "/*/", "/*.png")) fails :inner_star
+  expect parse(each("/:", "/:id.json")) fails :bad_name
+  expect parse("/:id/posts/:id") fails :repeated_name
+  expect parse("/a".repeat(32)).parts.size == 32
+  expect parse("/a".repeat(33)) fails :too_long
+}
