@@ -1,0 +1,45 @@
+fn stub(id: Int, path: Str, conditions: [(Subject, Text)] = []) -> Candidate {
+  Candidate {
+    id,
+    matcher: Matcher { path: paths.parse(path), conditions: Map.of_pairs(conditions) },
+  }
+}
+
+// Returns the id of the stub that answers a GET of /users/me from the Paris office.
+fn winner(stubs: [Candidate]) -> Int? {
+  values = Map<Subject, Text>.of_pairs([(:method, "GET"), (:header("x-office"), "paris")])
+  stubs[try choose(stubs, Facts { segments: ["users", "me"], values })].id
+}
+
+test "a stub answers only if its path and all of its conditions hold" {
+  expect winner([]) is none
+  expect winner([stub(1, "/users/you")]) is none
+  expect winner([stub(1, "/users/me", [(:method, "GET"), (:header("x-office"), "rome")])]) is none
+  expect winner([stub(1, "/users/me", [(:field("age"), "")])]) is none
+  expect winner([stub(1, "/users/me", [(:method, "PUT")]), stub(2, "/*")]) == 2
+}
+
+test "the more specific of two stubs answers, even if it's the newer" {
+  loosest_first = [
+    stub(1, "/*"),
+    stub(2, "/:kind/*"),
+    stub(3, "/:kind/:id"),
+    stub(4, "/users/*"),
+    stub(5, "/users/:id/*"),
+    stub(6, "/users/:id"),
+    stub(7, "/users/:id", [(:method, "GET")]),
+    stub(8, "/users/:id", [(:method, "GET"), (:header("x-office"), "paris")]),
+    stub(9, "/users/me/*"),
+    stub(10, "/users/me"),
+  ]
+
+  count = each(1..=10)
+  expect winner(loosest_first[..count]) == count
+  expect winner(loosest_first[..count].reversed()) == count
+}
+
+test "a tie goes to the oldest, wherever it is in the list" {
+  older = stub(1, "/:kind/me", [(:header("x-office"), "paris")])
+  newer = stub(2, "/users/:id", [(:method, "GET")])
+  expect winner([older, newer]) == 1 and winner([newer, older]) == 1
+}
