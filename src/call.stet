@@ -1,0 +1,97 @@
+// A tester's request as plain data, and the parts of it that stubs look at.
+import json
+import url
+import ./matching { Subject }
+import ./paths
+
+pub data Call {
+  method: Text,
+  path: Text,  // as it was sent, below the tester's base URL
+  query: Text,
+  headers: Map<Text, Text>,  // by name in lower case
+  body: Text,
+  fields: json.Tree?,  // the body, if it's JSON or a form
+}
+
+// A header that's sent on several lines counts as one, with its values joined by commas.
+pub fn Call.new(method: Str, target: Str, header_lines: [(Text, Text)], body: [u8]) -> Call {
+  var headers = Map<Text, Text>()
+  for (name, value) in header_lines {
+    key = name.lower_ascii()
+    headers[key] = if headers.get(key) is some(earlier) { "{earlier}, {value}" } else { value }
+  }
+
+  (path, query) = target.cut('?')
+  fields = fields_of(body, headers.get("content-type") else "")
+  Call { method, path, query: query else "", headers, body: body.utf8_lossy(), fields }
+}
+
+// JSON is recognized whatever its content type, since curl and fetch both mislabel it by default.
+fn fields_of(body: [u8], content_type: Str) -> json.Tree? {
+  json.parse(body).tree() catch _ {
+    is_form =
+      content_type.cut(';').0.trim().equals_no_case_ascii("application/x-www-form-urlencoded")
+    return if is_form { form_fields(body.utf8_lossy()) } else { none }
+  }
+}
+
+// If a name is repeated, its first value counts.
+fn form_fields(form: Str) -> json.Tree {
+  var fields = json.from_members([])
+  for pair in form.split('&') {
+    for param in url.parse_query(pair) {
+      if fields.get(param.name) is none { _ = fields.put(param.name, :text(param.value)) }
+    }
+  }
+
+  fields
+}
+
+pub fn Call.segments(self) -> List<Text> { paths.segments_of(@path) }
+
+// Returns the body's field at a path such as "items.0.name". A dot inside a name is written `\.`.
+pub fn Call.field(self, path: Str) -> read json.Tree? { descend(try @fields, steps_of(path)) }
+
+fn steps_of(path: Str) -> List<Text> {
+  var steps = List<Text>(), step = ""
+  for piece in path.split('.') {
+    if piece.strip_suffix("\\") is some(start) {
+      step += "{start}."
+    } else {
+      steps.push(replace(edit step, "") + piece)
+    }
+  }
+
+  steps
+}
+
+pub fn is_field_path(path: Str) -> Bool { not path.is_empty() and not path.ends_with("\\") }
+
+fn descend(tree: json.Tree, steps: [Text]) -> read json.Tree? {
+  step = steps.first() else return tree
+  inner = match tree {
+    :list(items) => try items.get(try step.to_int())
+    else => try tree.get(step)
+  }
+
+  descend(inner, steps[1..])
+}
+
+// Returns the text by which a body's field is compared, so that 1.0 equals 1 but not "1". A
+// condition can't ask for a list or an object, so only their kind is given.
+pub fn comparable(value: json.Tree) -> Text {
+  match value {
+    :list(_) => "a list"
+    :object(_) => "an object"
+    :number(number) => json.normalize(number.source) catch _ { panic("a number is valid JSON") }
+    :null | :bool(_) | :text(_) => value.json()
+  }
+}
+
+pub fn Call.value_of(self, subject: Subject) -> Text? {
+  match subject {
+    :method => @method
+    :header(name) => @headers.get(name)
+    :field(path) => comparable(try @field(path))
+  }
+}

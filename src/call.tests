@@ -1,0 +1,45 @@
+fn field(body: Str, path: Str, content_type: Str = "application/json") -> Text? {
+  Call("POST", "/", [("Content-Type", content_type)], body).value_of(:field(path))
+}
+
+test "a header is found in any case, and its lines are joined" {
+  call = Call("GET", "/a?b=c?d", [("X-Tag", "red"), ("x-tag", "Blue")], "")
+  expect call.value_of(:header("x-tag")) == "red, Blue"
+  expect call.value_of(:header("x-other")) is none
+  expect call.path == "/a" and call.query == "b=c?d"
+}
+
+test "a field is found by its path" {
+  body = `{"user":{"name":"ann","boss":null},"items":[{"n":2}],"@odata.type":true,"0":"zero"}`
+  expect field(body, "user.name") == `"ann"`
+  expect field(body, "user.boss") == "null"
+  expect field(body, "items.0.n") == "2"
+  expect field(body, `@odata\.type`) == "true"
+  expect field(body, "0") == `"zero"`
+  expect field(body, "user") == "an object"
+  expect field(body, each("name", "user.name.first", "items.1", "items.-1", "items.n")) is none
+}
+
+test "fields are compared by value, and not by spelling" {
+  expect field(each(`{"n":1}`, `{"n":1.0}`, `{"n":10e-1}`), "n") == "1"
+  expect field(`{"n":"1"}`, "n") == `"1"`
+  expect field(`{"n":9007199254740993}`, "n") == "9007199254740993"
+  expect field(`{"s":"\u00e9"}`, "s") == `"é"`
+}
+
+test "a form's fields are strings" {
+  form = "application/x-www-form-urlencoded; charset=utf-8"
+  expect field("name=ann+lee&n=1&name=bo", "name", form) == `"ann lee"`
+  expect field(`{"n":1}`, "n", form) == "1"
+  expect field("name=ann", "name", "text/plain") is none
+}
+
+test "a body that isn't valid JSON has no fields" {
+  expect field(each("", `{"n":1`, `{"n":1,"n":1}`), "n") is none
+}
+
+test "no body or path causes a panic" (body: List<u8>, sample: json.Sample, path: Text) {
+  headers: List<(Text, Text)> = [("content-type", "application/x-www-form-urlencoded")]
+  _ = Call("POST", path, headers, body).value_of(:field(path))
+  _ = Call("POST", path, headers, sample.tree().json()).value_of(:field(path))
+}
