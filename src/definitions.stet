@@ -1,0 +1,89 @@
+// A stub as its author writes it, and the checks that turn that into a matcher and a reply.
+import error
+import json { Json }
+import ./call
+import ./matching { Matcher, Subject }
+import ./paths { BadPattern }
+import ./replies { Reply, invalid }
+
+pub type PathText = Text where it.size <= 2048
+
+pub data Definition is Json {
+  method: Text?,
+  path: PathText,
+  headers: Map<Text, Text> = Map(),
+  body: Map<Text, json.Tree> = Map(),
+  reply: replies.Described = replies.Described { json: none, text: none },
+}
+
+pub data Checked { matcher: Matcher, reply: Reply }
+
+const methods: List<Text> = ["GET", "HEAD", "POST", "PUT", "PATCH", "DELETE", "OPTIONS"]
+const max_conditions = 32  // on headers, and as many on the body
+const max_condition_bytes = 4096
+
+pub fn Definition.check(self) -> Checked {
+  path = paths.parse(@path) catch e { fail invalid("path", describe(e)) }
+  var conditions = Map<Subject, Text>()
+  if @method is some(method) {
+    if not methods.has(method.upper_ascii()) {
+      fail invalid("method", "must be GET, HEAD, POST, PUT, PATCH, DELETE or OPTIONS")
+    }
+
+    conditions[:method] = method.upper_ascii()
+  }
+
+  @add_header_conditions(edit conditions)
+  @add_body_conditions(edit conditions)
+  Checked { matcher: Matcher { path, conditions }, reply: @reply.check() }
+}
+
+fn describe(problem: BadPattern) -> error.Sentence {
+  match problem {
+    :no_slash => "must begin with a slash"
+    :has_query => "can't have a query or a fragment"
+    :inner_star => "can only have * as its whole last segment"
+    :bad_name => "must name each parameter with letters, digits, _ or -"
+    :repeated_name => "can't give two parameters the same name"
+    :too_long => "can have at most {paths.max_parts} segments"
+  }
+}
+
+fn Definition.add_header_conditions(self, edit conditions: Map<Subject, Text>) {
+  if @headers.size > max_conditions { fail invalid("headers", "can have at most {max_conditions}") }
+  for name, value in @headers {
+    (field, subject) = ("headers.{name}", Subject.header(name.lower_ascii()))
+    if not replies.is_header_name(name) { fail invalid(field, "isn't a header's name") }
+    if not replies.is_header_value(value) { fail invalid(field, "isn't a header's value") }
+    if conditions.has(subject) { fail invalid(field, "is listed twice") }
+    check_size(field, name.size + value.size)
+    conditions[subject] = value
+  }
+}
+
+fn Definition.add_body_conditions(self, edit conditions: Map<Subject, Text>) {
+  if @body.size > max_conditions {
+    fail invalid("body", "can have at most {max_conditions} fields")
+  }
+
+  for path, value in @body {
+    field = "body.{path}"
+    if not call.is_field_path(path) { fail invalid(field, "isn't a field's path") }
+    if value is :list(_) | :object(_) {
+      fail invalid(
+        field,
+        "can't be a list or an object, so name the fields inside it, as in user.name",
+      )
+    }
+
+    wanted = call.comparable(value)
+    check_size(field, path.size + wanted.size)
+    conditions[:field(path)] = wanted
+  }
+}
+
+fn check_size(field: Str, bytes: Int) {
+  if bytes > max_condition_bytes {
+    fail invalid(field, "can have at most {max_condition_bytes} bytes")
+  }
+}

@@ -1,0 +1,53 @@
+fn checked(text: Str) -> Checked { json.decode_strict<Definition>(text).check() }
+
+// Returns the field that's blamed when these members are added to a stub that's fine without them.
+fn refused_field(members: Str) -> Text? {
+  _ = checked(`{"path":"/a",` + members + "}") catch error.Error(e) { return error.field_of(e) }
+  none
+}
+
+test "a definition's conditions are put in the form that a call's values have" {
+  stub =
+    checked(`{"method":"post","path":"/a","headers":{"X-Tag":"Red"},"body":{"n":1.0,"s":null}}`)
+  expect stub.matcher.conditions == Map<Subject, Text>.of_pairs([
+    (:method, "POST"),
+    (:header("x-tag"), "Red"),
+    (:field("n"), "1"),
+    (:field("s"), "null"),
+  ])
+}
+
+test "a reply has the content type of its body, unless it names one" {
+  expect checked(`{"path":"/"}`).reply == Reply { status: 200, headers: [], body: "" }
+  expect checked(`{"path":"/","reply":{"json":null}}`).reply
+    == Reply { status: 200, headers: [("content-type", "application/json")], body: "null" }
+  expect checked(`{"path":"/","reply":{"text":"a","headers":{"Content-Type":"text/csv"}}}`).reply
+    == Reply { status: 200, headers: [("content-type", "text/csv")], body: "a" }
+}
+
+test "a condition that no call could meet is refused" {
+  expect refused_field(`"method":"FETCH"`) == "method"
+  expect refused_field(`"headers":{"a b":"c"}`) == "headers.a b"
+  expect refused_field(each(`"headers":{"a":" b"}`, `"headers":{"A":"b","a":"c"}`)) == "headers.a"
+  expect refused_field(each(`"body":{"a":{"b":1}}`, `"body":{"a":[]}`)) == "body.a"
+  expect refused_field(`"body":{"":1}`) == "body."
+}
+
+test "a reply that couldn't be sent is refused" {
+  expect refused_field(`"reply":{"json":1,"text":"a"}`) == "reply"
+  expect refused_field(`"reply":{"status":204,"text":"a"}`) == "reply"
+  expect refused_field(`"reply":{"headers":{"a":"b\r\nc: d"}}`) == "reply.headers.a"
+  expect refused_field(`"reply":{"headers":{"Content-Length":"9"}}`)
+    == "reply.headers.Content-Length"
+  expect refused_field(`"reply":{"status":204}`) is none
+}
+
+test "conditions are limited in number and size" {
+  kind = each("headers", "body")
+  for (count, refused) in [(32, false), (33, true)] {
+    members = List.filled_by(count, i => "\"h{i}\":\"a\"").join(",")
+    expect (refused_field("\"{kind}\":\{{members}}") == kind) == refused
+  }
+
+  expect refused_field("\"{kind}\":\{\"a\":\"{"b".repeat(4096)}\"}") == "{kind}.a"
+}

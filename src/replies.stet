@@ -1,0 +1,76 @@
+// A stub's reply: how an author describes it, and what's sent.
+import error
+import json { Json }
+
+pub type Status = Int where 200 <= it <= 599
+
+pub data Described is Json {
+  status: Status = 200,
+  headers: Map<Text, Text> = Map(),
+  json: json.Tree?,
+  text: Text?,
+}
+
+pub data Reply { status: Status, headers: List<(Text, Text)>, body: Text }
+
+const max_headers = 64
+const max_header_bytes = 8192
+
+const token_bytes =
+  ascii_set_where(c => c.is_letter() or c.is_digit() or "!#$%&'*+-.^_`|~".bytes.has(c))
+
+pub fn is_header_name(name: Str) -> Bool {
+  not name.is_empty() and name.bytes.all(c => token_bytes.has(c))
+}
+
+pub fn is_header_value(value: Str) -> Bool {
+  value == value.trim() and value.bytes.all(c => c == '\t' or (c >= ' ' and c != 0x7f))
+}
+
+// These describe the connection or the message, so the server writes them.
+const reserved_headers: List<Text> = [
+  "connection", "content-length", "date", "keep-alive", "proxy-connection", "te", "trailer",
+  "transfer-encoding", "upgrade",
+]
+
+pub fn invalid(field: Str, take why: error.Sentence) -> error.Error {
+  error.with_field(error.bad_request(why, code: "bad_stub"), field)
+}
+
+pub fn Described.check(self) -> Reply {
+  if @json is not none and @text is not none { fail invalid("reply", "can have json or text, but not both") }
+  if @status is 204 | 205 | 304 and (@json is not none or @text is not none) {
+    fail invalid("reply", "can't have a body with status {@status}")
+  }
+
+  var headers = @checked_headers()
+  if @content_type() is some(usual) and not headers.any(((name, _)) => name == "content-type") {
+    headers.push(("content-type", usual))
+  }
+
+  Reply { status: @status, headers, body: @json?.json() else @text else "" }
+}
+
+fn Described.content_type(self) -> Literal? {
+  if @json is not none { return "application/json" }
+  if @text is not none { "text/plain; charset=utf-8" } else { none }
+}
+
+fn Described.checked_headers(self) -> List<(Text, Text)> {
+  if @headers.size > max_headers { fail invalid("reply.headers", "can have at most {max_headers}") }
+
+  var headers = List<(Text, Text)>()
+  for name, value in @headers {
+    field = "reply.headers.{name}"
+    if not is_header_name(name) { fail invalid(field, "isn't a header's name") }
+    if reserved_headers.has(name.lower_ascii()) { fail invalid(field, "is set by the server") }
+    if not is_header_value(value) { fail invalid(field, "isn't a header's value") }
+    if name.size + value.size > max_header_bytes {
+      fail invalid(field, "can have at most {max_header_bytes} bytes")
+    }
+
+    headers.push((name.lower_ascii(), value))
+  }
+
+  headers
+}
