@@ -8,3 +8,10 @@ pub const token_setting = "AUTHOR_TOKEN={token}"
 pub fn author() -> TestClient {
   as_user("author").with_header("authorization", "Bearer {token}")
 }
+
+// Returns the new stub's id.
+pub fn define(definition: Str) -> Int {
+  reply = author().post("/stubs", definition)
+  expect reply.status() == 201
+  reply.int_at("id")
+}

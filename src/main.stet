@@ -8,10 +8,13 @@ import server/auth
 import server/config
 import server/http
 import server/saved_state
+import server/saved_state_disk
 import ./state { database }
+import ./stubs
 import ./testers
 
 fn add_routes(edit router: http.Router<Text>) {
+  stubs.add_routes(edit router)
   testers.add_routes(edit router)
   router.health("/healthz", () => true)
 }
@@ -42,7 +45,7 @@ fn main() {
 
   // Check the settings first, since opening the data may upgrade it, and that can't be undone.
   http_config.validate(host)
-  with saved_state.Store = database.open() {
+  with saved_state.Store = saved_state_disk.open(database) {
     cores.each(config.core_count(port), _ => {
       http.serve(
         host,

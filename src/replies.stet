@@ -38,7 +38,10 @@ pub fn invalid(field: Str, take why: error.Sentence) -> error.Error {
 }
 
 pub fn Described.check(self) -> Reply {
-  if @json is not none and @text is not none { fail invalid("reply", "can have json or text, but not both") }
+  if @json is not none and @text is not none {
+    fail invalid("reply", "can have json or text, but not both")
+  }
+
   if @status is 204 | 205 | 304 and (@json is not none or @text is not none) {
     fail invalid("reply", "can't have a body with status {@status}")
   }
@@ -57,7 +60,9 @@ fn Described.content_type(self) -> Literal? {
 }
 
 fn Described.checked_headers(self) -> List<(Text, Text)> {
-  if @headers.size > max_headers { fail invalid("reply.headers", "can have at most {max_headers}") }
+  if @headers.size > max_headers {
+    fail invalid("reply.headers", "can have at most {max_headers}")
+  }
 
   var headers = List<(Text, Text)>()
   for name, value in @headers {

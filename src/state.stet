@@ -1,12 +1,24 @@
 // The stored data, and the rules that every change to it follows.
 import server/saved_state { Tx }
 import server/store
+import ./matching { Matcher }
+import ./replies { Reply }
 
 pub type TesterName = Text where 1 <= it.size <= 200
 
 pub data Tester { name: TesterName }
 
+// Every call looks at every stub, so this row is kept small, and its matcher is shared and not
+// copied.
+pub data Stub { matcher: Frozen<Matcher> }
+
+// The rest of a stub, which may be large. `definition` is the JSON that authors are shown.
+pub data Content { definition: Text, reply: Reply }
+
 pub type State {
+  pub stubs: store.Table<Int, Stub> = store.Table(),                      // by id
+  pub contents: store.Table<Int, Content, store.OnDisk> = store.Table(),  // by the stub's id
+  pub last_stub_id: Int = 0,
   pub testers: store.Table<Text, Tester> = store.Table(),  // by id
 }
 
@@ -17,10 +29,23 @@ pub const database = saved_state.Database<State>.new()
 pub State is saved_state.Stored {
   fn rules(before: State, after: State, edit tx: Tx) {
     // A new table won't compile until it's listed here.
-    State { testers } = after
+    State { stubs, contents, last_stub_id, testers } = after
 
     by_author = tx.user_id != ""
     same_testers = testers.all_changes(before.testers, (_, was, now) => was?.name == now?.name)
     tx.guard_rule("only an author adds or removes a tester", by_author or same_testers)
+
+    same_stubs = stubs.all_changes(before.stubs, (_, _, _) => false)
+      and contents.all_changes(before.contents, (_, _, _) => false)
+    tx.guard_rule("only an author changes stubs", by_author or same_stubs)
+
+    // Ties go to the lower id, and journals name stubs by id.
+    newest_last = before.last_stub_id <= last_stub_id
+      and stubs.all_changes(before.stubs, (id, was, now) => {
+        was is not none or now is none or before.last_stub_id < id <= last_stub_id
+      })
+
+    kept_ids = tx.keeps_rule("a new stub's id is higher than any before it", newest_last)
+    proved require kept_ids
   }
 }

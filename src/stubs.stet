@@ -1,0 +1,87 @@
+// The routes with which authors manage stubs.
+import error
+import json { Json, RawJson }
+import server/http { Created, Reply, Request, Response, SignedIn }
+import server/verbs { Verbs }
+import ./definitions { Definition }
+import ./replies
+import ./state { database, Content, Stub }
+
+const max_stubs = 2000
+
+pub fn add_routes(edit router: http.Router<Text>) {
+  router.read("GET /stubs", list)
+  router.read("GET /stubs/:id", show)
+  router.write("POST /stubs", add)
+  router.write("PUT /stubs/:id", change)
+  router.write("DELETE /stubs/:id", remove)
+}
+
+data StubView is Json { id: Int, definition: RawJson }
+
+fn view_of(id: Int, content: Content) -> StubView {
+  definition = RawJson.read_json(content.definition) else panic("a stored definition is JSON")
+  StubView { id, definition }
+}
+
+type PageSize = Int where 1 <= it <= 200
+data Wanted is http.Query { from: Text = "", limit: PageSize = 50 }
+
+data StubsView { stubs: List<StubView>, next: Text? }
+StubsView is Json { writes_null = true }
+
+fn list(_: SignedIn<Text>, request: Request, wanted: Wanted) -> StubsView {
+  database.read(request, state => {
+    page = state.contents.all()
+      .page(wanted.from, wanted.limit, (id, content) => some(view_of(id, content)))
+    StubsView { stubs: page.items, next: page.next }
+  })
+}
+
+fn show(_: SignedIn<Text>, request: Request, id: Int) -> StubView {
+  database.read(request, state => view_of(id, error.found(state.contents.get(id))))
+}
+
+fn rows_for(definition: Definition) -> (Stub, Content) {
+  checked = definition.check()
+  text = json.encode_deep(definition) catch _ {
+    fail replies.invalid("reply.json", "is nested too deeply")
+  }
+
+  (Stub { matcher: Frozen.of(checked.matcher) }, Content { definition: text, reply: checked.reply })
+}
+
+fn add(author: SignedIn<Text>, request: Request, definition: Definition) -> Response {
+  (stub, content) = request.compute(() => rows_for(definition))
+  database.write(request, author, (state, _) => {
+    if state.stubs.size() >= max_stubs {
+      fail error.conflict("there can be at most {max_stubs} stubs", code: "too_many_stubs")
+    }
+
+    state.last_stub_id += 1
+    id = state.last_stub_id
+    state.stubs.insert(id, stub)
+    state.contents.insert(id, content)
+    Created(view_of(id, content)).respond()
+  })
+}
+
+// The stub keeps its id, and so its age.
+fn change(author: SignedIn<Text>, request: Request, id: Int, definition: Definition) -> Response {
+  (stub, content) = request.compute(() => rows_for(definition))
+  database.write(request, author, (state, _) => {
+    if not state.stubs.has(id) { fail error.not_found() }
+    state.stubs.put(id, stub)
+    state.contents.put(id, content)
+    http.json_of(200, view_of(id, content))
+  })
+}
+
+fn remove(author: SignedIn<Text>, request: Request, id: Int) -> Response {
+  database.write(request, author, (state, _) => {
+    if not state.stubs.has(id) { fail error.not_found() }
+    state.stubs.remove(id)
+    state.contents.remove(id)
+    http.empty(204)
+  })
+}
