@@ -17,3 +17,8 @@ SPEC.md is a brief, so these are decisions that the owner may want to change.
 4. When nothing matches, I'm shown the closest stubs, with just the conditions that each failed.
 5. A stub that I'm told is hidden can never answer.
 6. Only an author can change stubs, and only someone with my key can see my journal or scenarios.
+
+## Other rules
+- A path with a `.` or `..` segment gets 400, and isn't a call. Browsers and curl never send one.
+- The server library withholds the cookie of a GET or HEAD that also has a bearer token, unless it has
+  a browser's `origin` or `sec-fetch-site`. So to match both from curl, send an `origin` too.

@@ -1,5 +1,5 @@
 // The clients that the scenes share.
-import server/scenarios { TestClient, as_user }
+import server/scenarios { Reply, TestClient, anonymous, as_user }
 
 const token = "a-token-for-the-authors"
 
@@ -15,3 +15,21 @@ pub fn define(definition: Str) -> Int {
   expect reply.status() == 201
   reply.int_at("id")
 }
+
+pub data TestTester { id: Text, key: Text, client: TestClient }
+
+pub fn new_tester(name: Str) -> TestTester {
+  reply = author().post("/testers", "\{\"name\":\"{name}\"}")
+  TestTester { id: reply.text_at("id"), key: reply.text_at("key"), client: anonymous() }
+}
+
+pub fn TestTester.with_header(self, name: Str, value: Str) -> TestTester {
+  TestTester { ..self, client: @client.with_header(name, value) }
+}
+
+// Calls a mock endpoint.
+pub fn TestTester.call(self, method: Str, path: Str, body: Str = "") -> Reply {
+  @client.call(method, "/mock/{@key}{path}", body)
+}
+
+pub fn TestTester.get(self, path: Str) -> Reply { @call("GET", path) }

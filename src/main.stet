@@ -7,13 +7,16 @@ import system
 import server/auth
 import server/config
 import server/http
+import server/origins
 import server/saved_state
 import server/saved_state_disk
+import ./mock
 import ./state { database }
 import ./stubs
 import ./testers
 
-fn add_routes(edit router: http.Router<Text>) {
+fn add_routes(edit router: http.Router<Text>, any_site: origins.CrossSiteWrites) {
+  mock.add_routes(edit router, any_site)
   stubs.add_routes(edit router)
   testers.add_routes(edit router)
   router.health("/healthz", () => true)
@@ -33,7 +36,8 @@ fn sign_in(request: http.SignInRequest, token: keys.Key) -> auth.SignIn<Text> {
     return auth.key_unavailable(e)
   }
 
-  auth.by_proof(proof, 0)
+  // Only the mock endpoints let in a guest.
+  auth.any_guest("", auth.by_proof(proof, 0))
 }
 
 fn main() {
@@ -41,7 +45,12 @@ fn main() {
   host = settings.host("HOST") else "127.0.0.1"
   port = settings.port("PORT") else 8080
   token = author_token()
-  http_config = http.Config { logged_params: ["id"] }
+  any_site = origins.allow_cross_site_writes()
+  http_config = http.Config {
+    logged_params: ["id"],
+    // Front ends send made-up tokens to their mocks, and the real one is too long to guess.
+    unlimited_guesses: http.allow_unlimited_guesses(),
+  }
 
   // Check the settings first, since opening the data may upgrade it, and that can't be undone.
   http_config.validate(host)
@@ -53,7 +62,7 @@ fn main() {
         http_config,
         request => sign_in(request, token),
         http.coded_errors,
-        add_routes,
+        router => add_routes(edit router, any_site),
         store: database.upkeep(),
       )
     })

@@ -1,6 +1,6 @@
 // These tests run the real server on a simulated network, disk and clock.
 import server/scenarios { anonymous, kill, start }
-import ./helpers { author, define }
+import ./helpers { author, define, new_tester }
 
 with scenarios
 
@@ -54,5 +54,81 @@ test "a bad definition is refused, with the field that's wrong" {
     }
 
     expect author().get("/stubs").int_at("stubs.size") == 0
+  })
+}
+
+test "a call gets the reply of the stub that its method, path, headers and body choose" {
+  with_server(() => {
+    ann = new_tester("ann")
+    _ = define(`{"method":"POST","path":"/login","reply":{"status":401,"text":"no"}}`)
+    _ = define(
+      `{"method":"POST","path":"/login","body":{"user.pin":12},"reply":{"json":{"ok":true}}}`
+    )
+    _ = define(`{"path":"/me","headers":{"Authorization":"Bearer x","cookie":"a=b"}}`)
+    _ = define(
+      `{"path":"/","reply":{"status":302,"headers":{"location":"https://example.com/","set-cookie":"a=b"}}}`
+    )
+
+    refused = ann.call("POST", "/login", `{"user":{"pin":"12"}}`)
+    expect refused.status() == 401 and refused.body == "no" and refused.header("x-mock-stub") == "1"
+    accepted = ann.call("POST", "/login?next=1", `{"user":{"pin":12.0},"other":1}`)
+    expect accepted.body == `{"ok":true}` and accepted.header("content-type") == "application/json"
+    expect accepted.header("cache-control") == "no-store" and accepted.header("x-mock-call") == "2"
+    expect ann.get("/login").status() == 404 and ann.get("/me").header("x-mock-stub") == "none"
+    signed_in = ann.with_header("authorization", "Bearer x").with_header("cookie", "a=b")
+    expect signed_in.with_header("origin", "http://localhost:3000").get("/me").status() == 200
+    expect signed_in.call("POST", "/me").status() == 200
+
+    for root in ["", "/", "?a=b"] {
+      moved = ann.get(root)
+      expect moved.status() == 302 and moved.header("location") == "https://example.com/"
+      expect moved.header("set-cookie") == "a=b"
+    }
+  })
+}
+
+test "a stub keeps its age when it's replaced" {
+  with_server(() => {
+    ann = new_tester("ann")
+    (older, newer) = (define(`{"path":"/a"}`), define(`{"path":"/:x/b"}`))
+    expect author().put("/stubs/{older}", `{"path":"/a/:y"}`).status() == 200
+    expect ann.get("/a/b").header("x-mock-stub") == "{older}"
+    _ = author().delete("/stubs/{older}")
+    expect ann.get("/a/b").header("x-mock-stub") == "{newer}"
+  })
+}
+
+test "odd paths and made-up tokens reach the stubs" {
+  with_server(() => {
+    ann = new_tester("ann")
+    _ = define(`{"path":"/*"}`)
+    for path in ["//a", "/a%2Fb", "/a;b/c", "/%zz", "/%ff"] { expect ann.get(path).status() == 200 }
+
+    expect ann.get("/a/../b").text_at("error") == "odd_path"
+    for i in 0..40 {
+      stranger =
+        ann.with_header("authorization", "Bearer {i}").with_header("x-forwarded-for", "8.8.8.8")
+      expect stranger.get("/").status() == 200
+    }
+  })
+}
+
+test "a tester's id isn't a key, and a key isn't an author's token" {
+  with_server(() => {
+    ann = new_tester("ann")
+    expect anonymous().get("/mock/{ann.id}/a").text_at("error") == "unknown_tester"
+    as_ann = anonymous().with_header("authorization", "Bearer {ann.key}")
+    _ = define(`{"path":"/a"}`)
+    for client in [anonymous(), as_ann] {
+      for (method, path) in [
+        ("GET", "/stubs"),
+        ("POST", "/stubs"),
+        ("GET", "/stubs/1"),
+        ("PUT", "/stubs/1"),
+        ("DELETE", "/stubs/1"),
+      ] {
+        expect client.call(method, path, `{"path":"/b"}`).status() == 401
+      }
+    }
   })
 }

@@ -11,7 +11,7 @@ pub data Matcher { path: Pattern, conditions: Map<Subject, Text> }
 pub data Facts { segments: List<Text>, values: Map<Subject, Text> }
 
 // Ids only go up, so of two stubs the one with the lower id is the older.
-pub data Candidate { id: Int, matcher: Matcher }
+pub data Candidate { id: Int, matcher: Frozen<Matcher> }
 
 pub spec fn Matcher.is_for(self, facts: Facts) -> Bool {
   @path.describes(facts.segments)

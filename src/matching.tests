@@ -1,7 +1,7 @@
 fn stub(id: Int, path: Str, conditions: [(Subject, Text)] = []) -> Candidate {
   Candidate {
     id,
-    matcher: Matcher { path: paths.parse(path), conditions: Map.of_pairs(conditions) },
+    matcher: Frozen.of(Matcher { path: paths.parse(path), conditions: Map.of_pairs(conditions) }),
   }
 }
 

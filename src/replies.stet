@@ -27,10 +27,10 @@ pub fn is_header_value(value: Str) -> Bool {
   value == value.trim() and value.bytes.all(c => c == '\t' or (c >= ' ' and c != 0x7f))
 }
 
-// These describe the connection or the message, so the server writes them.
+// The server writes these itself.
 const reserved_headers: List<Text> = [
   "connection", "content-length", "date", "keep-alive", "proxy-connection", "te", "trailer",
-  "transfer-encoding", "upgrade",
+  "transfer-encoding", "upgrade", "x-mock-call", "x-mock-stub",
 ]
 
 pub fn invalid(field: Str, take why: error.Sentence) -> error.Error {

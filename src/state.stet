@@ -1,12 +1,16 @@
 // The stored data, and the rules that every change to it follows.
 import server/saved_state { Tx }
 import server/store
-import ./matching { Matcher }
+import ./matching { Candidate, Matcher }
 import ./replies { Reply }
 
 pub type TesterName = Text where 1 <= it.size <= 200
 
-pub data Tester { name: TesterName }
+// `calls` counts the tester's calls, and so is the number of their journal's last entry.
+pub data Tester { name: TesterName, calls: Int = 0 }
+
+// One call in a journal. `stub` is the id of the stub that answered it.
+pub data Entry { at: Moment, method: Text, path: Text, query: Text, stub: Int? }
 
 // Every call looks at every stub, so this row is kept small, and its matcher is shared and not
 // copied.
@@ -20,16 +24,26 @@ pub type State {
   pub contents: store.Table<Int, Content, store.OnDisk> = store.Table(),  // by the stub's id
   pub last_stub_id: Int = 0,
   pub testers: store.Table<Text, Tester> = store.Table(),  // by id
+  // by tester and number
+  pub journal: store.Table<(Text, Int), Entry, store.OnDisk> = store.Table(),
 }
 
 pub State is store.Tables
+
+pub fn State.candidates(self) -> List<Candidate> {
+  @stubs.all().to_list().map(((id, stub)) => Candidate { id, matcher: stub.matcher })
+}
+
+pub fn State.reply_of(self, id: Int) -> Reply {
+  (@contents.get(id) else panic("every stub has its content")).reply
+}
 
 pub const database = saved_state.Database<State>.new()
 
 pub State is saved_state.Stored {
   fn rules(before: State, after: State, edit tx: Tx) {
     // A new table won't compile until it's listed here.
-    State { stubs, contents, last_stub_id, testers } = after
+    State { stubs, contents, last_stub_id, testers, journal } = after
 
     by_author = tx.user_id != ""
     same_testers = testers.all_changes(before.testers, (_, was, now) => was?.name == now?.name)
@@ -47,5 +61,23 @@ pub State is saved_state.Stored {
 
     kept_ids = tx.keeps_rule("a new stub's id is higher than any before it", newest_last)
     proved require kept_ids
+
+    only_grows = journal.all_changes(before.journal, ((tester, number), was, _) => {
+      was is none
+        and (before.testers.get(tester)?.calls else 0)
+          < number
+          <= (testers.get(tester)?.calls else 0)
+    })
+
+    kept_order = tx.keeps_rule("a journal only grows, at its end", only_grows)
+    proved require kept_order
+
+    no_gaps = testers.all_changes(before.testers, (tester, was, now) => {
+      (calls_before, calls) = (was?.calls else 0, now?.calls else 0)
+      calls == calls_before or (calls == calls_before + 1 and journal.has((tester, calls)))
+    })
+
+    kept_count = tx.keeps_rule("each call that's counted is in the journal", no_gaps)
+    proved require kept_count
   }
 }

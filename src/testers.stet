@@ -15,7 +15,7 @@ pub fn add_routes(edit router: http.Router<Text>) { router.write("POST /testers"
 pub fn id_for(key: Str) -> Text { codec.hex(sha256.sha256(key)[..16]) }
 
 data NewTester is Json { name: TesterName }
-data AddedTester is Json { id: Text, name: Text, key: Text }
+data AddedTester is Json { id: Text, name: Text, key: Text, base_url: Text }
 
 fn add(author: SignedIn<Text>, request: Request, new: NewTester) -> Response {
   key = codec.hex(Random.bytes(16))
@@ -27,6 +27,6 @@ fn add(author: SignedIn<Text>, request: Request, new: NewTester) -> Response {
 
     state.testers.insert(id, Tester { name: new.name })
     tx.mark_response_secret()
-    Created(AddedTester { id, name: new.name, key }).respond()
+    Created(AddedTester { id, name: new.name, key, base_url: "/mock/{key}" }).respond()
   })
 }

@@ -1,0 +1,69 @@
+// The mock endpoints: every path below a tester's base URL.
+import server/http { Request, Response, SignedIn }
+import server/origins
+import server/rules
+import server/verbs { Verbs }
+import ./answering
+import ./call { Call }
+import ./replies { Reply }
+import ./state { database }
+import ./testers
+
+// A tester is known by the key in the path. That leaves every header to the front end that's being
+// tested, whose made-up tokens and cookies stubs can then match. So these routes let in guests, and
+// pass on paths and headers as they were sent. A GET writes too, since it's journaled.
+pub fn add_routes(edit router: http.Router<Text>, any_site: origins.CrossSiteWrites) {
+  options = http.Options { caller_kinds: ["_", "guest"], cross_site_writes: any_site }
+  router.with(options, open => open.any_path(group => {
+    group.write("GET HEAD POST PUT PATCH DELETE OPTIONS /mock/:key", serve)
+    group.any_raw_tail(
+      below => below.write("GET HEAD POST PUT PATCH DELETE OPTIONS /mock/:key/*", serve)
+    )
+  }))
+}
+
+fn serve(_: SignedIn<Text>, request: Request, key: Str, body: http.Body) -> Response {
+  tester = testers.id_for(key)
+  if not database.state().testers.has(tester) { fail answering.unknown_tester() }
+
+  lines =
+    http.any_wire(request).headers.list().map(line => (copy line.name, line.value.utf8_lossy()))
+  target = below_base(request.target())
+  call = request.compute(() => Frozen.of(Call(request.method, target, lines, body.bytes)))
+
+  // This isn't `database.write`, which would skip a call that repeats an idempotency key.
+  (outcome, reply) = database.change(rules.no_caller(), (state, tx) => {
+    outcome = answering.take_call(edit state, tester, call, tx.now)
+    (outcome, outcome.stub.map(id => state.reply_of(id)))
+  })
+
+  send(outcome, reply else no_match)
+}
+
+// Takes /mock/KEY off a request's target. The base URL by itself stands for the path /.
+fn below_base(target: Str) -> Text {
+  (path, query) = target.cut('?')
+  rest = path.trim_prefix("/").cut('/').1?.cut('/').1 else ""
+  if query is some(text) { "/{rest}?{text}" } else { "/{rest}" }
+}
+
+const no_match = Reply {
+  status: 404,
+  headers: [("content-type", "application/json")],
+  body: `{"error":"no_match"}`,
+}
+
+// A cached reply would keep a later call from the journal. The sandbox stops a page that a stub
+// serves from running scripts as this site. A stub's own headers replace these.
+const default_headers: List<(Text, Text)> = [
+  ("cache-control", "no-store"),
+  ("content-security-policy", "sandbox"),
+]
+
+fn send(outcome: answering.Outcome, reply: Reply) -> Response {
+  var headers = default_headers.filter(((name, _)) => not reply.headers.any(own => own.0 == name))
+  headers.extend(reply.headers)
+  headers.push(("x-mock-call", "{outcome.number}"))
+  headers.push(("x-mock-stub", outcome.stub.map(id => "{id}") else "none"))
+  http.any_response(u16(reply.status), headers.map(line => (line.0[..], line.1[..])), reply.body)
+}
