@@ -1,5 +1,4 @@
 // What one call does to the stored data.
-import error
 import ./call { Call }
 import ./matching { Candidate, Facts }
 import ./state { Entry, State }
@@ -9,7 +8,7 @@ pub data Outcome { number: Int, stub: Int? }
 
 // Chooses the stub and writes the journal in one change, so that calls that overlap take turns.
 pub fn take_call(edit state: State, tester: Str, call: Call, now: Moment) -> Outcome {
-  var row = state.testers.get(tester) else fail unknown_tester()
+  var row = state.tester(tester)
   stubs = state.candidates()
   facts = facts_of(call, stubs)
   stub = matching.choose(stubs, facts).map(at => stubs[at].id)
@@ -20,10 +19,6 @@ pub fn take_call(edit state: State, tester: Str, call: Call, now: Moment) -> Out
   entry = Entry { at: now, method: call.method, path: call.path, query: call.query, stub }
   state.journal.insert((tester, number), entry)
   Outcome { number, stub }
-}
-
-pub fn unknown_tester() -> error.Error {
-  error.new(404, "no tester has that key", code: "unknown_tester")
 }
 
 // Looks up each subject that some stub asks about.

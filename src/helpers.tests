@@ -33,3 +33,16 @@ pub fn TestTester.call(self, method: Str, path: Str, body: Str = "") -> Reply {
 }
 
 pub fn TestTester.get(self, path: Str) -> Reply { @call("GET", path) }
+
+pub fn TestTester.journal(self, query: Str = "") -> Reply {
+  @client.get("/tester/{@key}/journal{query}")
+}
+
+// Returns each call in the journal as its number, method, path and stub, as in "1 GET /a 7".
+pub fn TestTester.journal_lines(self) -> List<Text> {
+  journal = @journal("?limit=1000")
+  expect journal.int_at("total") == journal.int_at("calls.size")
+  List.filled_by(Size(journal.int_at("calls.size")), i => {
+    ["number", "method", "path", "stub"].map(name => journal.text_at("calls.{i}.{name}")).join(" ")
+  })
+}

@@ -11,12 +11,14 @@ import server/origins
 import server/saved_state
 import server/saved_state_disk
 import ./mock
+import ./progress
 import ./state { database }
 import ./stubs
 import ./testers
 
 fn add_routes(edit router: http.Router<Text>, any_site: origins.CrossSiteWrites) {
   mock.add_routes(edit router, any_site)
+  progress.add_routes(edit router)
   stubs.add_routes(edit router)
   testers.add_routes(edit router)
   router.health("/healthz", () => true)

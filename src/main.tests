@@ -1,5 +1,6 @@
 // These tests run the real server on a simulated network, disk and clock.
-import server/scenarios { anonymous, kill, start }
+import tasks
+import server/scenarios { anonymous, kill, set_disk_fault, start }
 import ./helpers { author, define, new_tester }
 
 with scenarios
@@ -130,5 +131,57 @@ test "a tester's id isn't a key, and a key isn't an author's token" {
         expect client.call(method, path, `{"path":"/b"}`).status() == 401
       }
     }
+  })
+}
+
+test "a journal has its own tester's calls in order, each with its stub or none" {
+  with_server(() => {
+    (ann, bo) = (new_tester("ann"), new_tester("bo"))
+    _ = define(`{"path":"/a"}`)
+    _ = ann.get("/a?page=2")
+    _ = bo.call("HEAD", "/a")
+    repeater = ann.with_header("idempotency-key", "k")
+    for _ in 0..2 { _ = repeater.call("POST", "/b%20c", "\{") }
+    _ = author().delete("/stubs/1")
+    kill()
+    start([])
+
+    expect ann.journal_lines() == ["1 GET /a 1", "2 POST /b%20c null", "3 POST /b%20c null"]
+    expect bo.journal_lines() == ["1 HEAD /a 1"]
+    expect ann.journal().text_at("calls.0.query") == "page=2"
+    expect ann.journal().is_time_near("calls.0.at", 0s)
+    page = ann.journal("?after=1&limit=1")
+    expect page.int_at("calls.size") == 1 and page.int_at("calls.0.number") == 2
+    expect page.int_at("total") == 3 and ann.journal("?after=3").int_at("calls.size") == 0
+    expect anonymous().get("/tester/{ann.id}/journal").status() == 404
+  })
+}
+
+// Inside `simulate`, each run has a different fault: a crash, a power loss, a full disk and so on.
+// It expects a GET to work on a full disk, which a journaled one can't, so the next test has that.
+test "whatever fails, an answered call is in the journal once, and no call is in it twice" {
+  with_server(() => {
+    ann = new_tester("ann")
+    _ = define(`{"path":"/:n"}`)
+    replies = simulate(() => tasks.map_index(3, i => ann.call("POST", "/{i}")))
+    lines = ann.journal_lines()
+    for i, line in lines { expect line.starts_with("{i + 1} ") }
+    for i, reply in replies {
+      expect lines.count(line => line.contains(" /{i} ")) <= 1
+      if reply.end is :status(200) {
+        expect lines.has("{reply.header("x-mock-call")} POST /{i} 1")
+      }
+    }
+  })
+}
+
+test "a call that can't be journaled isn't answered" {
+  with_server(() => {
+    ann = new_tester("ann")
+    _ = define(`{"path":"/a"}`)
+    set_disk_fault(:full)
+    expect ann.get("/a").status() == 507 and ann.journal_lines().is_empty()
+    set_disk_fault(:ok)
+    expect ann.get("/a").status() == 200 and ann.journal_lines() == ["1 GET /a 1"]
   })
 }

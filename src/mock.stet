@@ -24,7 +24,7 @@ pub fn add_routes(edit router: http.Router<Text>, any_site: origins.CrossSiteWri
 
 fn serve(_: SignedIn<Text>, request: Request, key: Str, body: http.Body) -> Response {
   tester = testers.id_for(key)
-  if not database.state().testers.has(tester) { fail answering.unknown_tester() }
+  _ = database.state().tester(tester)  // Refuse a stranger before parsing their body.
 
   lines =
     http.any_wire(request).headers.list().map(line => (copy line.name, line.value.utf8_lossy()))

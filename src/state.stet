@@ -1,4 +1,5 @@
 // The stored data, and the rules that every change to it follows.
+import error
 import server/saved_state { Tx }
 import server/store
 import ./matching { Candidate, Matcher }
@@ -29,6 +30,10 @@ pub type State {
 }
 
 pub State is store.Tables
+
+pub fn State.tester(self, id: Str) -> Tester {
+  @testers.get(id) else fail error.new(404, "no tester has that key", code: "unknown_tester")
+}
 
 pub fn State.candidates(self) -> List<Candidate> {
   @stubs.all().to_list().map(((id, stub)) => Candidate { id, matcher: stub.matcher })
