@@ -1,4 +1,4 @@
-// What one call does to the stored data.
+// What a tester's requests do to the stored data.
 import ./call { Call }
 import ./matching { Candidate, Facts }
 import ./state { Entry, State }
@@ -6,12 +6,16 @@ import ./state { Entry, State }
 // `stub` is the id of the stub that answers, and `number` is the call's place in the journal.
 pub data Outcome { number: Int, stub: Int? }
 
-// Chooses the stub and writes the journal in one change, so that calls that overlap take turns.
+// Chooses the stub, moves its scenario and writes the journal. That's all one change, so calls that
+// overlap take turns, and the journal has them in the order in which they took effect.
 pub fn take_call(edit state: State, tester: Str, call: Call, now: Moment) -> Outcome {
   var row = state.tester(tester)
   stubs = state.candidates()
-  facts = facts_of(call, stubs)
+  facts = facts_of(state, tester, call, stubs)
   stub = matching.choose(stubs, facts).map(at => stubs[at].id)
+  if stub is some(id) and state.stubs.get(id)?.move is some(move) {
+    state.scenarios.put((tester, move.scenario), move.to)
+  }
 
   row.calls += 1
   number = row.calls
@@ -22,14 +26,22 @@ pub fn take_call(edit state: State, tester: Str, call: Call, now: Moment) -> Out
 }
 
 // Looks up each subject that some stub asks about.
-fn facts_of(call: Call, stubs: [Candidate]) -> Facts {
+fn facts_of(state: State, tester: Str, call: Call, stubs: [Candidate]) -> Facts {
   var facts = Facts { segments: call.segments(), values: Map() }
   for stub in stubs {
     for subject, _ in stub.matcher.conditions {
       if facts.values.has(subject) { continue }
-      facts.values[subject] = call.value_of(subject) else continue
+      facts.values[subject] = match subject {
+        :scenario(name) => state.scenario(tester, name)
+        :method | :header(_) | :field(_) => call.value_of(subject) else continue
+      }
     }
   }
 
   facts
+}
+
+pub fn reset_scenarios(edit state: State, tester: Str) {
+  _ = state.tester(tester)
+  _ = state.scenarios.remove_range(:under(tester))
 }

@@ -93,5 +93,6 @@ pub fn Call.value_of(self, subject: Subject) -> Text? {
     :method => @method
     :header(name) => @headers.get(name)
     :field(path) => comparable(try @field(path))
+    :scenario(_) => none  // That's in the store, and not in the call.
   }
 }

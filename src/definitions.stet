@@ -5,18 +5,25 @@ import ./call
 import ./matching { Matcher, Subject }
 import ./paths { BadPattern }
 import ./replies { Reply, invalid }
+import ./state { Move }
 
 pub type PathText = Text where it.size <= 2048
+
+pub type Word = Text where 1 <= it.size <= 200
+
+// The stub only matches while the scenario is in the state `from`, and then moves it to `to`.
+pub data Step is Json { name: Word, from: Word?, to: Word? }
 
 pub data Definition is Json {
   method: Text?,
   path: PathText,
   headers: Map<Text, Text> = Map(),
   body: Map<Text, json.Tree> = Map(),
+  scenario: Step?,
   reply: replies.Described = replies.Described { json: none, text: none },
 }
 
-pub data Checked { matcher: Matcher, reply: Reply }
+pub data Checked { matcher: Matcher, move: Move?, reply: Reply }
 
 const methods: List<Text> = ["GET", "HEAD", "POST", "PUT", "PATCH", "DELETE", "OPTIONS"]
 const max_conditions = 32  // on headers, and as many on the body
@@ -35,7 +42,14 @@ pub fn Definition.check(self) -> Checked {
 
   @add_header_conditions(edit conditions)
   @add_body_conditions(edit conditions)
-  Checked { matcher: Matcher { path, conditions }, reply: @reply.check() }
+  var move: Move? = none
+  if @scenario is some(step) {
+    if step.from is none and step.to is none { fail invalid("scenario", "needs from, to or both") }
+    if step.from is some(from) { conditions[:scenario(step.name)] = from }
+    if step.to is some(to) { move = Move { scenario: step.name, to } }
+  }
+
+  Checked { matcher: Matcher { path, conditions }, move, reply: @reply.check() }
 }
 
 fn describe(problem: BadPattern) -> error.Sentence {

@@ -33,6 +33,10 @@ test "a condition that no call could meet is refused" {
   expect refused_field(`"body":{"":1}`) == "body."
 }
 
+test "a scenario that a stub neither asks about nor moves is refused" {
+  expect refused_field(`"scenario":{"name":"shop"}`) == "scenario"
+}
+
 test "a reply that couldn't be sent is refused" {
   expect refused_field(`"reply":{"json":1,"text":"a"}`) == "reply"
   expect refused_field(`"reply":{"status":204,"text":"a"}`) == "reply"

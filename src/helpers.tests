@@ -46,3 +46,9 @@ pub fn TestTester.journal_lines(self) -> List<Text> {
     ["number", "method", "path", "stub"].map(name => journal.text_at("calls.{i}.{name}")).join(" ")
   })
 }
+
+pub fn TestTester.scenarios(self) -> Text {
+  @client.get("/tester/{@key}/scenarios").json_at("scenarios")
+}
+
+pub fn TestTester.reset(self) -> Reply { @client.delete("/tester/{@key}/scenarios") }

@@ -185,3 +185,59 @@ test "a call that can't be journaled isn't answered" {
     expect ann.get("/a").status() == 200 and ann.journal_lines() == ["1 GET /a 1"]
   })
 }
+
+// The last ticket can be bought once.
+fn define_ticket_shop() {
+  _ = define(`{"method":"POST","path":"/buy","reply":{"status":409}}`)
+  _ = define(
+    `{"method":"POST","path":"/buy","scenario":{"name":"shop","from":"start","to":"sold"}}`
+  )
+  _ = define(`{"path":"/refund","scenario":{"name":"shop","to":"start"}}`)
+  _ = define(`{"path":"/ticket","scenario":{"name":"shop","from":"sold"}}`)
+}
+
+test "each tester moves and resets only their own scenarios" {
+  with_server(() => {
+    (ann, bo) = (new_tester("ann"), new_tester("bo"))
+    define_ticket_shop()
+    expect ann.get("/ticket").status() == 404
+    expect ann.call("POST", "/buy").status() == 200 and ann.call("POST", "/buy").status() == 409
+    expect bo.get("/ticket").status() == 404 and bo.get("/refund").status() == 200
+    kill()
+    start([])
+    expect ann.scenarios() == `{"shop":"sold"}` and bo.scenarios() == `{"shop":"start"}`
+    expect ann.get("/ticket").status() == 200 and bo.call("POST", "/buy").status() == 200
+
+    expect ann.reset().status() == 204
+    expect ann.scenarios() == `{"shop":"start"}` and bo.scenarios() == `{"shop":"sold"}`
+    expect ann.journal_lines().size == 4
+    for method in ["GET", "DELETE"] {
+      expect anonymous().call(method, "/tester/{bo.id}/scenarios", "").status() == 404
+    }
+  })
+}
+
+// With `only: []` there are no faults, and just the order of the server's tasks changes.
+test "when calls overlap, each tester's first one buys their ticket" {
+  with_server(() => {
+    both = [new_tester("ann"), new_tester("bo")]
+    define_ticket_shop()
+    replies = simulate(only: [], () => tasks.map_index(4, i => both[i % 2].call("POST", "/buy")))
+    for reply in replies {
+      expect reply.status() == if reply.header("x-mock-call") == "1" { 200 } else { 409 }
+    }
+
+    for tester in both {
+      expect tester.journal_lines() == ["1 POST /buy 2", "2 POST /buy 1"]
+    }
+  })
+}
+
+test "whatever fails, a scenario has moved just if the journal says so" {
+  with_server(() => {
+    ann = new_tester("ann")
+    define_ticket_shop()
+    _ = simulate(() => ann.call("POST", "/buy"))
+    expect (ann.scenarios() == `{"shop":"sold"}`) == (ann.journal_lines() == ["1 POST /buy 2"])
+  })
+}

@@ -13,9 +13,14 @@ pub data Tester { name: TesterName, calls: Int = 0 }
 // One call in a journal. `stub` is the id of the stub that answered it.
 pub data Entry { at: Moment, method: Text, path: Text, query: Text, stub: Int? }
 
+// Every scenario is in this state until a call moves it.
+pub const first_state = "start"
+
+pub data Move { scenario: Text, to: Text }
+
 // Every call looks at every stub, so this row is kept small, and its matcher is shared and not
 // copied.
-pub data Stub { matcher: Frozen<Matcher> }
+pub data Stub { matcher: Frozen<Matcher>, move: Move? }
 
 // The rest of a stub, which may be large. `definition` is the JSON that authors are shown.
 pub data Content { definition: Text, reply: Reply }
@@ -24,7 +29,8 @@ pub type State {
   pub stubs: store.Table<Int, Stub> = store.Table(),                      // by id
   pub contents: store.Table<Int, Content, store.OnDisk> = store.Table(),  // by the stub's id
   pub last_stub_id: Int = 0,
-  pub testers: store.Table<Text, Tester> = store.Table(),  // by id
+  pub testers: store.Table<Text, Tester> = store.Table(),          // by id
+  pub scenarios: store.Table<(Text, Text), Text> = store.Table(),  // by tester and name
   // by tester and number
   pub journal: store.Table<(Text, Int), Entry, store.OnDisk> = store.Table(),
 }
@@ -33,6 +39,10 @@ pub State is store.Tables
 
 pub fn State.tester(self, id: Str) -> Tester {
   @testers.get(id) else fail error.new(404, "no tester has that key", code: "unknown_tester")
+}
+
+pub fn State.scenario(self, tester: Str, name: Str) -> Text {
+  @scenarios.get((tester, name)) else first_state
 }
 
 pub fn State.candidates(self) -> List<Candidate> {
@@ -48,7 +58,7 @@ pub const database = saved_state.Database<State>.new()
 pub State is saved_state.Stored {
   fn rules(before: State, after: State, edit tx: Tx) {
     // A new table won't compile until it's listed here.
-    State { stubs, contents, last_stub_id, testers, journal } = after
+    State { stubs, contents, last_stub_id, testers, scenarios, journal } = after
 
     by_author = tx.user_id != ""
     same_testers = testers.all_changes(before.testers, (_, was, now) => was?.name == now?.name)
@@ -84,5 +94,14 @@ pub State is saved_state.Stored {
 
     kept_count = tx.keeps_rule("each call that's counted is in the journal", no_gaps)
     proved require kept_count
+
+    // A row that's removed is a scenario that's reset.
+    own_moves = scenarios.all_changes(before.scenarios, ((tester, _), _, now) => {
+      now is none
+        or (testers.get(tester)?.calls else 0) > (before.testers.get(tester)?.calls else 0)
+    })
+
+    kept_apart = tx.keeps_rule("a scenario is only moved by its own tester's call", own_moves)
+    proved require kept_apart
   }
 }

@@ -48,7 +48,10 @@ fn rows_for(definition: Definition) -> (Stub, Content) {
     fail replies.invalid("reply.json", "is nested too deeply")
   }
 
-  (Stub { matcher: Frozen.of(checked.matcher) }, Content { definition: text, reply: checked.reply })
+  (
+    Stub { matcher: Frozen.of(checked.matcher), move: checked.move },
+    Content { definition: text, reply: checked.reply },
+  )
 }
 
 fn add(author: SignedIn<Text>, request: Request, definition: Definition) -> Response {
