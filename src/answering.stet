@@ -27,7 +27,7 @@ pub fn take_call(edit state: State, tester: Str, call: Call, now: Moment) -> Out
 
 // Looks up each subject that some stub asks about.
 fn facts_of(state: State, tester: Str, call: Call, stubs: [Candidate]) -> Facts {
-  var facts = Facts { segments: call.segments(), values: Map() }
+  var facts = Facts { segments: call.segments, values: Map() }
   for stub in stubs {
     for subject, _ in stub.matcher.conditions {
       if facts.values.has(subject) { continue }

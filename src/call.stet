@@ -7,7 +7,9 @@ import ./paths
 pub data Call {
   method: Text,
   path: Text,  // as it was sent, below the tester's base URL
+  segments: List<Text>,
   query: Text,
+  params: Map<Text, Text>,   // the query, decoded
   headers: Map<Text, Text>,  // by name in lower case
   body: Text,
   fields: json.Tree?,  // the body, if it's JSON or a form
@@ -23,7 +25,16 @@ pub fn Call.new(method: Str, target: Str, header_lines: [(Text, Text)], body: [u
 
   (path, query) = target.cut('?')
   fields = fields_of(body, headers.get("content-type") else "")
-  Call { method, path, query: query else "", headers, body: body.utf8_lossy(), fields }
+  Call {
+    method,
+    path,
+    segments: paths.segments_of(path),
+    query: query else "",
+    params: params_of(query else ""),
+    headers,
+    body: body.utf8_lossy(),
+    fields,
+  }
 }
 
 // JSON is recognized whatever its content type, since curl and fetch both mislabel it by default.
@@ -35,19 +46,21 @@ fn fields_of(body: [u8], content_type: Str) -> json.Tree? {
   }
 }
 
-// If a name is repeated, its first value counts.
 fn form_fields(form: Str) -> json.Tree {
   var fields = json.from_members([])
-  for pair in form.split('&') {
-    for param in url.parse_query(pair) {
-      if fields.get(param.name) is none { _ = fields.put(param.name, :text(param.value)) }
-    }
-  }
-
+  for name, value in params_of(form) { _ = fields.put(name, :text(value)) }
   fields
 }
 
-pub fn Call.segments(self) -> List<Text> { paths.segments_of(@path) }
+// Decodes a query or a form. If a name is repeated, its first value counts.
+fn params_of(encoded: Str) -> Map<Text, Text> {
+  var params = Map<Text, Text>()
+  for pair in encoded.split('&') {  // One pair at a time, so that a large form takes little memory.
+    for param in url.parse_query(pair) { _ = params.get_or_insert(param.name, param.value) }
+  }
+
+  params
+}
 
 // Returns the body's field at a path such as "items.0.name". A dot inside a name is written `\.`.
 pub fn Call.field(self, path: Str) -> read json.Tree? { descend(try @fields, steps_of(path)) }

@@ -46,7 +46,7 @@ pub fn parse(text: Str) -> Pattern {
 }
 
 // Returns which segment of a path the parameter `name` stands for.
-pub fn Pattern.position_of(self, name: Str) -> Int? {
+pub fn Pattern.position_of(self, name: Str) -> Size? {
   @parts.find_where(part => part is :param(own) and own == name)
 }
 
