@@ -49,7 +49,8 @@ pub fn Definition.check(self) -> Checked {
     if step.to is some(to) { move = Move { scenario: step.name, to } }
   }
 
-  Checked { matcher: Matcher { path, conditions }, move, reply: @reply.check() }
+  reply = @reply.check(path)
+  Checked { matcher: Matcher { path, conditions }, move, reply }
 }
 
 fn describe(problem: BadPattern) -> error.Sentence {

@@ -1,4 +1,8 @@
+import ./replies { Filled }
+
 fn checked(text: Str) -> Checked { json.decode_strict<Definition>(text).check() }
+
+fn Checked.filled(self) -> Filled { @reply.fill(call.Call("GET", "/", [], "")) }
 
 // Returns the field that's blamed when these members are added to a stub that's fine without them.
 fn refused_field(members: Str) -> Text? {
@@ -18,11 +22,11 @@ test "a definition's conditions are put in the form that a call's values have" {
 }
 
 test "a reply has the content type of its body, unless it names one" {
-  expect checked(`{"path":"/"}`).reply == Reply { status: 200, headers: [], body: "" }
-  expect checked(`{"path":"/","reply":{"json":null}}`).reply
-    == Reply { status: 200, headers: [("content-type", "application/json")], body: "null" }
-  expect checked(`{"path":"/","reply":{"text":"a","headers":{"Content-Type":"text/csv"}}}`).reply
-    == Reply { status: 200, headers: [("content-type", "text/csv")], body: "a" }
+  expect checked(`{"path":"/"}`).filled() == Filled { status: 200, headers: [], body: "" }
+  expect checked(`{"path":"/","reply":{"json":null}}`).filled()
+    == Filled { status: 200, headers: [("content-type", "application/json")], body: "null" }
+  expect checked(`{"path":"/","reply":{"text":"a","headers":{"Content-Type":"text/csv"}}}`).filled()
+    == Filled { status: 200, headers: [("content-type", "text/csv")], body: "a" }
 }
 
 test "a condition that no call could meet is refused" {
@@ -43,6 +47,9 @@ test "a reply that couldn't be sent is refused" {
   expect refused_field(`"reply":{"headers":{"a":"b\r\nc: d"}}`) == "reply.headers.a"
   expect refused_field(`"reply":{"headers":{"Content-Length":"9"}}`)
     == "reply.headers.Content-Length"
+  expect refused_field(`"reply":{"json":["{{path.id}}"]}`) == "reply.json"
+  expect refused_field(`"reply":{"text":"{{"}`) == "reply.text"
+  expect refused_field(`"reply":{"headers":{"a":"{{b}}"}}`) == "reply.headers.a"
   expect refused_field(`"reply":{"status":204}`) is none
 }
 

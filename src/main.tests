@@ -241,3 +241,19 @@ test "whatever fails, a scenario has moved just if the journal says so" {
     expect (ann.scenarios() == `{"shop":"sold"}`) == (ann.journal_lines() == ["1 POST /buy 2"])
   })
 }
+
+test "a reply echoes the call, unless that makes it too large" {
+  with_server(() => {
+    ann = new_tester("ann")
+    reply =
+      `{"status":201,"headers":{"location":"/{{path.kind}}/{{body.id}}"},"json":{"got":"{{body}}"}}`
+    _ = define(`{"path":"/:kind","reply":` + reply + "}")
+    created = ann.call("POST", "/users", `{"id":"a\nb"}`)
+    expect created.status() == 201 and created.header("location") == "/users/a%0Ab"
+    expect created.body == `{"got":{"id":"a\nb"}}`
+
+    long = ann.call("POST", "/users", `{"id":"` + "a".repeat(9000) + `"}`)
+    expect long.status() == 500 and long.text_at("error") == "reply_too_large"
+    expect ann.journal_lines() == ["1 POST /users 1", "2 POST /users 1"]
+  })
+}

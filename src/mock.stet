@@ -5,7 +5,7 @@ import server/rules
 import server/verbs { Verbs }
 import ./answering
 import ./call { Call }
-import ./replies { Reply }
+import ./replies { Filled }
 import ./state { database }
 import ./testers
 
@@ -37,7 +37,13 @@ fn serve(_: SignedIn<Text>, request: Request, key: Str, body: http.Body) -> Resp
     (outcome, outcome.stub.map(id => state.reply_of(id)))
   })
 
-  send(outcome, reply else no_match)
+  filled = if reply is some(chosen) {
+    chosen.fill(call) catch _ { too_large }
+  } else {
+    no_match
+  }
+
+  send(outcome, filled)
 }
 
 // Takes /mock/KEY off a request's target. The base URL by itself stands for the path /.
@@ -47,7 +53,13 @@ fn below_base(target: Str) -> Text {
   if query is some(text) { "/{rest}?{text}" } else { "/{rest}" }
 }
 
-const no_match = Reply {
+const too_large = Filled {
+  status: 500,
+  headers: [("content-type", "application/json")],
+  body: `{"error":"reply_too_large","message":"the stub's echoes of this call are too large to send"}`,
+}
+
+const no_match = Filled {
   status: 404,
   headers: [("content-type", "application/json")],
   body: `{"error":"no_match"}`,
@@ -60,7 +72,7 @@ const default_headers: List<(Text, Text)> = [
   ("content-security-policy", "sandbox"),
 ]
 
-fn send(outcome: answering.Outcome, reply: Reply) -> Response {
+fn send(outcome: answering.Outcome, reply: Filled) -> Response {
   var headers = default_headers.filter(((name, _)) => not reply.headers.any(own => own.0 == name))
   headers.extend(reply.headers)
   headers.push(("x-mock-call", "{outcome.number}"))

@@ -1,6 +1,9 @@
 // A stub's reply: how an author describes it, and what's sent.
 import error
 import json { Json }
+import ./call { Call }
+import ./paths { Pattern }
+import ./templates { BadTemplate, Piece }
 
 pub type Status = Int where 200 <= it <= 599
 
@@ -11,10 +14,20 @@ pub data Described is Json {
   text: Text?,
 }
 
-pub data Reply { status: Status, headers: List<(Text, Text)>, body: Text }
+// A reply as it's stored, with placeholders, and as it's sent.
+pub data Reply { status: Status, headers: List<(Text, List<Piece>)>, body: List<Piece> }
+pub data Filled { status: Status, headers: List<(Text, Text)>, body: Text }
 
 const max_headers = 64
 const max_header_bytes = 8192
+const max_body_bytes = 16 << 20  // once it's filled in
+
+// Fails if the call's echoes would make the reply too large.
+pub fn Reply.fill(self, call: Call) -> Filled {
+  headers =
+    @headers.map(((name, value)) => (copy name, templates.fill(value, call, max_header_bytes)))
+  Filled { status: @status, headers, body: templates.fill(@body, call, max_body_bytes) }
+}
 
 const token_bytes =
   ascii_set_where(c => c.is_letter() or c.is_digit() or "!#$%&'*+-.^_`|~".bytes.has(c))
@@ -37,7 +50,7 @@ pub fn invalid(field: Str, take why: error.Sentence) -> error.Error {
   error.with_field(error.bad_request(why, code: "bad_stub"), field)
 }
 
-pub fn Described.check(self) -> Reply {
+pub fn Described.check(self, pattern: Pattern) -> Reply {
   if @json is not none and @text is not none {
     fail invalid("reply", "can have json or text, but not both")
   }
@@ -46,12 +59,30 @@ pub fn Described.check(self) -> Reply {
     fail invalid("reply", "can't have a body with status {@status}")
   }
 
-  var headers = @checked_headers()
+  var headers = @checked_headers(pattern)
   if @content_type() is some(usual) and not headers.any(((name, _)) => name == "content-type") {
-    headers.push(("content-type", usual))
+    headers.push(("content-type", [:literal(usual)]))
   }
 
-  Reply { status: @status, headers, body: @json?.json() else @text else "" }
+  Reply { status: @status, headers, body: @checked_body(pattern) }
+}
+
+fn Described.checked_body(self, pattern: Pattern) -> List<Piece> {
+  if @json is some(tree) {
+    return templates.parse_json(tree, pattern) catch e { fail invalid("reply.json", describe(e)) }
+  }
+
+  templates.parse(@text else "", :in_text, pattern) catch e {
+    fail invalid("reply.text", describe(e))
+  }
+}
+
+fn describe(problem: BadTemplate) -> error.Sentence {
+  match problem {
+    :unclosed => "has a placeholder that isn't closed"
+    :unknown_source => "has a placeholder that isn't method, path, path.NAME, query.NAME, header.NAME, body or body.FIELD"
+    :unknown_param => "has a placeholder for a parameter that the path doesn't have"
+  }
 }
 
 fn Described.content_type(self) -> Literal? {
@@ -59,12 +90,12 @@ fn Described.content_type(self) -> Literal? {
   if @text is not none { "text/plain; charset=utf-8" } else { none }
 }
 
-fn Described.checked_headers(self) -> List<(Text, Text)> {
+fn Described.checked_headers(self, pattern: Pattern) -> List<(Text, List<Piece>)> {
   if @headers.size > max_headers {
     fail invalid("reply.headers", "can have at most {max_headers}")
   }
 
-  var headers = List<(Text, Text)>()
+  var headers = List<(Text, List<Piece>)>()
   for name, value in @headers {
     field = "reply.headers.{name}"
     if not is_header_name(name) { fail invalid(field, "isn't a header's name") }
@@ -74,7 +105,11 @@ fn Described.checked_headers(self) -> List<(Text, Text)> {
       fail invalid(field, "can have at most {max_header_bytes} bytes")
     }
 
-    headers.push((name.lower_ascii(), value))
+    pieces = templates.parse(value, :in_header, pattern) catch e {
+      fail invalid(field, describe(e))
+    }
+
+    headers.push((name.lower_ascii(), pieces))
   }
 
   headers
