@@ -3,8 +3,12 @@ import ./call { Call }
 import ./matching { Candidate, Facts }
 import ./state { Entry, State }
 
-// `stub` is the id of the stub that answers, and `number` is the call's place in the journal.
-pub data Outcome { number: Int, stub: Int? }
+pub data Outcome {
+  number: Int,             // the call's place in the journal
+  stub: Int?,              // the id of the stub that answers
+  stubs: List<Candidate>,  // what the choice was made from, so that it can be explained
+  facts: Facts,
+}
 
 // Chooses the stub, moves its scenario and writes the journal. That's all one change, so calls that
 // overlap take turns, and the journal has them in the order in which they took effect.
@@ -22,7 +26,7 @@ pub fn take_call(edit state: State, tester: Str, call: Call, now: Moment) -> Out
   state.testers.put(tester, row)
   entry = Entry { at: now, method: call.method, path: call.path, query: call.query, stub }
   state.journal.insert((tester, number), entry)
-  Outcome { number, stub }
+  Outcome { number, stub, stubs, facts }
 }
 
 // Looks up each subject that some stub asks about.

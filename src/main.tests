@@ -257,3 +257,34 @@ test "a reply echoes the call, unless that makes it too large" {
     expect ann.journal_lines() == ["1 POST /users 1", "2 POST /users 1"]
   })
 }
+
+test "an unmatched call is told the closest stubs, and the conditions that each failed" {
+  with_server(() => {
+    ann = new_tester("ann")
+    expect ann.get("/a").body
+      == `{"error":"no_match","message":"no stub matches GET /a","closest":[]}`
+
+    _ = define(`{"method":"POST","path":"/health"}`)
+    _ = define("""
+      \{"method":"PUT", "path":"/orders/:id", "headers":\{"x-key":"a","x-ok":"1"},
+      "body":\{"count":2,"ok":true}, "scenario":\{"name":"shop","from":"open"}}
+      """)
+    _ = define(`{"method":"GET","path":"/orders/:id"}`)
+
+    reply = ann.with_header("x-ok", "1").call("POST", "/orders/7", `{"count":"2","ok":true}`)
+    expect reply.status() == 404
+    expect [0, 1, 2].map(i => reply.int_at("closest.{i}.stub")) == [3, 2, 1]
+    expect reply.text_at("closest.1.path") == "/orders/:id"
+    expect reply.json_at("closest.1.failed")
+      == "["
+        + [
+          `{"condition":"method","wanted":"PUT","got":"POST"}`,
+          `{"condition":"header","name":"x-key","wanted":"a","got":null}`,
+          `{"condition":"body","name":"count","wanted":"2","got":"\"2\""}`,
+          `{"condition":"scenario","name":"shop","wanted":"open","got":"start"}`,
+        ].join(",")
+        + "]"
+    expect reply.json_at("closest.2.failed")
+      == `[{"condition":"path","wanted":"/health","got":"/orders/7"}]`
+  })
+}

@@ -5,6 +5,7 @@ import server/rules
 import server/verbs { Verbs }
 import ./answering
 import ./call { Call }
+import ./explanations
 import ./replies { Filled }
 import ./state { database }
 import ./testers
@@ -38,9 +39,9 @@ fn serve(_: SignedIn<Text>, request: Request, key: Str, body: http.Body) -> Resp
   })
 
   filled = if reply is some(chosen) {
-    chosen.fill(call) catch _ { too_large }
+    chosen.fill(call) catch _ { json_reply(500, too_large) }
   } else {
-    no_match
+    json_reply(404, explanations.explain(outcome.stubs, call, outcome.facts))
   }
 
   send(outcome, filled)
@@ -53,16 +54,11 @@ fn below_base(target: Str) -> Text {
   if query is some(text) { "/{rest}?{text}" } else { "/{rest}" }
 }
 
-const too_large = Filled {
-  status: 500,
-  headers: [("content-type", "application/json")],
-  body: `{"error":"reply_too_large","message":"the stub's echoes of this call are too large to send"}`,
-}
+const too_large =
+  `{"error":"reply_too_large","message":"the stub's echoes of this call are too large"}`
 
-const no_match = Filled {
-  status: 404,
-  headers: [("content-type", "application/json")],
-  body: `{"error":"no_match"}`,
+fn json_reply(status: replies.Status, take body: Text) -> Filled {
+  Filled { status, headers: [("content-type", "application/json")], body }
 }
 
 // A cached reply would keep a later call from the journal. The sandbox stops a page that a stub

@@ -5,7 +5,7 @@ pub const max_parts = 32
 pub type Part = literal(Text) | param(Text)
 
 // `is_open` says that the pattern ends in `*`, which stands for any number of segments, even none.
-pub data Pattern { parts: List<Part>, is_open: Bool }
+pub data Pattern { text: Text, parts: List<Part>, is_open: Bool }
 
 pub type BadPattern = no_slash | has_query | inner_star | bad_name | repeated_name | too_long
 
@@ -25,7 +25,7 @@ pub fn parse(text: Str) -> Pattern {
   rest = text.strip_prefix("/") else fail BadPattern.no_slash
   if rest.has('?') or rest.has('#') { fail BadPattern.has_query }
 
-  var pattern = Pattern { parts: [], is_open: false }
+  var pattern = Pattern { text, parts: [], is_open: false }
   for segment in rest.split('/') {
     if pattern.is_open { fail BadPattern.inner_star }
     if segment == "*" {

@@ -1,0 +1,132 @@
+// Why no stub matched a call: the closest stubs, and the conditions that each failed.
+import json { Json }
+import ./call { Call }
+import ./matching { Candidate, Facts, Matcher, Subject }
+import ./paths { Part, Pattern }
+
+const max_closest = 5
+
+data Explanation is Json { error: Text, message: Text, closest: List<Miss> }
+data Miss is Json { stub: Int, path: Text, failed: List<Failure> }
+
+// `got` is null if the call had no such header or field.
+data Failure { condition: Text, name: Text??, wanted: Text, got: Text? }
+Failure is Json { writes_null = true }
+
+// Returns the body of the reply to a call that none of `stubs` matches.
+pub fn explain(stubs: [Candidate], call: Call, facts: Facts) -> Text {
+  json.encode(Explanation {
+    error: "no_match",
+    message: "no stub matches {call.method} {call.path}",
+    closest: closest(stubs, facts).map(stub => miss(stub, call, facts)),
+  })
+}
+
+// The nearest path comes first, then the fewest failed conditions, and then the oldest.
+fn closest(stubs: [Candidate], facts: Facts) -> List<Candidate> {
+  var scored = stubs.map(stub => {
+    distance = distance_between(stub.matcher.path, facts.segments)
+    ((distance, failed_subjects(stub.matcher, facts).size, stub.id), copy stub)
+  })
+
+  scored.sort_by(each => each.0)
+  scored.first_items(max_closest).map(each => copy each.1)
+}
+
+fn failed_subjects(matcher: Matcher, facts: Facts) -> List<Subject> {
+  claim every subject: Subject {
+    result.has(subject)
+      == (matcher.conditions.get(subject) is some(wanted) and facts.values.get(subject) != wanted)
+  }
+
+  matcher.conditions.keys()
+    .filter(subject => facts.values.get(subject) != matcher.conditions.get(subject))
+}
+
+fn miss(stub: Candidate, call: Call, facts: Facts) -> Miss {
+  // A stub is never listed without a reason.
+  claim result.failed.is_empty() == stub.matcher.is_for(facts)
+
+  pattern = stub.matcher.path
+  var failed = List<Failure>()
+  if not pattern.fits(facts.segments) {
+    failed.push(Failure { condition: "path", name: none, wanted: pattern.text, got: call.path })
+  }
+
+  for subject in failed_subjects(stub.matcher, facts) {
+    failed.push(failure(subject, stub.matcher.conditions[subject], facts.values.get(subject)))
+  }
+
+  Miss { stub: stub.id, path: pattern.text, failed }
+}
+
+fn failure(subject: Subject, wanted: Str, got: Str?) -> Failure {
+  (condition, name): (Text, Text??) = match subject {
+    :method => ("method", none)
+    :header(header) => ("header", some(some(header)))
+    :field(path) => ("body", some(some(path)))
+    :scenario(scenario) => ("scenario", some(some(scenario)))
+  }
+
+  Failure { condition, name, wanted, got: got.map(shortened) }
+}
+
+const max_shown_bytes = 4096
+
+fn shortened(value: Str) -> Text {
+  if value.size <= max_shown_bytes { value } else { "{value.first_bytes(max_shown_bytes)}…" }
+}
+
+// What it costs to turn a path into one that fits. A typo is nearer than a forgotten prefix, such
+// as /api, and that's nearer than another word altogether.
+const typo_cost = 1
+const gap_cost = 2
+const other_word_cost = 3
+
+// The edit distance in segments, which is 0 just if the path fits.
+fn distance_between(pattern: Pattern, segments: [Text]) -> Int {
+  // No pattern has parts for a longer path's last segments, so they can only be gaps or its `*`.
+  compared = segments.first_items(2 * paths.max_parts)
+
+  // costs[n] is the distance from the parts so far to the first n segments.
+  var costs = List.filled_by(compared.size + 1, n => n * gap_cost)
+  for part in pattern.parts {
+    var diagonal = costs[0]
+    costs[0] += gap_cost
+    for at, segment in compared {
+      swapped = diagonal + swap_cost(part, segment)
+      diagonal = costs[at + 1]
+      costs[at + 1] = min(swapped, min(costs[at], diagonal) + gap_cost)
+    }
+  }
+
+  if pattern.is_open {
+    return costs.min() else panic("there's a cost for no segments")
+  }
+
+  costs[compared.size] + (segments.size - compared.size) * gap_cost
+}
+
+fn swap_cost(part: Part, segment: Str) -> Int {
+  if part.fits(segment) { return 0 }
+  match part {
+    :literal(text) if not is_typo(text, segment) => other_word_cost
+    else => typo_cost
+  }
+}
+
+// Two words are alike if, whatever their case, they differ in one run of up to two bytes, and have
+// something else in common.
+fn is_typo(a: Str, b: Str) -> Bool {
+  (shorter, longer) = (min(a.size, b.size), max(a.size, b.size))
+  if longer - shorter > 2 { return false }
+
+  var start = 0, end = 0
+  while start < shorter and a[start].lower_ascii() == b[start].lower_ascii() { start += 1 }
+  while start + end < shorter
+      and a[a.size - 1 - end].lower_ascii() == b[b.size - 1 - end].lower_ascii() {
+    end += 1
+  }
+
+  start + end > 0 and longer - start - end <= 2
+}
