@@ -288,3 +288,26 @@ test "an unmatched call is told the closest stubs, and the conditions that each 
       == `[{"condition":"path","wanted":"/health","got":"/orders/7"}]`
   })
 }
+
+test "an author is warned for as long as a stub is hidden" {
+  with_server(() => {
+    _ = define(`{"path":"/other"}`)
+    _ = define(`{"method":"GET","path":"/users/:id","headers":{"X-A":"1"},"body":{"n":1}}`)
+    narrower = author()
+      .post("/stubs", `{"method":"GET","path":"/users/me","headers":{"x-a":"1"},"body":{"n":1}}`)
+    expect narrower.int_at("warnings.size") == 0
+
+    same = `{"method":"get","path":"/users/:name","headers":{"x-a":"1"},"body":{"n":1.0}}`
+    hidden = author().post("/stubs", same)
+    expect hidden.status() == 201 and hidden.int_at("warnings.size") == 1
+    expect hidden.int_at("warnings.0.stub") == 4 and hidden.int_at("warnings.0.hidden_by") == 2
+
+    // An older stub that's replaced can come to hide newer ones.
+    hider = author().put("/stubs/1", same)
+    expect hider.int_at("warnings.0.stub") == 2 and hider.int_at("warnings.1.stub") == 4
+    expect author().get("/stubs").int_at("stubs.1.warnings.0.hidden_by") == 1
+
+    for id in [1, 2] { _ = author().delete("/stubs/{id}") }
+    expect author().get("/stubs/4").int_at("warnings.size") == 0
+  })
+}

@@ -77,3 +77,24 @@ pub spec fn Pattern.describes(self, segments: [Text]) -> Bool {
       }
     }
 }
+
+// Returns whether every path that fits `other` fits this pattern too.
+pub fn Pattern.covers(self, other: Pattern) -> Bool {
+  sizes_fit = if @is_open {
+    other.parts.size >= @parts.size
+  } else {
+    other.parts.size == @parts.size and not other.is_open
+  }
+
+  if not sizes_fit { return false }
+  for at, part in @parts {
+    is_covered = match other.parts[at] {
+      :literal(text) => part.fits(text)
+      :param(_) => part is :param(_)
+    }
+
+    if not is_covered { return false }
+  }
+
+  true
+}

@@ -4,6 +4,8 @@ import json { Json, RawJson }
 import server/http { Created, Reply, Request, Response, SignedIn }
 import server/verbs { Verbs }
 import ./definitions { Definition }
+import ./hiding { Warning }
+import ./matching { Candidate }
 import ./replies
 import ./state { database, Content, Stub }
 
@@ -17,11 +19,12 @@ pub fn add_routes(edit router: http.Router<Text>) {
   router.write("DELETE /stubs/:id", remove)
 }
 
-data StubView is Json { id: Int, definition: RawJson }
+data StubView is Json { id: Int, definition: RawJson, warnings: List<Warning> }
 
-fn view_of(id: Int, content: Content) -> StubView {
+fn view_of(stubs: [Candidate], id: Int, content: Content) -> StubView {
   definition = RawJson.read_json(content.definition) else panic("a stored definition is JSON")
-  StubView { id, definition }
+  stub = stubs.first_where(each => each.id == id) else panic("every content has its stub")
+  StubView { id, definition, warnings: hiding.warnings_about(stub, stubs) }
 }
 
 type PageSize = Int where 1 <= it <= 200
@@ -32,14 +35,18 @@ StubsView is Json { writes_null = true }
 
 fn list(_: SignedIn<Text>, request: Request, wanted: Wanted) -> StubsView {
   database.read(request, state => {
+    stubs = state.candidates()
     page = state.contents.all()
-      .page(wanted.from, wanted.limit, (id, content) => some(view_of(id, content)))
+      .page(wanted.from, wanted.limit, (id, content) => some(view_of(stubs, id, content)))
     StubsView { stubs: page.items, next: page.next }
   })
 }
 
 fn show(_: SignedIn<Text>, request: Request, id: Int) -> StubView {
-  database.read(request, state => view_of(id, error.found(state.contents.get(id))))
+  database.read(
+    request,
+    state => view_of(state.candidates(), id, error.found(state.contents.get(id))),
+  )
 }
 
 fn rows_for(definition: Definition) -> (Stub, Content) {
@@ -65,7 +72,7 @@ fn add(author: SignedIn<Text>, request: Request, definition: Definition) -> Resp
     id = state.last_stub_id
     state.stubs.insert(id, stub)
     state.contents.insert(id, content)
-    Created(view_of(id, content)).respond()
+    Created(view_of(state.candidates(), id, content)).respond()
   })
 }
 
@@ -76,7 +83,7 @@ fn change(author: SignedIn<Text>, request: Request, id: Int, definition: Definit
     if not state.stubs.has(id) { fail error.not_found() }
     state.stubs.put(id, stub)
     state.contents.put(id, content)
-    http.json_of(200, view_of(id, content))
+    http.json_of(200, view_of(state.candidates(), id, content))
   })
 }
 
