@@ -18,7 +18,7 @@ import ./testers
 
 fn add_routes(edit router: http.Router<Text>, any_site: origins.CrossSiteWrites) {
   mock.add_routes(edit router, any_site)
-  progress.add_routes(edit router)
+  router.any_origin(group => progress.add_routes(edit group))
   stubs.add_routes(edit router)
   testers.add_routes(edit router)
   router.health("/healthz", () => true)
@@ -63,7 +63,7 @@ fn main() {
         port,
         http_config,
         request => sign_in(request, token),
-        http.coded_errors,
+        mock.errors,
         router => add_routes(edit router, any_site),
         store: database.upkeep(),
       )

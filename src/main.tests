@@ -311,3 +311,46 @@ test "an author is warned for as long as a stub is hidden" {
     expect author().get("/stubs/4").int_at("warnings.size") == 0
   })
 }
+
+const front_end = "http://localhost:3000"
+
+test "a page on another origin can call its mocks, and its preflights aren't calls" {
+  with_server(() => {
+    ann = new_tester("ann").with_header("origin", front_end)
+    _ = define(
+      `{"path":"/a","scenario":{"name":"s","to":"moved"},"reply":{"headers":{"X-Total":"3"}}}`
+    )
+
+    asking = ann
+      .with_header("access-control-request-method", "PUT")
+      .with_header("access-control-request-headers", "authorization,x-a")
+    approval = asking.call("OPTIONS", "/a")
+    expect approval.status() == 204 and approval.header("access-control-allow-origin") == front_end
+    expect approval.header("access-control-allow-methods") == "PUT"
+    expect approval.header("access-control-allow-headers") == "authorization,x-a"
+    expect ann.journal_lines().is_empty() and ann.scenarios() == `{"s":"start"}`
+
+    reply = ann.call("PUT", "/a")
+    expect reply.header("access-control-allow-origin") == front_end
+    expect reply.header("access-control-expose-headers") == "x-total, x-mock-call, x-mock-stub"
+    expect ann.get("/b").header("access-control-allow-origin") == front_end
+    expect ann.call("OPTIONS", "/a").status() == 200
+    expect ann.journal_lines() == ["1 PUT /a 1", "2 GET /b null", "3 OPTIONS /a 1"]
+    expect ann.reset().status() == 204
+      and ann.journal().header("access-control-allow-origin") == "*"
+  })
+}
+
+test "a page can read why its call was refused, but can't use the authors' routes" {
+  with_server(() => {
+    ann = new_tester("ann").with_header("origin", front_end)
+    for (reply, status) in [
+      (ann.client.get("/mock/wrong/a"), 404),
+      (ann.call("POST", "/a", "a".repeat(2_000_001)), 413),
+    ] {
+      expect reply.status() == status and reply.header("access-control-allow-origin") == front_end
+    }
+
+    expect not author().with_header("origin", front_end).get("/stubs").contains("access-control")
+  })
+}
