@@ -1,6 +1,6 @@
 // These tests run the real server on a simulated network, disk and clock.
 import tasks
-import server/scenarios { anonymous, kill, set_disk_fault, start }
+import server/scenarios { anonymous, kill, set_disk_fault, start, wait }
 import ./helpers { author, define, new_tester }
 
 with scenarios
@@ -352,5 +352,28 @@ test "a page can read why its call was refused, but can't use the authors' route
     }
 
     expect not author().with_header("origin", front_end).get("/stubs").contains("access-control")
+  })
+}
+
+test "a removed tester's key stops working, and other testers keep their data" {
+  with_server(() => {
+    (ann, bo) = (new_tester("ann"), new_tester("bo"))
+    define_ticket_shop()
+    for tester in [ann, bo] { _ = tester.call("POST", "/buy") }
+    expect author().get("/testers").int_at("testers.size") == 2
+    expect not author().get("/testers").contains(ann.key)
+    expect anonymous().get("/testers").status() == 401
+    expect anonymous().delete("/testers/{ann.id}").status() == 401
+
+    expect author().delete("/testers/{ann.id}").status() == 204
+    for reply in [ann.get("/ticket"), ann.journal(), ann.reset()] {
+      expect reply.text_at("error") == "unknown_tester"
+    }
+
+    expect author().delete("/testers/{ann.id}").status() == 404
+
+    wait(1m)
+    expect author().get("/testers").json_at("testers") == "[\{\"id\":\"{bo.id}\",\"name\":\"bo\"}]"
+    expect bo.journal_lines() == ["1 POST /buy 2"] and bo.scenarios() == `{"shop":"sold"}`
   })
 }

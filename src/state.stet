@@ -33,9 +33,17 @@ pub type State {
   pub scenarios: store.Table<(Text, Text), Text> = store.Table(),  // by tester and name
   // by tester and number
   pub journal: store.Table<(Text, Int), Entry, store.OnDisk> = store.Table(),
+  // The removed testers who still have rows, and when to erase more of those.
+  pub to_erase: store.Table<Text, Moment, store.InMemory, ErasingIndexes> = store.Table(),
 }
 
 pub State is store.Tables
+
+pub data ErasingIndexes { due: store.Due }
+
+pub ErasingIndexes is store.Indexes<Text, Moment> {
+  fn add_keys(edit self, _tester: Text, due: Moment) { @due.add(due) }
+}
 
 pub fn State.tester(self, id: Str) -> Tester {
   @testers.get(id) else fail error.new(404, "no tester has that key", code: "unknown_tester")
@@ -58,7 +66,7 @@ pub const database = saved_state.Database<State>.new()
 pub State is saved_state.Stored {
   fn rules(before: State, after: State, edit tx: Tx) {
     // A new table won't compile until it's listed here.
-    State { stubs, contents, last_stub_id, testers, scenarios, journal } = after
+    State { stubs, contents, last_stub_id, testers, scenarios, journal, to_erase: _ } = after
 
     by_author = tx.user_id != ""
     same_testers = testers.all_changes(before.testers, (_, was, now) => was?.name == now?.name)
@@ -77,19 +85,23 @@ pub State is saved_state.Stored {
     kept_ids = tx.keeps_rule("a new stub's id is higher than any before it", newest_last)
     proved require kept_ids
 
-    only_grows = journal.all_changes(before.journal, ((tester, number), was, _) => {
+    only_grows = journal.all_changes(before.journal, ((tester, number), was, now) => {
+      if now is none { return not testers.has(tester) }
       was is none
         and (before.testers.get(tester)?.calls else 0)
           < number
           <= (testers.get(tester)?.calls else 0)
     })
 
-    kept_order = tx.keeps_rule("a journal only grows, at its end", only_grows)
+    kept_order =
+      tx.keeps_rule("a journal only grows, at its end, until its tester is removed", only_grows)
     proved require kept_order
 
     no_gaps = testers.all_changes(before.testers, (tester, was, now) => {
       (calls_before, calls) = (was?.calls else 0, now?.calls else 0)
-      calls == calls_before or (calls == calls_before + 1 and journal.has((tester, calls)))
+      now is none
+        or calls == calls_before
+        or (calls == calls_before + 1 and journal.has((tester, calls)))
     })
 
     kept_count = tx.keeps_rule("each call that's counted is in the journal", no_gaps)
