@@ -2,6 +2,7 @@
 import tasks
 import server/scenarios { anonymous, kill, set_disk_fault, start, wait }
 import ./helpers { author, define, new_tester }
+import ./model
 
 with scenarios
 
@@ -376,4 +377,9 @@ test "a removed tester's key stops working, and other testers keep their data" {
     expect author().get("/testers").json_at("testers") == "[\{\"id\":\"{bo.id}\",\"name\":\"bo\"}]"
     expect bo.journal_lines() == ["1 POST /buy 2"] and bo.scenarios() == `{"shop":"sold"}`
   })
+}
+
+test "the server agrees with a plain model" (rules: [model.Rule; 6], rounds: List<model.Round>) {
+  set_time_limit(5m)
+  with_server(() => model.compare(rules, rounds))
 }

@@ -1,0 +1,144 @@
+// A slow, plain version of the whole server, written from README.md. It shares no code with the
+// real one. Each thing has only a few values, so that stubs often overlap.
+import json
+import ./helpers { TestTester, author }
+
+table Route | pattern: Str | specificity: Int | fitting: Str {
+  anything  | "/*"         | 0                | "/a /a/a /a/b /b/b"
+  below_a   | "/a/*"       | 1                | "/a /a/a /a/b"
+  a_then    | "/a/:x"      | 2                | "/a/a /a/b"
+  then_b    | "/:x/b"      | 2                | "/a/b /b/b"
+  exactly   | "/a/b"       | 3                | "/a/b"
+}
+
+table Target | path: Str {
+  a          | "/a"
+  a_a        | "/a/a"
+  a_b        | "/a/b"
+  b_b        | "/b/b"
+}
+
+type Verb = post | put
+type Color = red | blue
+type Phase = start | paid
+type Who = ann | bo
+
+pub data Rule { route: Route, verb: Verb?, header: Color?, field: Color?, from: Phase?, to: Phase? }
+pub data Ask { who: Who, verb: Verb, target: Target, header: Color?, field: Color? }
+
+pub type Step = define(Rule) | replace(u8, Rule) | remove(u8) | ask(Ask) | reset(Who)
+
+fn Rule.json(self) -> Text {
+  var object = json.object().put("path", @route.pattern)
+  if @verb is some(verb) { object = object.put("method", verb.name) }
+  if @header is some(color) {
+    object = object.object("headers", json.object().put("x-color", color.name))
+  }
+
+  if @field is some(color) {
+    object = object.object("body", json.object().put("hat.color", color.name))
+  }
+
+  if @from is not none or @to is not none {
+    var step = json.object().put("name", "order")
+    if @from is some(phase) { step = step.put("from", phase.name) }
+    if @to is some(phase) { step = step.put("to", phase.name) }
+    object = object.object("scenario", step)
+  }
+
+  object.finish()
+}
+
+fn Rule.failed(self, ask: Ask, phase: Phase) -> List<Text> {
+  var failed = List<Text>()
+  if not @route.fitting.words().has(ask.target.path) { failed.push("path") }
+  if @verb is not none and @verb != ask.verb { failed.push("method") }
+  if @header is not none and @header != ask.header { failed.push("header") }
+  if @field is not none and @field != ask.field { failed.push("body") }
+  if @from is not none and @from != phase { failed.push("scenario") }
+  failed
+}
+
+fn Rule.score(self) -> Int {
+  given = [@verb is not none, @header is not none, @field is not none, @from is not none]
+  10 * @route.specificity + given.count(is_given => is_given)
+}
+
+type Model {
+  rules: Map<Int, Rule> = Map(),  // oldest first
+  last_id: Int = 0,
+  phases: [Phase; 2] = [:start, :start],
+  journals: [List<Text>; 2] = [[], []],
+}
+
+fn Model.ask(edit self, tester: TestTester, ask: Ask) {
+  (who, method) = (Int(ask.who), ask.verb.name.upper_ascii())
+  var best: Int? = none
+  for id, rule in @rules {
+    if not rule.failed(ask, @phases[who]).is_empty() { continue }
+    if rule.score() > (best.map(earlier => @rules[earlier].score()) else -1) { best = id }
+  }
+
+  body = ask.field.map(color => "\{\"hat\":\{\"color\":\"{color.name}\"}}") else ""
+  reply =
+    tester.with_header("x-color", ask.header?.name else "").call(method, ask.target.path, body)
+  @journals[who].push(
+    "{@journals[who].size + 1} {method} {ask.target.path} {best.map(id => "{id}") else "null"}"
+  )
+  if best is some(id) {
+    expect reply.status() == 200 and reply.header("x-mock-stub") == "{id}"
+    if @rules[id].to is some(phase) { @phases[who] = phase }
+    return
+  }
+
+  expect reply.status() == 404 and reply.int_at("closest.size") == min(@rules.size, 5)
+  for at in 0..min(@rules.size, 5) {
+    told = List.filled_by(
+      Size(reply.int_at("closest.{at}.failed.size")),
+      n => reply.text_at("closest.{at}.failed.{n}.condition"),
+    )
+    expect told == @rules[reply.int_at("closest.{at}.stub")].failed(ask, @phases[who])
+  }
+}
+
+fn Model.take_step(edit self, testers: [TestTester], step: Step) {
+  match step {
+    :define(rule) => {
+      @last_id += 1
+      @rules[@last_id] = rule
+      expect helpers.define(rule.json()) == @last_id
+    }
+    :replace(n, rule) => {
+      id = Int(n) % (@last_id + 1)
+      expect author().put("/stubs/{id}", rule.json()).status()
+        == if @rules.has(id) { 200 } else { 404 }
+      if @rules.has(id) { @rules[id] = rule }
+    }
+    :remove(n) => {
+      id = Int(n) % (@last_id + 1)
+      expect author().delete("/stubs/{id}").status() == if @rules.has(id) { 204 } else { 404 }
+      @rules.retain((other, _) => other != id)
+    }
+    :ask(ask) => @ask(testers[Int(ask.who)], ask)
+    :reset(who) => {
+      expect testers[Int(who)].reset().status() == 204
+      @phases[Int(who)] = :start
+    }
+  }
+}
+
+// Each step is followed by a few calls, since those are what show the state.
+pub data Round { step: Step, asks: [Ask; 3] }
+
+// Plays the rounds on the server that's running, and on the model.
+pub fn compare(first_rules: [Rule], rounds: [Round]) {
+  testers = [helpers.new_tester("ann"), helpers.new_tester("bo")]
+  var model = Model {}
+  for rule in first_rules { model.take_step(testers, :define(rule)) }
+  for round in rounds {
+    model.take_step(testers, round.step)
+    for ask in round.asks { model.take_step(testers, :ask(ask)) }
+  }
+
+  for who, tester in testers { expect tester.journal_lines() == model.journals[who] }
+}
