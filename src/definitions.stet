@@ -27,7 +27,9 @@ pub data Checked { matcher: Matcher, move: Move?, reply: Reply }
 
 const methods: List<Text> = ["GET", "HEAD", "POST", "PUT", "PATCH", "DELETE", "OPTIONS"]
 const max_conditions = 32  // on headers, and as many on the body
-const max_condition_bytes = 4096
+
+// for all of those together, since every call is compared with them
+const max_condition_bytes = 8192
 
 pub fn Definition.check(self) -> Checked {
   path = paths.parse(@path) catch e { fail invalid("path", describe(e)) }
@@ -42,6 +44,13 @@ pub fn Definition.check(self) -> Checked {
 
   @add_header_conditions(edit conditions)
   @add_body_conditions(edit conditions)
+  if size_of(conditions) > max_condition_bytes {
+    fail error.bad_request(
+      "headers and body can have at most {max_condition_bytes} bytes together",
+      code: "bad_stub",
+    )
+  }
+
   var move: Move? = none
   if @scenario is some(step) {
     if step.from is none and step.to is none { fail invalid("scenario", "needs from, to or both") }
@@ -71,7 +80,6 @@ fn Definition.add_header_conditions(self, edit conditions: Map<Subject, Text>) {
     if not replies.is_header_name(name) { fail invalid(field, "isn't a header's name") }
     if not replies.is_header_value(value) { fail invalid(field, "isn't a header's value") }
     if conditions.has(subject) { fail invalid(field, "is listed twice") }
-    check_size(field, name.size + value.size)
     conditions[subject] = value
   }
 }
@@ -91,14 +99,15 @@ fn Definition.add_body_conditions(self, edit conditions: Map<Subject, Text>) {
       )
     }
 
-    wanted = call.comparable(value)
-    check_size(field, path.size + wanted.size)
-    conditions[:field(path)] = wanted
+    conditions[:field(path)] = call.comparable(value)
   }
 }
 
-fn check_size(field: Str, bytes: Int) {
-  if bytes > max_condition_bytes {
-    fail invalid(field, "can have at most {max_condition_bytes} bytes")
+fn size_of(conditions: Map<Subject, Text>) -> Int {
+  var bytes = 0
+  for subject, wanted in conditions {
+    if subject is :header(name) | :field(name) { bytes += name.size + wanted.size }
   }
+
+  bytes
 }

@@ -53,12 +53,17 @@ test "a reply that couldn't be sent is refused" {
   expect refused_field(`"reply":{"status":204}`) is none
 }
 
-test "conditions are limited in number and size" {
+test "conditions are limited in number" {
   kind = each("headers", "body")
   for (count, refused) in [(32, false), (33, true)] {
     members = List.filled_by(count, i => "\"h{i}\":\"a\"").join(",")
     expect (refused_field("\"{kind}\":\{{members}}") == kind) == refused
   }
+}
 
-  expect refused_field("\"{kind}\":\{\"a\":\"{"b".repeat(4096)}\"}") == "{kind}.a"
+test "conditions on headers and the body share a limit in bytes" {
+  half = "b".repeat(4094)
+  start = "\{\"path\":\"/\",\"headers\":\{\"a\":\"{half}\"},\"body\":\{\"a\":\"{half}"
+  expect checked(start + `"}}`).matcher.conditions.size == 2
+  expect checked(start + `b"}}`) fails error.Error { status: 400, .. }
 }

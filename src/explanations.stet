@@ -71,7 +71,7 @@ fn failure(subject: Subject, wanted: Str, got: Str?) -> Failure {
   Failure { condition, name, wanted, got: got.map(shortened) }
 }
 
-const max_shown_bytes = 4096
+const max_shown_bytes = 8192
 
 fn shortened(value: Str) -> Text {
   if value.size <= max_shown_bytes { value } else { "{value.first_bytes(max_shown_bytes)}…" }

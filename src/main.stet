@@ -50,6 +50,8 @@ fn main() {
   any_site = origins.allow_cross_site_writes()
   http_config = http.Config {
     logged_params: ["id"],
+    // The largest stub, or the largest call among the most stubs, takes about half a second.
+    cpu: 2s,
     // Front ends send made-up tokens to their mocks, and the real one is too long to guess.
     unlimited_guesses: http.allow_unlimited_guesses(),
   }
