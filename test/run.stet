@@ -1,0 +1,90 @@
+// Runs the built server on real sockets and files, with the largest input that its limits allow.
+// It starts in an empty folder, with the program's path in PROGRAM and its address in URL.
+import exec
+import json
+import settings
+import tasks
+import web
+
+const token = "a-token-for-the-authors"
+const max_stubs = 2000
+
+// Starts the server, and waits until it says that it's ready.
+fn start() -> exec.Child {
+  program = settings.program("PROGRAM") else panic("PROGRAM isn't set")
+  options = exec.Start {
+    output: :pipe,
+    overrides: exec.any_environment(),
+    settings: [exec.EnvVar { name: "AUTHOR_TOKEN", value: token }],
+  }
+
+  :started(server) = exec.start(program, options) else panic("the server didn't start")
+  if Exec.stream(server, :output)?.next() is none { panic("the server didn't start") }
+  server
+}
+
+fn send(api: web.Client, method: Str, path: Url, body: Str, status: Int) -> json.Doc {
+  sent = if body.is_empty() { web.Body.empty } else { web.Body.json(body) }
+  :response(response) =
+    api.send(path, web.Request { method, body: sent }) else panic("no reply came")
+  if response.status != status { panic("{method} got {response.status}, and not {status}") }
+  json.parse(response.body)
+}
+
+// This has the longest path, and as many conditions as there may be, with nearly as many bytes.
+fn heaviest_stub(number: Int) -> Text {
+  var headers = json.object(), fields = json.object()
+  for i in 0..32 {
+    headers = headers.put("h{i}-{"x".repeat(110)}", "v")
+    fields = fields.put("{"a.".repeat(60)}{number}.{i}", 1)
+  }
+
+  json.object()
+    .put("path", "/{"a".repeat(63)}".repeat(32))
+    .object("headers", headers)
+    .object("body", fields)
+    .finish()
+}
+
+fn check(is_true: Bool, what: Literal) {
+  if not is_true { panic("it isn't true that {what}") }
+}
+
+fn main() {
+  url = settings.url("URL") else panic("URL isn't set")
+  api = web.Client { site: web.site(url), auth: web.bearer_from_secret(token, url) }
+  var server = start()
+  key = send(api, "POST", "/testers", `{"name":"ann"}`, 201).at("key").text()
+
+  // The largest reply, and the largest call.
+  numbers = "[{"1,".repeat(999_000)}1]"
+  _ = send(api, "POST", "/stubs", `{"path":"/big","reply":{"json":` + numbers + "}}", 201)
+  _ = send(api, "POST", "/stubs", `{"path":"/echo","reply":{"json":"{{body}}"}}`, 201)
+  check(send(api, "GET", "/mock/{key}/big", "", 200).json() == numbers, "a large reply is sent")
+  check(
+    send(api, "POST", "/mock/{key}/echo", numbers, 200).json() == numbers,
+    "a large call is echoed",
+  )
+
+  // Many calls at once.
+  _ = tasks.map_index(8, caller => {
+    for _ in 0..100 {
+      _ = send(api, "POST", "/mock/{key}/echo?caller={caller}", "1", 200)
+    }
+  })
+
+  // The most stubs.
+  for number in 2..max_stubs { _ = send(api, "POST", "/stubs", heaviest_stub(number), 201) }
+  _ = send(api, "POST", "/stubs", `{"path":"/"}`, 409)
+  _ = send(api, "GET", "/stubs?limit=200", "", 200)
+  miss = send(api, "POST", "/mock/{key}/{"a".repeat(4000)}", numbers, 404)
+  check(miss.at("closest").items().count() == 5, "a miss is explained")
+
+  // The journal is really on the disk.
+  _ = exec.stop(server, :kill, 0s)
+  server = start()
+  journal = send(api, "GET", "/tester/{key}/journal?limit=1000", "", 200)
+  listed = journal.at("calls").list(f: call => call.at("number").int())
+  check(listed == List.filled_by(803, i => i + 1), "each call is in the journal once")
+  check(exec.stop(server, :term, 10s) is :exited(0), "the server stops cleanly")
+}
