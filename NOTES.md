@@ -9,6 +9,11 @@ SPEC.md is a brief, so these are decisions that the owner may want to change.
 - **What is a "call"?** A request below a tester's base URL that the server accepts. One that it
   turns away unread (too large, not HTTP, or while it's overloaded or its disk is full), and a
   browser's CORS preflight, move no scenario and aren't in the journal.
+- **Must a mock take cookies from anywhere?** Every call writes, so the server library refuses a GET
+  that another site's link could have sent: a picture or a link on another origin, and a GET with a
+  cookie or Basic credentials that isn't a same-origin `fetch`. Such a GET gets 403, or 401 if it has
+  a bearer token too, and isn't a call. `Options.cross_site_writes` would lift that, but it needs
+  server/origins, which isn't part of the toolchain that this was built with.
 
 ## Rules that must always hold
 1. If any stub matches my call, the most specific one answers it, and of equals the oldest.
@@ -20,5 +25,3 @@ SPEC.md is a brief, so these are decisions that the owner may want to change.
 
 ## Other rules
 - A path with a `.` or `..` segment gets 400, and isn't a call. Browsers and curl never send one.
-- The server library withholds the cookie of a GET or HEAD that also has a bearer token, unless it has
-  a browser's `origin` or `sec-fetch-site`. So to match both from curl, send an `origin` too.

@@ -27,6 +27,14 @@ pub fn TestTester.with_header(self, name: Str, value: Str) -> TestTester {
   TestTester { ..self, client: @client.with_header(name, value) }
 }
 
+// Adds what a browser does when a page fetches from its own origin, as through a dev server's
+// proxy.
+pub fn TestTester.as_own_script(self) -> TestTester {
+  @with_header("sec-fetch-site", "same-origin")
+    .with_header("sec-fetch-mode", "cors")
+    .with_header("sec-fetch-dest", "empty")
+}
+
 // Calls a mock endpoint.
 pub fn TestTester.call(self, method: Str, path: Str, body: Str = "") -> Reply {
   @client.call(method, "/mock/{@key}{path}", body)

@@ -7,7 +7,6 @@ import system
 import server/auth
 import server/config
 import server/http
-import server/origins
 import server/saved_state
 import server/saved_state_disk
 import ./mock
@@ -16,8 +15,8 @@ import ./state { database }
 import ./stubs
 import ./testers
 
-fn add_routes(edit router: http.Router<Text>, any_site: origins.CrossSiteWrites) {
-  mock.add_routes(edit router, any_site)
+fn add_routes(edit router: http.Router<Text>, page_headers: [http.HeaderName]) {
+  mock.add_routes(edit router, page_headers)
   router.any_origin(group => progress.add_routes(edit group))
   stubs.add_routes(edit router)
   testers.add_routes(edit router)
@@ -31,6 +30,19 @@ fn author_token() -> keys.Key {
   }
 
   token
+}
+
+const usual_browser_headers: List<Text> = [
+  "cache-control", "if-match", "if-none-match", "x-api-key", "x-csrf-token", "x-request-id",
+  "x-requested-with",
+]
+
+// Returns the headers, beyond the standard ones, that a page on another origin may send its mocks.
+fn browser_headers() -> List<http.HeaderName> {
+  (usual_browser_headers + config.list("BROWSER_HEADERS")).map(name => {
+    http.HeaderName.of(name.lower_ascii())
+      else fail settings.invalid("BROWSER_HEADERS", "it must be a list of header names")
+  })
 }
 
 fn sign_in(request: http.SignInRequest, token: keys.Key) -> auth.SignIn<Text> {
@@ -47,7 +59,7 @@ fn main() {
   host = settings.host("HOST") else "127.0.0.1"
   port = settings.port("PORT") else 8080
   token = author_token()
-  any_site = origins.allow_cross_site_writes()
+  page_headers = browser_headers()
   http_config = http.Config {
     logged_params: ["id"],
     // The largest stub, or the largest call among the most stubs, takes about half a second.
@@ -65,8 +77,8 @@ fn main() {
         port,
         http_config,
         request => sign_in(request, token),
-        mock.errors,
-        router => add_routes(edit router, any_site),
+        http.coded_errors,
+        router => add_routes(edit router, page_headers),
         store: database.upkeep(),
       )
     })

@@ -7,7 +7,7 @@ import ./model
 with scenarios
 
 fn with_server(scene: fn()) {
-  scenarios.run(main, settings: [helpers.token_setting], scene)
+  scenarios.run(main, settings: [helpers.token_setting, "BROWSER_HEADERS=X-A"], scene)
 }
 
 test "only an author can add a tester, and each gets a key of their own" {
@@ -78,7 +78,7 @@ test "a call gets the reply of the stub that its method, path, headers and body 
     expect accepted.header("cache-control") == "no-store" and accepted.header("x-mock-call") == "2"
     expect ann.get("/login").status() == 404 and ann.get("/me").header("x-mock-stub") == "none"
     signed_in = ann.with_header("authorization", "Bearer x").with_header("cookie", "a=b")
-    expect signed_in.with_header("origin", "http://localhost:3000").get("/me").status() == 200
+    expect signed_in.as_own_script().get("/me").status() == 200
     expect signed_in.call("POST", "/me").status() == 200
 
     for root in ["", "/", "?a=b"] {
@@ -319,24 +319,26 @@ test "a page on another origin can call its mocks, and its preflights aren't cal
   with_server(() => {
     ann = new_tester("ann").with_header("origin", front_end)
     _ = define(
-      `{"path":"/a","scenario":{"name":"s","to":"moved"},"reply":{"headers":{"X-Total":"3"}}}`
+      `{"path":"/a","headers":{"x-a":"1","authorization":"Bearer x"},"scenario":{"name":"s","to":"moved"}}`
     )
 
-    asking = ann
+    approval = ann
       .with_header("access-control-request-method", "PUT")
       .with_header("access-control-request-headers", "authorization,x-a")
-    approval = asking.call("OPTIONS", "/a")
-    expect approval.status() == 204 and approval.header("access-control-allow-origin") == front_end
+      .call("OPTIONS", "/a")
+    expect approval.status() == 204 and approval.header("access-control-allow-origin") == "*"
     expect approval.header("access-control-allow-methods") == "PUT"
-    expect approval.header("access-control-allow-headers") == "authorization,x-a"
+    allowed = approval.header("access-control-allow-headers").split_text(", ").list()
+    expect allowed.has("authorization") and allowed.has("x-a")
     expect ann.journal_lines().is_empty() and ann.scenarios() == `{"s":"start"}`
 
-    reply = ann.call("PUT", "/a")
-    expect reply.header("access-control-allow-origin") == front_end
-    expect reply.header("access-control-expose-headers") == "x-total, x-mock-call, x-mock-stub"
-    expect ann.get("/b").header("access-control-allow-origin") == front_end
-    expect ann.call("OPTIONS", "/a").status() == 200
-    expect ann.journal_lines() == ["1 PUT /a 1", "2 GET /b null", "3 OPTIONS /a 1"]
+    sender = ann.with_header("x-a", "1").with_header("authorization", "Bearer x")
+    reply = sender.get("/a")
+    expect reply.header("access-control-allow-origin") == "*"
+    expect reply.contains("access-control-expose-headers: *")
+    expect ann.get("/b").header("access-control-allow-origin") == "*"
+    expect sender.call("OPTIONS", "/a").status() == 200
+    expect ann.journal_lines() == ["1 GET /a 1", "2 GET /b null", "3 OPTIONS /a 1"]
     expect ann.reset().status() == 204
       and ann.journal().header("access-control-allow-origin") == "*"
   })
@@ -349,10 +351,27 @@ test "a page can read why its call was refused, but can't use the authors' route
       (ann.client.get("/mock/wrong/a"), 404),
       (ann.call("POST", "/a", "a".repeat(2_000_001)), 413),
     ] {
-      expect reply.status() == status and reply.header("access-control-allow-origin") == front_end
+      expect reply.status() == status and reply.header("access-control-allow-origin") == "*"
     }
 
     expect not author().with_header("origin", front_end).get("/stubs").contains("access-control")
+  })
+}
+
+test "a GET that another site's link could have sent is refused, and isn't a call" {
+  with_server(() => {
+    ann = new_tester("ann")
+    _ = define(`{"path":"/a"}`)
+    picture = ann.with_header("sec-fetch-site", "cross-site").with_header("sec-fetch-dest", "image")
+    for sender in [
+      picture,
+      ann.with_header("cookie", "a=b"),
+      ann.with_header("authorization", "Basic YTpi"),
+    ] {
+      expect sender.get("/a").text_at("error") == "other_site"
+    }
+
+    expect ann.journal_lines().is_empty()
   })
 }
 

@@ -42,8 +42,9 @@ pub fn is_header_value(value: Str) -> Bool {
 
 // The server writes these itself.
 const reserved_headers: List<Text> = [
-  "connection", "content-length", "date", "keep-alive", "proxy-connection", "te", "trailer",
-  "transfer-encoding", "upgrade", "x-mock-call", "x-mock-stub",
+  "access-control-allow-credentials", "access-control-allow-origin", "proxy-authenticate",
+  "proxy-authorization", "connection", "content-length", "date", "keep-alive", "proxy-connection",
+  "te", "trailer", "transfer-encoding", "upgrade", "x-mock-call", "x-mock-stub",
 ]
 
 pub fn invalid(field: Str, take why: error.Sentence) -> error.Error {
