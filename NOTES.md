@@ -25,3 +25,21 @@ SPEC.md is a brief, so these are decisions that the owner may want to change.
 
 ## Other rules
 - A path with a `.` or `..` segment gets 400, and isn't a call. Browsers and curl never send one.
+- A body that's valid JSON has fields whatever its content type. One that repeats a name, or is nested
+  over 100 deep, has none. A form's fields are strings, and a multipart form has none.
+- Numbers in a body are compared by value, so 1.0 equals 1, but "1" doesn't. A field that's null isn't
+  the same as one that's missing. In a field's path, `\.` is a dot inside a name.
+- A header that's sent twice counts as one, joined by ", ". Of a repeated query or form name, the first
+  counts.
+- A stub for GET doesn't answer HEAD. A method that README.md doesn't list gets 405, and isn't a call.
+- A call that repeats an `idempotency-key` is a new call.
+- A reply has `cache-control: no-store` and `content-security-policy: sandbox` unless its stub sets them.
+  A stub can't set the framing headers, the allowed origin, `x-mock-call` or `x-mock-stub`.
+- Echoes are text, so bytes that aren't UTF-8 become U+FFFD. In a header, what isn't printable ASCII is
+  percent-encoded. In `text`, nothing is escaped.
+- If echoes take a reply's body over 16 MiB, or a header over 8 KB, the call gets 500 `reply_too_large`.
+  Its stub still counts as having answered, and its scenario moves.
+- A journal has each call's time, method, path and query, but not its headers or body. It has no size
+  limit, and is kept until its tester is removed. Resets aren't calls, so they aren't in it.
+- Changing or removing a stub leaves testers' scenarios and journals as they are.
+- Testers' names needn't be unique. A lost key can't be shown again, so add another tester.

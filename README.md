@@ -1,3 +1,113 @@
 # Stateful mock endpoints
 
-An HTTP service that serves mock endpoints defined at run time. SPEC.md describes it.
+An HTTP service that serves mock endpoints defined at run time. Authors define stubs. Testers call
+them, each with their own scenario state and journal. A call that no stub matches is told why.
+
+## Running it
+
+    stet build
+    export AUTHOR_TOKEN=[REDACTED]
+    tmp/main
+
+| Setting | Default | |
+|-|-|-|
+| `AUTHOR_TOKEN` | | The authors' bearer token, of at least 16 bytes |
+| `HOST`, `PORT` | 127.0.0.1, 8080 | Where it listens |
+| `DATA` | data | The folder for its data |
+| `BROWSER_HEADERS` | | More headers that a page on another origin may send, as in `x-tenant,x-role` |
+
+In another shell with the same `AUTHOR_TOKEN`, add a stub and a tester, and call the stub twice:
+
+    AUTH="Authorization: Bearer $AUTHOR_TOKEN"
+    curl 127.0.0.1:8080/stubs -H "$AUTH" --json '{
+      "method": "POST", "path": "/orders/:id/pay", "body": {"card.kind": "visa"},
+      "scenario": {"name": "order", "from": "start", "to": "paid"},
+      "reply": {"status": 201, "json": {"order": "{{path.id}}", "paid": "{{body.cents}}"}}}'
+    KEY=$(curl -s 127.0.0.1:8080/testers -H "$AUTH" --json '{"name": "ann"}' |
+      sed 's/.*"key":"\([^"]*\)".*/\1/')
+
+    curl 127.0.0.1:8080/mock/$KEY/orders/7/pay --json '{"card": {"kind": "visa"}, "cents": 250}'
+    curl 127.0.0.1:8080/mock/$KEY/orders/7/pay --json '{"card": {"kind": "visa"}, "cents": 250}'
+    curl 127.0.0.1:8080/tester/$KEY/journal
+
+The first call gets `{"order":"7","paid":250}`. The second gets 404, since Ann has already paid:
+
+    {"error": "no_match", "message": "no stub matches POST /orders/7/pay", "closest": [
+      {"stub": 1, "path": "/orders/:id/pay", "failed": [
+        {"condition": "scenario", "name": "order", "wanted": "start", "got": "paid"}]}]}
+
+## Routes
+
+| For authors, with the token | |
+|-|-|
+| `POST /stubs`, `GET /stubs/:id`, `PUT /stubs/:id` | Add, show or replace a stub. Each gives its `id`, `definition` and `warnings` |
+| `POST /testers` | Add a tester with a `name`. Their `key` and `base_url` are shown only this once |
+| `GET /stubs`, `GET /testers` | List them. Pass a page's `next` as `from`, and a `limit` of up to 200 |
+| `DELETE /stubs/:id`, `DELETE /testers/:id` | Remove one. A tester's journal and scenarios go with them |
+
+| For a tester, with their key | |
+|-|-|
+| `/mock/KEY/…` | The mock endpoints, so use `/mock/KEY` as the front end's base URL. A reply's `x-mock-stub` is its stub or `none`, and `x-mock-call` is its number in the journal |
+| `GET /tester/KEY/journal` | Their calls in order, each with its `stub` or null. Pass a call's number as `after`, and a `limit` of up to 1,000 |
+| `GET /tester/KEY/scenarios` | The state of each scenario |
+| `DELETE /tester/KEY/scenarios` | Put them all back to `start` |
+
+A page on any origin can `fetch` a tester's routes. It may send `authorization` with a bearer token,
+`content-type`, `cache-control`, `if-match`, `if-none-match`, `x-api-key`, `x-csrf-token`,
+`x-request-id`, `x-requested-with` and those in `BROWSER_HEADERS`. For cookies, go through the front
+end's own dev proxy, which can pass on any header.
+
+## Stubs
+
+Only `path` is required. A call matches if it meets every condition that's given.
+
+| Field | |
+|-|-|
+| `path` | `:name` is any one segment that isn't empty, and a final `*` is any number of segments. Case and a final slash count, and the query doesn't |
+| `method` | GET, HEAD, POST, PUT, PATCH, DELETE or OPTIONS |
+| `headers` | The exact value of each header, whose name can be in any case |
+| `body` | The value of each field of a JSON body or a form, by a path such as `items.0.name`. It's a string, a number, a boolean or null |
+| `scenario` | Its `name`, the state it must be in (`from`), and the state it then moves `to`. Give either or both. Every scenario begins in `start` |
+| `reply` | A `status` (200 by default), `headers`, and a body as `json` or `text` |
+
+**Which stub answers.** Of those that match, it's the one with:
+1. the most literal segments in its path,
+2. then the most `:name` segments,
+3. then no final `*`,
+4. then the most other conditions, counting `method`, `from`, and each header and body field,
+5. and then the oldest. A stub that's replaced keeps its age.
+
+So a stub for just some of another's calls always goes first, and a stub is hidden only by an older
+one for the very same calls. It's still saved, and both have `warnings` for as long as that lasts.
+
+**Echoes.** A reply's text, JSON strings and header values can have `{{method}}`, `{{path}}`,
+`{{path.NAME}}`, `{{path.*}}`, `{{query.NAME}}`, `{{header.NAME}}`, `{{body}}` and `{{body.FIELD}}`.
+A JSON string that's just one placeholder takes its value's type, or is null if the call lacks it.
+Anywhere else, what the call lacks is empty. Write `{{{{` for `{{`.
+
+**No match.** The reply is 404, with up to five stubs: those with the nearest path, and of those the
+ones that failed the fewest conditions. A body field's `wanted` and `got` are written as JSON text.
+
+**Limits.** There can be 2,000 stubs and 100,000 testers, and a request's body can have 2 MB. A stub
+can have 32 path segments, 32 headers and 32 body fields, with 8 KB for those headers and fields.
+
+## What's checked
+
+Proved, taking the store's word for how its tables work:
+- Given the values that were read from a call, it's answered just if a stored stub matches, and by
+  the one that the order above puts first. A new stub's id is higher than any before it.
+- Taking a call changes no scenario but the caller's own, as the answering stub says, and any
+  scenario state that it's matched against is the caller's own. A reset clears only their own.
+- Taking a call adds just one entry, at the end of the caller's journal, with the stub that was
+  chosen or none. No route edits an entry, or removes one while its tester exists.
+- A stub that another is found to hide is never chosen while that one is there.
+- A stub's failed conditions, other than its path, are just those that the call didn't meet, and a
+  stub that doesn't match always has a failure to show.
+
+Checked on every change: only an author changes stubs, or adds or removes testers.
+
+Only tested: reading definitions, and a call's key, path, headers and body; that each call is taken
+once, and sent its stub's reply; echoes; which stubs are closest, and how explanations and warnings
+are written; that every hidden stub is found; who may use each route; CORS, though not in a real
+browser; and overlapping calls, crashes and a full disk. The tests compare the server with a plain
+model, and run the largest inputs through the built program.
