@@ -5,7 +5,7 @@ SPEC.md is a brief, so these are decisions that the owner may want to change.
 - **What is "most specific"?** The path counts first, and then the number of other conditions.
   README.md has the exact order.
 - **Who is an author, and who is a tester?** One server has one set of stubs, which all its authors
-  share. The operator gives each author a token. An author adds a tester, who gets a secret base URL.
+  share. They all use the token in AUTHOR_TOKEN. An author adds a tester, who gets a secret base URL.
 - **What is a "call"?** A request below a tester's base URL that the server accepts. One that it
   turns away unread (too large, not HTTP, or while it's overloaded or its disk is full), and a
   browser's CORS preflight, move no scenario and aren't in the journal.
