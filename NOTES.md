@@ -1,19 +1,7 @@
 # Notes
 
 ## Open questions about the spec
-SPEC.md is a brief, so these are decisions that the owner may want to change.
-- **What is "most specific"?** The path counts first, and then the number of other conditions.
-  README.md has the exact order.
-- **Who is an author, and who is a tester?** One server has one set of stubs, which all its authors
-  share. They all use the token in AUTHOR_TOKEN. An author adds a tester, who gets a secret base URL.
-- **What is a "call"?** A request below a tester's base URL that the server accepts. One that it
-  turns away unread (too large, not HTTP, or while it's overloaded or its disk is full), and a
-  browser's CORS preflight, move no scenario and aren't in the journal.
-- **Must a mock take cookies from anywhere?** Every call writes, so the server library refuses a GET
-  that another site's link could have sent: a picture or a link on another origin, and a GET with a
-  cookie or Basic credentials that isn't a same-origin `fetch`. Such a GET gets 403, or 401 if it has
-  a bearer token too, and isn't a call. `Options.cross_site_writes` would lift that, but it needs
-  server/origins, which isn't part of the toolchain that this was built with.
+None.
 
 ## Rules that must always hold
 1. If any stub matches my call, the most specific one answers it, and of equals the oldest.
@@ -24,6 +12,14 @@ SPEC.md is a brief, so these are decisions that the owner may want to change.
 6. Only an author can change stubs, and only someone with my key can see my journal or scenarios.
 
 ## Other rules
+- "Most specific" goes by the path first, and then by the number of other conditions. README.md has
+  the exact order.
+- One server has one set of stubs, which all its authors share. They all use the token in AUTHOR_TOKEN.
+- An author adds a tester, who gets a secret base URL.
+- A call is a request below a tester's base URL that the server accepts. One that it turns away unread
+  (too large, not HTTP, or while it's overloaded or its disk is full), and a browser's CORS preflight,
+  move no scenario and aren't in the journal.
+- A GET that another site's link or picture could have sent may be refused, and then isn't a call.
 - A path with a `.` or `..` segment gets 400, and isn't a call. Browsers and curl never send one.
 - A body that's valid JSON has fields whatever its content type. One that repeats a name, or is nested
   over 100 deep, has none. A form's fields are strings, and a multipart form has none.
