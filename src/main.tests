@@ -375,6 +375,30 @@ test "a GET that another site's link could have sent is refused, and isn't a cal
   })
 }
 
+// These are stubs 1, 2 and 3.
+fn define_signed_in_api() {
+  _ = define(
+    `{"method":"GET","path":"/me","headers":{"authorization":"Token abc"},"reply":{"json":{"name":"Ann"}}}`
+  )
+  _ = define(`{"path":"/echo","reply":{"text":"[{{header.authorization}}]"}}`)
+  _ = define(`{"method":"POST","path":"/cart","headers":{"cookie":"sid=1","x-tenant":"t"}}`)
+}
+
+test "a script's GET needn't have a bearer token to be matched, echoed and journaled" {
+  with_server(() => {
+    ann = new_tester("ann")
+    define_signed_in_api()
+    me = ann.with_header("authorization", "Token abc").get("/me")
+    expect me.status() == 200 and me.body == `{"name":"Ann"}`
+    for sent in ["abc", "Bearer"] {
+      expect ann.with_header("authorization", sent).get("/echo").body == "[{sent}]"
+    }
+
+    expect ann.journal_lines() == ["1 GET /me 1", "2 GET /echo 2", "3 GET /echo 2"]
+    expect anonymous().with_header("authorization", "Token abc").get("/stubs").status() == 401
+  })
+}
+
 test "a removed tester's key stops working, and other testers keep their data" {
   with_server(() => {
     (ann, bo) = (new_tester("ann"), new_tester("bo"))
