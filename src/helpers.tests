@@ -1,7 +1,7 @@
 // The clients that the scenes share.
 import server/scenarios { Reply, TestClient, anonymous, as_user }
 
-const token = "a-token-for-the-authors"
+pub const token = "a-token-for-the-authors"
 
 pub const token_setting = "AUTHOR_TOKEN={token}"
 

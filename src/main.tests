@@ -3,6 +3,7 @@ import tasks
 import server/scenarios { anonymous, kill, set_disk_fault, start, wait }
 import ./helpers { author, define, new_tester }
 import ./model
+import ./senders { Credentials, Method, Sender }
 
 with scenarios
 
@@ -396,6 +397,50 @@ test "a script's GET needn't have a bearer token to be matched, echoed and journ
 
     expect ann.journal_lines() == ["1 GET /me 1", "2 GET /echo 2", "3 GET /echo 2"]
     expect anonymous().with_header("authorization", "Token abc").get("/stubs").status() == 401
+  })
+}
+
+test "whoever sends it, no call is turned away for its credentials" (credentials: Credentials) {
+  with_server(() => {
+    ann = new_tester("ann")
+    _ = define(
+      `{"path":"/*","reply":{"headers":{"x-got":"[{{header.authorization}}|{{header.cookie}}]"}}}`
+    )
+
+    var journal = List<Text>()
+    for sender in Sender.all {
+      for method in Method.all {
+        reply = credentials.sent_by(sender.acting_for(ann)).call(method.text, "/{sender.name}")
+        expect reply.status() == 200
+        journal.push("{journal.size + 1} {method.text} /{sender.name} 1")
+        if not sender.is_foreign {
+          expect reply.header("x-got") == "[{credentials.authorization()}|{credentials.cookie()}]"
+        }
+      }
+    }
+
+    expect ann.journal_lines() == journal
+  })
+}
+
+test "no made-up credentials open an author's route" (credentials: Credentials, sender: Sender) {
+  if credentials.secret.contains(helpers.token) { return }
+  with_server(() => {
+    ann = new_tester("ann")
+    _ = define(`{"path":"/a"}`)
+    client = credentials.sent_by(sender.acting_for(ann)).client
+    for (method, path) in [
+      ("POST", "/stubs"),
+      ("PUT", "/stubs/1"),
+      ("DELETE", "/stubs/1"),
+      ("POST", "/testers"),
+      ("DELETE", "/testers/{ann.id}"),
+    ] {
+      expect client.call(method, path, `{"path":"/b"}`).status()
+        == if sender.is_foreign { 403 } else { 401 }
+    }
+
+    for path in ["/stubs", "/stubs/1", "/testers"] { expect client.get(path).status() == 401 }
   })
 }
 
