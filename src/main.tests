@@ -177,6 +177,19 @@ test "whatever fails, an answered call is in the journal once, and no call is in
   })
 }
 
+test "a call is journaled even if its client hangs up while the server is busy" {
+  with_server(() => {
+    ann = new_tester("ann")
+    method = each("GET", "POST")
+    hasty = helpers.TestTester { ..ann, client: ann.client.with_timeout(100ms) }
+    set_disk_fault(:slow(2s))
+    _ = tasks.map_index(600, _ => hasty.call(method, "/a"))
+    set_disk_fault(:ok)
+    wait(1m)
+    expect ann.journal().int_at("total") == 600
+  })
+}
+
 test "a call that can't be journaled isn't answered" {
   with_server(() => {
     ann = new_tester("ann")
