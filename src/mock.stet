@@ -15,7 +15,12 @@ import ./testers
 //
 // A page on another origin may send the standard headers, and those in `browser_headers`.
 pub fn add_routes(edit router: http.Router<Text>, browser_headers: [http.HeaderName]) {
-  options = http.Options { caller_kinds: ["_", "guest"], readable_request_headers: browser_headers }
+  options = http.Options {
+    caller_kinds: ["_", "guest"],
+    readable_request_headers: browser_headers,
+    slow: :finish,  // A call that's waiting its turn is taken even if its client has left.
+  }
+
   router.with(options, guests => guests.any_origin(pages => pages.any_path(group => {
     group.write("GET HEAD POST PUT PATCH DELETE OPTIONS /mock/:key", serve)
     group.any_raw_tail(
