@@ -160,7 +160,7 @@ test "a journal has its own tester's calls in order, each with its stub or none"
 }
 
 // Inside `simulate`, each run has a different fault: a crash, a power loss, a full disk and so on.
-// It expects a GET to work on a full disk, which a journaled one can't, so the next test has that.
+// It expects a GET to work on a full disk, which a journaled one can't, so a later test has that.
 test "whatever fails, an answered call is in the journal once, and no call is in it twice" {
   with_server(() => {
     ann = new_tester("ann")
@@ -177,16 +177,36 @@ test "whatever fails, an answered call is in the journal once, and no call is in
   })
 }
 
+test "an answered GET is in the journal once, after a crash or a power loss too" {
+  with_server(() => {
+    ann = new_tester("ann")
+    _ = define(`{"path":"/a"}`)
+    reply = simulate(except: [:disk_full], () => ann.get("/a"))
+    lines = ann.journal_lines()
+    expect lines == ["1 GET /a 1"] or (lines.is_empty() and reply.end is not :status(200))
+  })
+}
+
+test "a GET's body is matched too" {
+  with_server(() => {
+    ann = new_tester("ann")
+    _ = define(`{"path":"/search","body":{"word":"tea"}}`)
+    expect ann.call("GET", "/search", `{"word":"tea"}`).status() == 200
+  })
+}
+
+// The server works on 512 requests at once, and the rest wait. The library drops a GET whose client
+// leaves while it's waiting, as README.md says.
 test "a call is journaled even if its client hangs up while the server is busy" {
   with_server(() => {
     ann = new_tester("ann")
-    method = each("GET", "POST")
+    (method, count) = each(("GET", 512), ("POST", 600))
     hasty = helpers.TestTester { ..ann, client: ann.client.with_timeout(100ms) }
     set_disk_fault(:slow(2s))
-    _ = tasks.map_index(600, _ => hasty.call(method, "/a"))
+    _ = tasks.map_index(count, _ => hasty.call(method, "/a"))
     set_disk_fault(:ok)
     wait(1m)
-    expect ann.journal().int_at("total") == 600
+    expect ann.journal().int_at("total") == count
   })
 }
 
@@ -372,17 +392,14 @@ test "a page can read why its call was refused, but can't use the authors' route
   })
 }
 
-test "a GET that another site's link could have sent is refused, and isn't a call" {
+test "another site's link or picture is refused, and isn't a call" {
   with_server(() => {
     ann = new_tester("ann")
     _ = define(`{"path":"/a"}`)
-    picture = ann.with_header("sec-fetch-site", "cross-site").with_header("sec-fetch-dest", "image")
-    for sender in [
-      picture,
-      ann.with_header("cookie", "a=b"),
-      ann.with_header("authorization", "Basic YTpi"),
-    ] {
-      expect sender.get("/a").text_at("error") == "other_site"
+    for site in ["cross-site", "same-site"] {
+      picture = ann.with_header("sec-fetch-site", site).with_header("sec-fetch-dest", "image")
+      expect picture.get("/a").text_at("error") == "other_site"
+      for method in ["GET", "HEAD", "OPTIONS"] { expect picture.call(method, "/a").status() == 403 }
     }
 
     expect ann.journal_lines().is_empty()

@@ -1,4 +1,6 @@
 // The mock endpoints: every path below a tester's base URL.
+import error
+import tasks
 import server/http { Request, Response, SignedIn }
 import server/rules
 import server/verbs { Verbs }
@@ -11,7 +13,7 @@ import ./testers
 
 // A tester is known by the key in the path. That leaves every header to the front end that's being
 // tested, whose made-up tokens and cookies stubs can then match. So these routes let in guests, and
-// pass on paths and headers as they were sent. A GET writes too, since it's journaled.
+// pass on paths and headers as they were sent.
 //
 // A page on another origin may send the standard headers, and those in `browser_headers`.
 pub fn add_routes(edit router: http.Router<Text>, browser_headers: [http.HeaderName]) {
@@ -22,11 +24,34 @@ pub fn add_routes(edit router: http.Router<Text>, browser_headers: [http.HeaderN
   }
 
   router.with(options, guests => guests.any_origin(pages => pages.any_path(group => {
-    group.write("GET HEAD POST PUT PATCH DELETE OPTIONS /mock/:key", serve)
-    group.any_raw_tail(
-      below => below.write("GET HEAD POST PUT PATCH DELETE OPTIONS /mock/:key/*", serve)
-    )
+    group.read_with_access("GET HEAD OPTIONS /mock/:key", serve_read)
+    group.write("POST PUT PATCH DELETE /mock/:key", serve)
+    group.any_raw_tail(below => {
+      below.read_with_access("GET HEAD OPTIONS /mock/:key/*", serve_read)
+      below.write("POST PUT PATCH DELETE /mock/:key/*", serve)
+    })
   })))
+}
+
+// A GET writes too, since it's journaled. But on a route that writes, the library refuses a guest's
+// GET for any credential other than a bearer token. So this is a read, with two things that a write
+// has: another site's link can't set it off, and it isn't canceled if its client hangs up.
+fn serve_read(guest: SignedIn<Text>, request: Request, key: Str, body: http.Body) -> Response {
+  if is_link_from_other_site(request) {
+    fail error.new(403, "this can't be requested by another site's link or picture", "other_site")
+  }
+
+  time_limit = Duration.from_ms(request.time_limit_ms())
+  var nothing = ()
+  http.any_write_in_read(edit nothing, _ => {
+    tasks.uncanceled(time_limit, () => serve(guest, request, key, body))
+  })
+}
+
+// A page's `fetch` has an Origin, and then the library hides Sec-Fetch-Site.
+fn is_link_from_other_site(request: Request) -> Bool {
+  site = http.any_wire(request).headers.get("sec-fetch-site") else return false
+  site != "same-origin" and site != "none"
 }
 
 fn serve(_: SignedIn<Text>, request: Request, key: Str, body: http.Body) -> Response {

@@ -2,6 +2,7 @@
 // It starts in an empty folder, with the program's path in PROGRAM and its address in URL.
 import exec
 import json
+import net { Net }
 import settings
 import tasks
 import web
@@ -46,6 +47,18 @@ fn heaviest_stub(number: Int) -> Text {
     .finish()
 }
 
+// Sends GETs on several connections, and closes those without reading the replies.
+fn call_and_hang_up(path: Str, count: Size) {
+  port = settings.port("PORT") else panic("PORT isn't set")
+  var connections = List<net.Conn>()
+  for _ in 0..count {
+    connection = net.connect("127.0.0.1", port)
+    written = Net.write(connection, "GET {path} HTTP/1.1\r\nhost: 127.0.0.1\r\n\r\n")
+    check(written is :sent, "a call is sent")
+    connections.push(connection)
+  }
+}
+
 fn check(is_true: Bool, what: Literal) {
   if not is_true { panic("it isn't true that {what}") }
 }
@@ -80,11 +93,18 @@ fn main() {
   miss = send(api, "POST", "/mock/{key}/{"a".repeat(4000)}", numbers, 404)
   check(miss.at("closest").items().count() == 5, "a miss is explained")
 
+  // Among those stubs a call is slow, so these clients leave before theirs are taken.
+  call_and_hang_up("/mock/{key}/gone", 20)
+  for _ in 0..60 {
+    if send(api, "GET", "/tester/{key}/journal?limit=1", "", 200).at("total").int() >= 823 { break }
+    _ = tasks.sleep(1s)
+  }
+
   // The journal is really on the disk.
   _ = exec.stop(server, :kill, 0s)
   server = start()
   journal = send(api, "GET", "/tester/{key}/journal?limit=1000", "", 200)
   listed = journal.at("calls").list(f: call => call.at("number").int())
-  check(listed == List.filled_by(803, i => i + 1), "each call is in the journal once")
+  check(listed == List.filled_by(823, i => i + 1), "each call is in the journal once")
   check(exec.stop(server, :term, 10s) is :exited(0), "the server stops cleanly")
 }
