@@ -430,6 +430,42 @@ test "a script's GET needn't have a bearer token to be matched, echoed and journ
   })
 }
 
+test "a miss has a note for a header that the server can't see, and for no other" {
+  with_server(() => {
+    ann = new_tester("ann")
+    define_signed_in_api()
+    missing = `{"condition":"header","name":"authorization","wanted":"Token abc","got":null}`
+    unsent = ann.get("/me")
+    expect unsent.status() == 404 and unsent.int_at("closest.0.stub") == 1
+    expect unsent.json_at("closest.0.failed") == "[{missing}]"
+
+    page = Sender.other_site.acting_for(ann)
+    unseen = page.with_header("authorization", "Token abc").get("/me")
+    expect unseen.status() == 404 and unseen.int_at("closest.0.failed.size") == 1
+    expect unseen.json_at("closest.0.failed.0.got") == "null"
+    expect unseen.text_at("closest.0.failed.0.note")
+      == "The server can't see this header on a call whose Origin is another site, so send a bearer token, or call through a dev proxy that removes Origin."
+
+    wrong = page.with_header("authorization", "Bearer x").get("/me")
+    expect wrong.status() == 404
+    expect wrong.json_at("closest.0.failed") == "[{missing.replace("null", `"Bearer x"`)}]"
+
+    proxy =
+      Sender.plain_proxy.acting_for(ann).with_header("cookie", "sid=1").with_header("x-tenant", "t")
+    cart = proxy.call("POST", "/cart", `{"item":1}`)
+    expect cart.status() == 404 and cart.int_at("closest.0.stub") == 3
+    expect cart.int_at("closest.0.failed.size") == 2
+    for at in 0..2 {
+      expect cart.text_at("closest.0.failed.{at}.note").contains("a dev proxy that removes Origin")
+    }
+
+    expect proxy.with_header("origin", "").call("POST", "/cart", `{"item":1}`).status() == 200
+    expect ann.journal_lines() == [
+      "1 GET /me null", "2 GET /me null", "3 GET /me null", "4 POST /cart null", "5 POST /cart 3",
+    ]
+  })
+}
+
 test "whoever sends it, no call is turned away for its credentials" (credentials: Credentials) {
   with_server(() => {
     ann = new_tester("ann")
