@@ -466,6 +466,27 @@ test "a miss has a note for a header that the server can't see, and for no other
   })
 }
 
+test "a header that's sent is matched, or else the miss says that it can't be seen" {
+  with_server(() => {
+    (sender, method) = (each(Sender.all), each("GET", "POST"))
+    client = sender.acting_for(new_tester("ann"))
+    for name in senders.header_names() {
+      id = define(`{"path":"/NAME","headers":{"NAME":"abc"}}`.replace("NAME", name))
+      sent = client.with_header(name, "abc").call(method, "/{name}")
+      if sender.can_send(name) {
+        expect sent.header("x-mock-stub") == "{id}"
+        unsent = client.with_header(name, "").call(method, "/{name}")
+        expect unsent.status() == 404 and not unsent.contains(`"note"`)
+      } else {
+        expect sent.json_at("closest.0.failed.0.got") == "null"
+        expect sent.text_at("closest.0.failed.0.note").contains("can't see this header")
+      }
+
+      _ = author().delete("/stubs/{id}")
+    }
+  })
+}
+
 test "whoever sends it, no call is turned away for its credentials" (credentials: Credentials) {
   with_server(() => {
     ann = new_tester("ann")

@@ -24,7 +24,16 @@ type Phase = start | paid
 type Who = ann | bo
 
 pub data Rule { route: Route, verb: Verb?, header: Color?, field: Color?, from: Phase?, to: Phase? }
-pub data Ask { who: Who, verb: Verb, target: Target, header: Color?, field: Color? }
+
+// The server can't see the header of a call that's from another site.
+pub data Ask {
+  who: Who,
+  verb: Verb,
+  target: Target,
+  header: Color?,
+  field: Color?,
+  is_foreign: Bool,
+}
 
 pub type Step = define(Rule) | replace(u8, Rule) | remove(u8) | ask(Ask) | reset(Who)
 
@@ -53,7 +62,12 @@ fn Rule.failed(self, ask: Ask, phase: Phase) -> List<Text> {
   var failed = List<Text>()
   if not @route.fitting.words().has(ask.target.path) { failed.push("path") }
   if @verb is not none and @verb != ask.verb { failed.push("method") }
-  if @header is not none and @header != ask.header { failed.push("header") }
+  if @header is not none and ask.is_foreign {
+    failed.push("header with a note")
+  } else if @header is not none and @header != ask.header {
+    failed.push("header")
+  }
+
   if @field is not none and @field != ask.field { failed.push("body") }
   if @from is not none and @from != phase { failed.push("scenario") }
   failed
@@ -80,8 +94,10 @@ fn Model.ask(edit self, tester: TestTester, ask: Ask) {
   }
 
   body = ask.field.map(color => "\{\"hat\":\{\"color\":\"{color.name}\"}}") else ""
-  reply =
-    tester.with_header("x-color", ask.header?.name else "").call(method, ask.target.path, body)
+  reply = tester
+    .with_header("origin", if ask.is_foreign { "http://app.test" } else { "" })
+    .with_header("x-color", ask.header?.name else "")
+    .call(method, ask.target.path, body)
   @journals[who].push(
     "{@journals[who].size + 1} {method} {ask.target.path} {best.map(id => "{id}") else "null"}"
   )
@@ -93,10 +109,12 @@ fn Model.ask(edit self, tester: TestTester, ask: Ask) {
 
   expect reply.status() == 404 and reply.int_at("closest.size") == min(@rules.size, 5)
   for at in 0..min(@rules.size, 5) {
-    told = List.filled_by(
-      Size(reply.int_at("closest.{at}.failed.size")),
-      n => reply.text_at("closest.{at}.failed.{n}.condition"),
-    )
+    told = List.filled_by(Size(reply.int_at("closest.{at}.failed.size")), n => {
+      failure = "closest.{at}.failed.{n}"
+      note = if reply.json_at(failure).contains(`"note"`) { " with a note" } else { "" }
+      reply.text_at("{failure}.condition") + note
+    })
+
     expect told == @rules[reply.int_at("closest.{at}.stub")].failed(ask, @phases[who])
   }
 }

@@ -72,3 +72,27 @@ pub fn Credentials.cookie(self) -> Str {
 pub fn Credentials.sent_by(self, tester: TestTester) -> TestTester {
   tester.with_header("authorization", @authorization()).with_header("cookie", @cookie())
 }
+
+// README.md lists these as reaching the stubs from another site, along with the ones that a scene's
+// client writes for itself. The scenes add x-a by BROWSER_HEADERS.
+const seen_from_other_sites = """
+  accept accept-encoding accept-language cache-control cdn-loop content-encoding
+  content-range content-type forwarded idempotency-key if-match if-modified-since if-none-match
+  if-range if-unmodified-since last-event-id range sec-websocket-extensions sec-websocket-key
+  sec-websocket-version stet-unattended traceparent upgrade user-agent x-api-key x-csrf-token
+  x-forwarded-for x-forwarded-proto x-request-id x-requested-with x-a
+  """
+
+const some_other_headers = """
+  authorization cookie proxy-authorization dpop x-tenant x-auth-token x-forwarded-host x-real-ip
+  referer sec-fetch-dest sec-ch-ua tracestate baggage pragma prefer date te via
+  """
+
+pub fn header_names() -> List<Text> {
+  "{seen_from_other_sites} {some_other_headers}".words().map(name => copy name)
+}
+
+// This is for a value that isn't a bearer token.
+pub fn Sender.can_send(self, header: Str) -> Bool {
+  not @is_foreign or seen_from_other_sites.words().has(header)
+}
