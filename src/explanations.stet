@@ -9,16 +9,20 @@ const max_closest = 5
 data Explanation is Json { error: Text, message: Text, closest: List<Miss> }
 data Miss is Json { stub: Int, path: Text, failed: List<Failure> }
 
-// `got` is null if the call had no such header or field.
-data Failure { condition: Text, name: Text??, wanted: Text, got: Text? }
+// `got` is null if the call had no such header or field. If the header may have been sent, though
+// the server couldn't see it, there's a `note`.
+data Failure { condition: Text, name: Text??, wanted: Text, got: Text?, note: Text?? = none }
 Failure is Json { writes_null = true }
 
+// Says whether a header would be missing from the call even if the tester had sent it.
+type IsUnseen = fn(Str) -> Bool
+
 // Returns the body of the reply to a call that none of `stubs` matches.
-pub fn explain(stubs: [Candidate], call: Call, facts: Facts) -> Text {
+pub fn explain(stubs: [Candidate], call: Call, facts: Facts, is_unseen: IsUnseen) -> Text {
   json.encode(Explanation {
     error: "no_match",
     message: "no stub matches {call.method} {call.path}",
-    closest: closest(stubs, facts).map(stub => miss(stub, call, facts)),
+    closest: closest(stubs, facts).map(stub => miss(stub, call, facts, is_unseen)),
   })
 }
 
@@ -43,7 +47,7 @@ fn failed_subjects(matcher: Matcher, facts: Facts) -> List<Subject> {
     .filter(subject => facts.values.get(subject) != matcher.conditions.get(subject))
 }
 
-fn miss(stub: Candidate, call: Call, facts: Facts) -> Miss {
+fn miss(stub: Candidate, call: Call, facts: Facts, is_unseen: IsUnseen) -> Miss {
   // A stub is never listed without a reason.
   claim result.failed.is_empty() == stub.matcher.is_for(facts)
 
@@ -54,13 +58,14 @@ fn miss(stub: Candidate, call: Call, facts: Facts) -> Miss {
   }
 
   for subject in failed_subjects(stub.matcher, facts) {
-    failed.push(failure(subject, stub.matcher.conditions[subject], facts.values.get(subject)))
+    wanted = stub.matcher.conditions[subject]
+    failed.push(failure(subject, wanted, facts.values.get(subject), is_unseen))
   }
 
   Miss { stub: stub.id, path: pattern.text, failed }
 }
 
-fn failure(subject: Subject, wanted: Str, got: Str?) -> Failure {
+fn failure(subject: Subject, wanted: Str, got: Str?, is_unseen: IsUnseen) -> Failure {
   (condition, name): (Text, Text??) = match subject {
     :method => ("method", none)
     :header(header) => ("header", some(some(header)))
@@ -68,7 +73,22 @@ fn failure(subject: Subject, wanted: Str, got: Str?) -> Failure {
     :scenario(scenario) => ("scenario", some(some(scenario)))
   }
 
+  if got is none and subject is :header(header) and is_unseen(header) {
+    return Failure { condition, name, wanted, got: none, note: some(some(note_about(header))) }
+  }
+
   Failure { condition, name, wanted, got: got.map(shortened) }
+}
+
+fn note_about(header: Str) -> Text {
+  by_proxy = "call through a dev proxy that removes Origin"
+  advice = match header {
+    "authorization" => "send a bearer token, or {by_proxy}"
+    "cookie" => by_proxy
+    else => "{by_proxy}, or, if it's your app's own header, have it added to BROWSER_HEADERS"
+  }
+
+  "The server can't see this header on a call whose Origin is another site, so {advice}."
 }
 
 const max_shown_bytes = 8192

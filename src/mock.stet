@@ -15,7 +15,8 @@ import ./testers
 // tested, whose made-up tokens and cookies stubs can then match. So these routes let in guests, and
 // pass on paths and headers as they were sent.
 //
-// A page on another origin may send the standard headers, and those in `browser_headers`.
+// But from a page on another origin, the library only passes on some standard headers, a bearer
+// token and those in `browser_headers`. README.md has the list.
 pub fn add_routes(edit router: http.Router<Text>, browser_headers: [http.HeaderName]) {
   options = http.Options {
     caller_kinds: ["_", "guest"],
@@ -72,11 +73,27 @@ fn serve(_: SignedIn<Text>, request: Request, key: Str, body: http.Body) -> Resp
   filled = if reply is some(chosen) {
     chosen.fill(call) catch _ { json_reply(500, too_large) }
   } else {
-    json_reply(404, explanations.explain(outcome.stubs, call, outcome.facts))
+    why = explanations.explain(outcome.stubs, call, outcome.facts, name => is_unseen(request, name))
+    json_reply(404, why)
   }
 
   send(filled, outcome)
 }
+
+// If a request's Origin is another site, the library removes all but a list of headers. It doesn't
+// say so, except by failing with 500 when it's asked for every header, or for one that's unlisted.
+fn is_unseen(request: Request, name: Str) -> Bool {
+  fails_with_500(() => { _ = request.headers_with_prefix("") })
+    and fails_with_500(() => { _ = request.header(http.HeaderToRead.of(name)) })
+    and not kept_though_unlisted.has(name)
+}
+
+fn fails_with_500(ask: fn() fails error.Error) -> Bool {
+  ask() catch e { return e.status == 500 }
+  false
+}
+
+const kept_though_unlisted: List<Text> = ["sec-websocket-extensions", "traceparent"]
 
 // Takes /mock/KEY off a request's target. The base URL by itself stands for the path /.
 fn below_base(target: Str) -> Text {
