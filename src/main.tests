@@ -392,7 +392,7 @@ test "a page can read why its call was refused, but can't use the authors' route
   })
 }
 
-test "another site's link or picture is refused, and isn't a call" {
+test "a prefetch, and another site's link or picture, are refused and aren't calls" {
   with_server(() => {
     ann = new_tester("ann")
     _ = define(`{"path":"/a"}`)
@@ -400,6 +400,10 @@ test "another site's link or picture is refused, and isn't a call" {
       picture = ann.with_header("sec-fetch-site", site).with_header("sec-fetch-dest", "image")
       expect picture.get("/a").text_at("error") == "other_site"
       for method in ["GET", "HEAD", "OPTIONS"] { expect picture.call(method, "/a").status() == 403 }
+    }
+
+    for name in ["sec-purpose", "purpose"] {
+      expect ann.with_header(name, "prefetch").get("/a").text_at("error") == "other_site"
     }
 
     expect ann.journal_lines().is_empty()

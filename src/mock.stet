@@ -36,10 +36,15 @@ pub fn add_routes(edit router: http.Router<Text>, browser_headers: [http.HeaderN
 
 // A GET writes too, since it's journaled. But on a route that writes, the library refuses a guest's
 // GET for any credential other than a bearer token. So this is a read, with two things that a write
-// has: another site's link can't set it off, and it isn't canceled if its client hangs up.
+// has: another site's link or a prefetch can't set it off, and it isn't canceled if its client
+// hangs up.
 fn serve_read(guest: SignedIn<Text>, request: Request, key: Str, body: http.Body) -> Response {
-  if is_link_from_other_site(request) {
-    fail error.new(403, "this can't be requested by another site's link or picture", "other_site")
+  if is_link_or_prefetch(request) {
+    fail error.new(
+      403,
+      "this can't be requested by another site's link or a prefetch",
+      "other_site",
+    )
   }
 
   time_limit = Duration.from_ms(request.time_limit_ms())
@@ -49,10 +54,12 @@ fn serve_read(guest: SignedIn<Text>, request: Request, key: Str, body: http.Body
   })
 }
 
-// A page's `fetch` has an Origin, and then the library hides Sec-Fetch-Site.
-fn is_link_from_other_site(request: Request) -> Bool {
-  site = http.any_wire(request).headers.get("sec-fetch-site") else return false
-  site != "same-origin" and site != "none"
+// Another site's `fetch` isn't one of these. It has an Origin, so the library hides these headers.
+fn is_link_or_prefetch(request: Request) -> Bool {
+  headers = http.any_wire(request).headers
+  is_link = headers.get("sec-fetch-site") is some(site) and site != "same-origin" and site != "none"
+  is_prefetch = headers.get("sec-purpose") is not none or headers.get("purpose") == "prefetch"
+  is_link or (is_prefetch and request.method != "OPTIONS")
 }
 
 fn serve(_: SignedIn<Text>, request: Request, key: Str, body: http.Body) -> Response {
