@@ -10,24 +10,27 @@ None.
 4. When nothing matches, I'm shown the closest stubs, with just the conditions that each failed.
 5. A stub that I'm told is hidden can never answer.
 6. Only an author can change stubs, and only someone with my key can see my journal or scenarios.
+7. A request below my base URL is a call, unless README.md says that its kind is refused.
+8. An explanation never tells me, without a note, that I left out a header that I sent.
+9. Nothing that I put in `Authorization`, other than the authors' token, lets me use an author's route.
 
 ## Other rules
 - "Most specific" goes by the path first, and then by the number of other conditions. README.md has
   the exact order.
 - One server has one set of stubs, which all its authors share. They all use the token in AUTHOR_TOKEN.
 - An author adds a tester, who gets a secret base URL.
-- A call is a request below a tester's base URL that the server accepts. One that it turns away unread
-  (too large, not HTTP, or while it's overloaded or its disk is full), and a browser's CORS preflight,
-  move no scenario and aren't in the journal.
-- A GET that another site's link or picture could have sent may be refused, and then isn't a call.
-- A path with a `.` or `..` segment gets 400, and isn't a call. Browsers and curl never send one.
+- A call is any request below a tester's base URL, other than those that README.md lists under "What
+  reaches the stubs". Those are a browser's CORS preflight, and requests that are turned away unread.
+  They move no scenario and aren't in the journal.
+- A GET that another site's link or picture could have sent may be refused. It is if the browser says
+  that it's one, or a prefetch. A cookie or an `Authorization` header doesn't make it one.
 - A body that's valid JSON has fields whatever its content type. One that repeats a name, or is nested
   over 100 deep, has none. A form's fields are strings, and a multipart form has none.
 - Numbers in a body are compared by value, so 1.0 equals 1, but "1" doesn't. A field that's null isn't
   the same as one that's missing. In a field's path, `\.` is a dot inside a name.
 - A header that's sent twice counts as one, joined by ", ". Of a repeated query or form name, the first
   counts.
-- A stub for GET doesn't answer HEAD. A method that README.md doesn't list gets 405, and isn't a call.
+- A stub for GET doesn't answer HEAD.
 - A call that repeats an `idempotency-key` is a new call.
 - A reply has `cache-control: no-store` and `content-security-policy: sandbox` unless its stub sets them.
   A stub can't set the framing headers, the allowed origin, `x-mock-call` or `x-mock-stub`.
@@ -35,6 +38,8 @@ None.
   percent-encoded. In `text`, nothing is escaped.
 - If echoes take a reply's body over 16 MiB, or a header over 8 KB, the call gets 500 `reply_too_large`.
   Its stub still counts as having answered, and its scenario moves.
+- A GET, HEAD or OPTIONS call that takes over 30 s, as on a stalled disk, gets 504 in place of its
+  reply, and one with a large reply may get 503 while memory is short. It may still be journaled.
 - A journal has each call's time, method, path and query, but not its headers or body. It has no size
   limit, and is kept until its tester is removed. Resets aren't calls, so they aren't in it.
 - Changing or removing a stub leaves testers' scenarios and journals as they are.

@@ -15,6 +15,7 @@ them, each with their own scenario state and journal. A call that no stub matche
 | `HOST`, `PORT` | 127.0.0.1, 8080 | Where it listens |
 | `DATA` | data | The folder for its data |
 | `BROWSER_HEADERS` | | More headers that a page on another origin may send, as in `x-tenant,x-role` |
+| `HOSTS` | | The names that it's called by, and those of pages behind a dev proxy, as in `app.test,mocks.test` |
 
 In another shell with the same `AUTHOR_TOKEN`, add a stub and a tester, and call the stub twice:
 
@@ -52,10 +53,55 @@ The first call gets `{"order":"7","paid":250}`. The second gets 404, since Ann h
 | `GET /tester/KEY/scenarios` | The state of each scenario |
 | `DELETE /tester/KEY/scenarios` | Put them all back to `start` |
 
-A page on any origin can `fetch` a tester's routes. It may send `authorization` with a bearer token,
-`content-type`, `cache-control`, `if-match`, `if-none-match`, `x-api-key`, `x-csrf-token`,
-`x-request-id`, `x-requested-with` and those in `BROWSER_HEADERS`. For cookies, go through the front
-end's own dev proxy, which can pass on any header.
+A page on any origin can `fetch` a tester's routes.
+
+## What reaches the stubs
+
+A request is *from another site* if it has an `Origin`, and its `Sec-Fetch-Site` is `cross-site` or
+`same-site`. On plain http, other than at localhost, browsers send no `Sec-Fetch-Site`. Then it's
+from another site unless its `Origin` is its own `Host`, or a name in `HOSTS`.
+
+| Sender | Headers that are matched and echoed |
+|-|-|
+| A script, such as curl | All, with any `authorization` or `cookie` |
+| A dev proxy, for a page on localhost or https | All |
+| A dev proxy, for any other page | All on a call that has no `Origin`, such as a GET. A POST has one, so if the proxy rewrites `Host`, it's from another site and has just those below. **Way round:** have the proxy remove `Origin`, or put the page's name in `HOSTS` |
+| A page on another origin | Just those below. **Way round:** send a bearer token, add your own header to `BROWSER_HEADERS`, or call through the page's dev proxy |
+
+From another site, the server sees only:
+- `authorization`, if it's one `Bearer` with a token after it;
+- `cache-control`, `content-type`, `idempotency-key`, `if-match`, `if-none-match`, `last-event-id`,
+  `stet-unattended`, `x-api-key`, `x-csrf-token`, `x-request-id`, `x-requested-with` and those in
+  `BROWSER_HEADERS`. With `authorization`, these are the ones that a preflight lets a page set;
+- `accept`, `accept-encoding`, `accept-language`, `cdn-loop`, `connection`, `content-encoding`,
+  `content-length`, `content-range`, `forwarded`, `host`, `if-modified-since`, `if-range`,
+  `if-unmodified-since`, `origin`, `range`, `sec-websocket-extensions`, `sec-websocket-key`,
+  `sec-websocket-version`, `traceparent`, `upgrade`, `user-agent`, `x-forwarded-for` and
+  `x-forwarded-proto`.
+
+Such a call is still answered and journaled. Any other header, such as `cookie`, is missing from its
+echoes, and a condition on one fails with `"got": null` and a `note`, whether or not it was sent. The
+server won't start if `BROWSER_HEADERS` has `authorization`, `cookie` or a few like them.
+
+**These requests aren't calls,** whoever sends them. They aren't journaled, and move no scenario.
+
+| Request | Status | Way round |
+|-|-|-|
+| A preflight: OPTIONS with `Origin` and `Access-Control-Request-Method` | 204 | |
+| Another site's link or picture: GET, HEAD or OPTIONS with no `Origin`, and a `Sec-Fetch-Site` other than `same-origin` or `none` | 403 | Use `fetch`, `<img crossorigin>` or the page's dev proxy |
+| Any other method with those headers, as from a proxy on another origin that removes `Origin`. But it's taken if a form couldn't have sent it, and it has no cookie and no `authorization` but a bearer token | 403, or 401 if it has both a cookie and a bearer token | Have the proxy remove `Sec-Fetch-Site` too |
+| A prefetch that isn't from another site: GET or HEAD with `Sec-Purpose`, or `Purpose: prefetch` | 403 | Use `fetch` |
+| A `Host` that's a name with a dot, and isn't in `HOSTS`. If `HOSTS` isn't set, some of these are taken, such as a script's with no port in its `Host` | 421. If `HOSTS` isn't set, a page's POST may get 403, and a script's with credentials 401 | Put the name in `HOSTS`, or have the proxy rewrite `Host` |
+| POST, PUT, PATCH or DELETE with a `stet-owner` header | 412 | |
+| A POST that a form could have sent, with `Origin` twice | 403 | |
+| A method that a stub can't have | 405 | |
+| A `.` or `..` segment in the path, even if it's escaped | 400 | |
+| An `Expect` other than `100-continue` | 417 | |
+| A path over 4 KB, headers over 32 KB or 100 lines, or a body over 2 MB | 414, 431 or 413 | |
+| One that isn't valid HTTP | 400, or HTTP's own status for the fault | |
+| One that stalls for a minute as it's sent | 408 | |
+| Any, while the server is overloaded, or is out of disk or memory | 503, or 507 | Send it again later |
+| One whose client leaves before it's read, or a GET, HEAD or OPTIONS whose client leaves while an overloaded server keeps it waiting | None | Wait for the reply |
 
 ## Stubs
 
@@ -87,6 +133,7 @@ Anywhere else, what the call lacks is empty. Write `{{{{` for `{{`.
 
 **No match.** The reply is 404, with up to five stubs: those with the nearest path, and of those the
 ones that failed the fewest conditions. A body field's `wanted` and `got` are written as JSON text.
+A failed header has a `note` just if the server can't see it on that kind of call.
 
 **Limits.** There can be 2,000 stubs and 100,000 testers, and a request's body can have 2 MB. A stub
 can have 32 path segments, 32 headers and 32 body fields, with 8 KB for those headers and fields.
@@ -108,6 +155,7 @@ Checked on every change: only an author changes stubs, or adds or removes tester
 
 Only tested: reading definitions, and a call's key, path, headers and body; that each call is taken
 once, and sent its stub's reply; echoes; which stubs are closest, and how explanations and warnings
-are written; that every hidden stub is found; who may use each route; CORS, though not in a real
-browser; and overlapping calls, crashes and a full disk. The tests compare the server with a plain
+are written; that every hidden stub is found; who may use each route; CORS, which headers reach the
+stubs or get a note, and which requests are refused, though not in a real browser; and overlapping
+calls, clients that hang up, crashes and a full disk. The tests compare the server with a plain
 model, and run the largest inputs through the built program.

@@ -1,7 +1,7 @@
 // These tests run the real server on a simulated network, disk and clock.
 import tasks
 import server/scenarios { anonymous, kill, set_disk_fault, start, wait }
-import ./helpers { author, define, new_tester }
+import ./helpers { TestTester, author, define, new_tester }
 import ./model
 import ./senders { Credentials, Method, Sender }
 
@@ -201,12 +201,28 @@ test "a call is journaled even if its client hangs up while the server is busy" 
   with_server(() => {
     ann = new_tester("ann")
     (method, count) = each(("GET", 512), ("POST", 600))
-    hasty = helpers.TestTester { ..ann, client: ann.client.with_timeout(100ms) }
+    hasty = TestTester { ..ann, client: ann.client.with_timeout(100ms) }
     set_disk_fault(:slow(2s))
     _ = tasks.map_index(count, _ => hasty.call(method, "/a"))
     set_disk_fault(:ok)
     wait(1m)
     expect ann.journal().int_at("total") == count
+  })
+}
+
+test "a request that an overloaded server turns away isn't a call" {
+  with_server(() => {
+    ann = new_tester("ann")
+
+    // A call that's taken may then wait 40 s for this disk.
+    (method, late_status) = each(("GET", 504), ("POST", 404))
+    patient = TestTester { ..ann, client: ann.client.with_timeout(1h) }
+    set_disk_fault(:slow(20s))
+    statuses = tasks.map_index(1200, _ => patient.call(method, "/a").status())
+    set_disk_fault(:ok)
+    expect statuses.has(503)
+      and statuses.all(status => status is 404 | 503 or status == late_status)
+    expect ann.journal().int_at("total") == statuses.count(status => status != 503)
   })
 }
 
@@ -407,6 +423,99 @@ test "a prefetch, and another site's link or picture, are refused and aren't cal
     }
 
     expect ann.journal_lines().is_empty()
+  })
+}
+
+// Each of a request's `lines` is a header, as in "host: app.test".
+fn status_of(tester: TestTester, method: Str, lines: [Str], path: Str = "/a") -> Int {
+  headers = lines.map(line => (copy line.cut(':').0, copy (line.cut(':').1 else "").trim()))
+  client = scenarios.TestClient { headers }
+  TestTester { ..tester, client }.call(method, path).status()
+}
+
+test "the other requests that README.md lists get the status that it gives, and aren't calls" {
+  with_server(() => {
+    ann = new_tester("ann")
+    _ = define(`{"path":"/*"}`)
+    stripped = "sec-fetch-site: same-site"
+    expect status_of(ann, "POST", [stripped, "content-type: text/plain"]) == 403
+    expect status_of(ann, "PUT", [stripped, "cookie: a=b"]) == 403
+    expect status_of(ann, "PUT", [stripped, "authorization: Token a"]) == 403
+    expect status_of(ann, "PUT", [stripped, "cookie: a=b", "authorization: Bearer a"]) == 401
+
+    expect status_of(ann, "GET", ["host: app.test:5173"]) == 421
+    expect status_of(ann, "POST", ["host: app.test", "origin: http://app.test"]) == 403
+    expect status_of(ann, "POST", ["host: app.test:5173", "cookie: a=b"]) == 401
+
+    expect status_of(ann, "POST", ["stet-owner: ann"]) == 412
+    expect status_of(ann, "POST", ["origin: http://a.test", "Origin: http://b.test"]) == 403
+    expect status_of(ann, "TRACE", []) == 405
+    for path in ["/./a", "/a/%2e%2e", "/a%2F..%2Fb"] {
+      expect status_of(ann, "GET", [], path) == 400
+    }
+
+    expect status_of(ann, "GET", ["expect: tea"]) == 417
+    expect status_of(ann, "GET", [], "/{"a".repeat(4096)}") == 414
+    expect status_of(ann, "GET", ["a: {"a".repeat(32_768)}"]) == 431
+    many = List.filled_by(101, i => "a{i}: b")
+    expect status_of(ann, "GET", many.map(line => line[..])) == 431
+    expect status_of(ann, "GET", ["not a name: b"]) == 400
+    expect ann.call("GET", "/a", "a".repeat(2_000_001)).status() == 413
+    stalled = TestTester { ..ann, client: ann.client.with_slow_body(10m).with_timeout(1h) }
+    expect stalled.call("POST", "/a", "12").status() == 408
+    expect ann.journal_lines().is_empty()
+
+    // These are their nearest neighbors that are calls.
+    expect status_of(ann, "PUT", [stripped, "authorization: Bearer a"]) == 200
+    expect status_of(ann, "GET", ["host: app.test", "cookie: a=b"]) == 200
+    expect status_of(ann, "GET", ["stet-owner: ann"]) == 200
+    crossorigin = ["sec-fetch-site: cross-site"[..], "sec-fetch-dest: image", "origin: null"]
+    expect status_of(ann, "GET", crossorigin) == 200
+    expect ann.journal_lines().size == 4
+  })
+}
+
+test "with its name in HOSTS, a page on plain http can send any header through its dev proxy" {
+  scenarios.run(main, settings: [helpers.token_setting, "HOSTS=app.test"], () => {
+    ann = new_tester("ann")
+    define_signed_in_api()
+    proxy = Sender.plain_proxy.acting_for(ann).with_header("cookie", "sid=1")
+    for host in ["127.0.0.1:8090", "app.test", "app.test:5173"] {
+      client = proxy.with_header("host", host)
+      expect client.with_header("x-tenant", "t").call("POST", "/cart").status() == 200
+      unsent = client.call("POST", "/cart")
+      expect unsent.status() == 404 and not unsent.contains(`"note"`)
+    }
+
+    expect ann.with_header("host", "other.test").get("/echo").status() == 421
+  })
+}
+
+test "the server won't start with a credential in BROWSER_HEADERS" {
+  with_server(() => {
+    kill()
+    since = scenarios.checkpoint()
+    start([each("BROWSER_HEADERS=authorization", "BROWSER_HEADERS=cookie")])
+    expect since.exit_codes() == [2]
+  })
+}
+
+test "another site's preflight and framing headers are as README.md lists them" {
+  with_server(() => {
+    page = Sender.other_site.acting_for(new_tester("ann"))
+    echoes = ["host", "origin", "connection", "content-length"].map(name => "\{\{header.{name}}}")
+    _ = define(`{"path":"/a","reply":{"text":"` + echoes.join(" ") + `"}}`)
+    expect page.call("POST", "/a", "12").body == "127.0.0.1:8090 http://localhost:5173 close 2"
+
+    for method in ["GET", "POST"] {
+      approval = page.with_header("access-control-request-method", method).call("OPTIONS", "/a")
+      expect approval.status() == 204
+      expect approval.header("access-control-allow-headers").split_text(", ").list().sorted() == [
+        "authorization", "cache-control", "content-type", "idempotency-key", "if-match",
+        "if-none-match", "last-event-id", "stet-unattended", "x-a", "x-api-key", "x-csrf-token",
+        "x-request-id", "x-requested-with",
+      ]
+    }
   })
 }
 
