@@ -148,8 +148,8 @@ Proved, taking the store's word for how its tables work:
 - Taking a call adds just one entry, at the end of the caller's journal, with the stub that was
   chosen or none. No route edits an entry, or removes one while its tester exists.
 - A stub that another is found to hide is never chosen while that one is there.
-- A stub's failed conditions, other than its path, are just those that the call didn't meet, and a
-  stub that doesn't match always has a failure to show.
+- A stub's failed conditions, other than its path, are just those that the values read from the call
+  didn't meet, and a stub that doesn't match always has a failure to show.
 
 Checked on every change: only an author changes stubs, or adds or removes testers.
 
