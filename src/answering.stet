@@ -1,6 +1,6 @@
 // What a tester's requests do to the stored data.
-import ./call { Call }
-import ./matching { Candidate, Facts }
+import ./call { Call, comparable }
+import ./matching { Candidate, Facts, Matcher, Subject }
 import ./state { Entry, State }
 
 pub data Outcome {
@@ -29,7 +29,8 @@ pub fn take_call(edit state: State, tester: Str, call: Call, now: Moment) -> Out
   // It's answered if any stored stub matches, and no other that matches should have gone first.
   claim if succeeds {
     every id: Int {
-      if (old state).stubs.row(id) is some(other) and other.matcher.is_for(result.facts) {
+      if (old state).stubs.row(id) is some(other)
+          and is_met(other.matcher, call, old state, tester) {
         result.stub is some(chosen)
           and (old state).stubs.row(chosen) is some(winner)
           and not matching.goes_before(
@@ -41,7 +42,8 @@ pub fn take_call(edit state: State, tester: Str, call: Call, now: Moment) -> Out
   }
 
   claim if succeeds and result.stub is some(chosen) {
-    (old state).stubs.row(chosen) is some(winner) and winner.matcher.is_for(result.facts)
+    (old state).stubs.row(chosen) is some(winner)
+      and is_met(winner.matcher, call, old state, tester)
   }
 
   // The only scenario that moves is the caller's own, as the stub that answered says.
@@ -61,8 +63,17 @@ pub fn take_call(edit state: State, tester: Str, call: Call, now: Moment) -> Out
     }
   }
 
-  // The choice looks at nobody else's scenarios.
-  claim if succeeds { has_own_scenarios(result.facts, old state, tester) }
+  // An explanation is made from all of the stored stubs, and from the values that the choice was.
+  claim if succeeds {
+    result.stubs.size == (old state).stubs.entries().size
+      and every at, (id, stub) in (old state).stubs.entries() {
+        result.stubs[at].id == id and identical(result.stubs[at].matcher, stub.matcher)
+      }
+  }
+
+  claim if succeeds {
+    are_facts_of(result.facts, result.stubs, call, old state, tester)
+  }
 
   var row = state.tester(tester)
   stubs = state.candidates()
@@ -80,21 +91,56 @@ pub fn take_call(edit state: State, tester: Str, call: Call, now: Moment) -> Out
   Outcome { number, stub, stubs, facts }
 }
 
-spec fn has_own_scenarios(facts: Facts, state: State, tester: Str) -> Bool {
-  every name: Text {
-    if facts.values.get(:scenario(name)) is some(value) {
-      value == (state.scenarios.row((tester, name)) else "start")
+// The value that a tester's call has for a subject. Nobody else's scenarios come into it.
+spec fn value_for(subject: Subject, call: Call, state: State, tester: Str) -> Text? {
+  match subject {
+    :method => call.method
+    :header(name) => call.headers.get(name)
+    :field(path) => comparable(try call.field(path))
+    :scenario(name) => state.scenarios.row((tester, name)) else "start"
+  }
+}
+
+spec fn is_met(matcher: Matcher, call: Call, state: State, tester: Str) -> Bool {
+  matcher.path.describes(call.segments) and every subject, wanted in matcher.conditions {
+    value_for(subject, call, state, tester) == wanted
+  }
+}
+
+spec fn are_facts_of(
+  facts: Facts,
+  stubs: [Candidate],
+  call: Call,
+  state: State,
+  tester: Str,
+) -> Bool {
+  facts.segments == call.segments and every stub in stubs {
+    every subject, _ in stub.matcher.conditions {
+      facts.values.get(subject) == value_for(subject, call, state, tester)
     }
   }
 }
 
 // Looks up each subject that some stub asks about.
 fn facts_of(state: State, tester: Str, call: Call, stubs: [Candidate]) -> Facts {
-  claim has_own_scenarios(result, state, tester)
+  claim are_facts_of(result, stubs, call, state, tester)
+  claim every subject, value in result.values { value_for(subject, call, state, tester) == value }
 
   var facts = Facts { segments: call.segments, values: Map() }
-  for stub in stubs {
+  for at, stub in stubs {
+    invariant are_facts_of(facts, stubs[..at], call, state, tester)
+    invariant every known, value in facts.values { value_for(known, call, state, tester) == value }
+
     for subject, _ in stub.matcher.conditions {
+      invariant are_facts_of(facts, stubs[..at], call, state, tester)
+      invariant every known, value in facts.values {
+        value_for(known, call, state, tester) == value
+      }
+
+      invariant every done, _ in stub.matcher.conditions {
+        _rest.has(done) or facts.values.get(done) == value_for(done, call, state, tester)
+      }
+
       if facts.values.has(subject) { continue }
       facts.values[subject] = match subject {
         :scenario(name) => state.scenario(tester, name)

@@ -17,8 +17,22 @@ pub data Call {
 
 // A header that's sent on several lines counts as one, with its values joined by commas.
 pub fn Call.new(method: Str, target: Str, header_lines: [(Text, Text)], body: [u8]) -> Call {
+  claim result.method == method
+  claim not result.path.has('?')
+  claim target == result.path + "?" + result.query or (target == result.path and result.query == "")
+  claim result.segments == paths.segments_of(result.path)
+  claim every name: Text {
+    result.headers.get(name).map(value => value.bytes) == sent_as(name, header_lines)
+  }
+
+  claim identical(result.fields, fields_of(body, result.headers.get("content-type") else ""))
+
   var headers = Map<Text, Text>()
-  for (name, value) in header_lines {
+  for at, (name, value) in header_lines {
+    invariant every done: Text {
+      headers.get(done).map(text => text.bytes) == sent_as(done, header_lines[..at])
+    }
+
     key = name.lower_ascii()
     headers[key] = if headers.get(key) is some(earlier) { "{earlier}, {value}" } else { value }
   }
@@ -35,6 +49,14 @@ pub fn Call.new(method: Str, target: Str, header_lines: [(Text, Text)], body: [u
     body: body.utf8_lossy(),
     fields,
   }
+}
+
+// The value that these lines give a header, whose name is in lower case.
+spec fn sent_as(name: Str, lines: [(Text, Text)]) -> [u8]? {
+  (last_name, value) = lines.last() else return none
+  earlier = sent_as(name, lines[..lines.size - 1])
+  if last_name.lower_ascii() != name { return earlier }
+  if earlier is some(start) { start + ", " + value.bytes } else { value.bytes }
 }
 
 // JSON is recognized whatever its content type, since curl and fetch both mislabel it by default.

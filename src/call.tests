@@ -43,3 +43,31 @@ test "no body or path causes a panic" (body: List<u8>, sample: json.Sample, path
   _ = Call("POST", path, headers, body).value_of(:field(path))
   _ = Call("POST", path, headers, sample.tree().json()).value_of(:field(path))
 }
+
+// Returns each value inside `tree`, with its path. No path can have a name that ends in `\`.
+fn fields_in(tree: json.Tree) -> List<(Text, json.Tree)> {
+  members: List<(Text, json.Tree)> = match tree {
+    :list(items) => List.filled_by(items.size, at => ("{at}", copy items[at]))
+    :object(fields) =>
+      List.filled_by(fields.names.size, at => (copy fields.names[at], copy fields.values[at]))
+    else => []
+  }
+
+  var found = List<(Text, json.Tree)>()
+  for (name, value) in members.filter(member => not member.0.ends_with("\\")) {
+    step = name.replace(".", `\.`)
+    found.push((step, value))
+    for (below, inner) in fields_in(value) { found.push(("{step}.{below}", inner)) }
+  }
+
+  found
+}
+
+test "every field of any body is found by its path, and no other is" (sample: json.Sample) {
+  body = `{"a.b":1,"a":` + sample.tree().json() + "}"
+  call = Call("POST", "/", [], body)
+  for (path, value) in fields_in(json.parse(body).tree()) {
+    expect call.field(path)?.json() == value.json()
+    expect call.field("{path}.not-one-of-its-names") is none
+  }
+}
