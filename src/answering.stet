@@ -20,9 +20,13 @@ pub fn take_call(edit state: State, tester: Str, call: Call, now: Moment) -> Out
     result.number == ((old state).testers.row(tester)?.calls else 0) + 1
       and state.testers.row(tester)?.calls == result.number
       and state.journal.row((tester, result.number)) is some(entry)
-      and entry.stub == result.stub
-      and entry.method == call.method
-      and entry.path == call.path
+      and entry == Entry {
+        at: now,
+        method: call.method,
+        path: call.path,
+        query: call.query,
+        stub: result.stub,
+      }
       and state.journal.differs_only_at((old state).journal, (tester, result.number))
   }
 

@@ -159,6 +159,30 @@ test "a journal has its own tester's calls in order, each with its stub or none"
   })
 }
 
+test "a journal's page has the next calls, wherever it starts and ends" {
+  with_server(() => {
+    (ann, bo) = (new_tester("ann"), new_tester("bo"))
+    for number in 1..=4 {
+      for tester in [ann, bo] { _ = tester.get("/a?{tester.id}={number}") }
+    }
+
+    for tester in [ann, bo] {
+      for after in [0, 1, 3, 4, 5, Int.max_value()] {
+        for limit in [1, 2, 4, 1000] {
+          page = tester.journal("?after={after}&limit={limit}")
+          shown =
+            List.filled_by(Size(page.int_at("calls.size")), at => page.text_at("calls.{at}.query"))
+          later = [1, 2, 3, 4].filter(number => number > after)
+          expect shown == later.first_items(Size(limit)).map(number => "{tester.id}={number}")
+          expect page.int_at("total") == 4
+        }
+      }
+    }
+
+    expect ann.journal(each("?after=-1", "?limit=0", "?limit=1001")).status() == 400
+  })
+}
+
 // Inside `simulate`, each run has a different fault: a crash, a power loss, a full disk and so on.
 // It expects a GET to work on a full disk, which a journaled one can't, so a later test has that.
 test "whatever fails, an answered call is in the journal once, and no call is in it twice" {

@@ -5,7 +5,7 @@ import server/http { Anyone, NoLimit, Request }
 import server/rules
 import server/verbs { Verbs }
 import ./answering
-import ./state { database, State }
+import ./state { database, Entry, State }
 import ./testers
 
 pub fn add_routes(edit router: http.Router<Text>) {
@@ -25,21 +25,92 @@ CallView is Json { writes_null = true }
 data JournalView is Json { calls: List<CallView>, total: Int }
 
 fn journal(_: Anyone, request: Request, key: Str, wanted: Wanted) -> JournalView {
-  tester = testers.id_for(key)
-  database.read(request, state => {
-    total = state.tester(tester).calls
-    rows = state.journal.all().under(tester).after((tester, wanted.after)).limit(wanted.limit)
-    calls = rows.to_list().map((((_, number), entry)) => CallView {
-      number,
-      at: entry.at,
-      method: entry.method,
-      path: entry.path,
-      query: entry.query,
-      stub: entry.stub,
-    })
+  claim before journal_page(_, owner, asked) { owner == testers.id_for(key) and asked == wanted }
+  claim if succeeds {
+    any journal_page(_, _, _) returned page { identical(page, result) }
+  }
 
-    JournalView { calls, total }
+  tester = testers.id_for(key)
+  database.read(request, state => journal_page(state, tester, wanted))
+}
+
+fn journal_page(state: State, tester: Str, wanted: Wanted) -> JournalView {
+  claim succeeds == (state.testers.row(tester) is not none)
+  claim if succeeds { state.testers.row(tester)?.calls == result.total }
+
+  // Each call that's shown is this tester's, as it was written.
+  claim if succeeds {
+    every shown in result.calls {
+      state.journal.row((tester, shown.number)) == Entry {
+        at: shown.at,
+        method: shown.method,
+        path: shown.path,
+        query: shown.query,
+        stub: shown.stub,
+      }
+    }
+  }
+
+  // They're the next ones after `after`, in order, with none left out or repeated.
+  claim if succeeds and state.has_whole_journals() {
+    result.calls.size == min(wanted.limit, max(result.total - wanted.after, 0))
+      and every at, shown in result.calls { shown.number == wanted.after + at + 1 }
+  }
+
+  total = state.tester(tester).calls
+  if wanted.after >= total { return JournalView { calls: [], total } }
+
+  // This ends at a key, and not by `limit`, since a proof doesn't know which rows that leaves.
+  last = wanted.after + min(wanted.limit, total - wanted.after)
+  rows = state.journal.all()
+    .under(tester)
+    .after((tester, wanted.after))
+    .through((tester, last))
+    .to_list()
+  prove every (key, _) in rows { key.0 == tester and wanted.after < key.1 <= last }
+  prove every at in 1..rows.size { rows[at - 1].0.1 < rows[at].0.1 }
+  prove every number in wanted.after + 1..=last {
+    state.journal.row((tester, number)) is none or any row in rows { row.0.1 == number }
+  }
+
+  calls = rows.map((((_, number), entry)) => CallView {
+    number,
+    at: entry.at,
+    method: entry.method,
+    path: entry.path,
+    query: entry.query,
+    stub: entry.stub,
   })
+
+  prove if state.has_whole_journals() {
+    calls.size == last - wanted.after
+      and every at, shown in calls { shown.number == wanted.after + at + 1 }
+  } by {
+    counts_up(calls, wanted.after, last)
+  }
+
+  JournalView { calls, total }
+}
+
+// If a rising list has every number in a range, and no other, it counts through that range.
+proof fn counts_up(calls: [CallView], after: Int, last: Int) {
+  require after <= last
+  require every call in calls { after < call.number <= last }
+  require every i in 0..calls.size {
+    every j in i + 1..calls.size { calls[i].number < calls[j].number }
+  }
+
+  require every number in after + 1..=last {
+    any call in calls { call.number == number }
+  }
+
+  claim calls.size == last - after and every at, call in calls { call.number == after + at + 1 }
+
+  if after < last {
+    prove any call in calls { call.number == last }
+    prove calls[calls.size - 1].number == last
+    counts_up(calls[..calls.size - 1], after, last - 1)
+  }
 }
 
 data ScenariosView is Json { scenarios: Map<Text, Text> }

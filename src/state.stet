@@ -61,6 +61,19 @@ pub fn State.reply_of(self, id: Int) -> Reply {
   (@contents.get(id) else panic("every stub has its content")).reply
 }
 
+// Each call that's counted has its entry. A new server starts out so, and every change keeps it so.
+pub spec fn State.has_whole_journals(self) -> Bool {
+  every tester: Text {
+    every number: Int {
+      if 1 <= number <= (@testers.row(tester)?.calls else 0) {
+        @journal.row((tester, number)) is not none
+      }
+    }
+  }
+}
+
+pub proof fn new_state_has_whole_journals() { claim State {}.has_whole_journals() }
+
 pub const database = saved_state.Database<State>.new()
 
 pub State is saved_state.Stored {
@@ -115,5 +128,9 @@ pub State is saved_state.Stored {
 
     kept_apart = tx.keeps_rule("a scenario is only moved by its own tester's call", own_moves)
     proved require kept_apart
+
+    if not tx.skips_proof {
+      proved require if before.has_whole_journals() { after.has_whole_journals() }
+    }
   }
 }
