@@ -1,11 +1,13 @@
 // What a tester's requests do to the stored data.
 import ./call { Call, comparable }
 import ./matching { Candidate, Facts, Matcher, Subject }
+import ./replies { Reply }
 import ./state { Entry, State }
 
 pub data Outcome {
   number: Int,             // the call's place in the journal
   stub: Int?,              // the id of the stub that answers
+  reply: Reply?,           // that stub's
   stubs: List<Candidate>,  // what the choice was made from, so that it can be explained
   facts: Facts,
 }
@@ -50,6 +52,14 @@ pub fn take_call(edit state: State, tester: Str, call: Call, now: Moment) -> Out
       and is_met(winner.matcher, call, old state, tester)
   }
 
+  claim if succeeds {
+    if result.stub is some(chosen) {
+      (old state).contents.row(chosen) is some(content) and result.reply == content.reply
+    } else {
+      result.reply is none
+    }
+  }
+
   // The only scenario that moves is the caller's own, as the stub that answered says.
   claim if succeeds {
     every owner: Text {
@@ -92,7 +102,7 @@ pub fn take_call(edit state: State, tester: Str, call: Call, now: Moment) -> Out
   state.testers.put(tester, row)
   entry = Entry { at: now, method: call.method, path: call.path, query: call.query, stub }
   state.journal.insert((tester, number), entry)
-  Outcome { number, stub, stubs, facts }
+  Outcome { number, stub, reply: stub.map(id => state.reply_of(id)), stubs, facts }
 }
 
 // The value that a tester's call has for a subject. Nobody else's scenarios come into it.

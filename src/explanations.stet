@@ -15,7 +15,7 @@ data Failure { condition: Text, name: Text??, wanted: Text, got: Text?, note: Te
 Failure is Json { writes_null = true }
 
 // Says whether a header would be missing from the call even if the tester had sent it.
-type IsUnseen = fn(Str) -> Bool
+pub type IsUnseen = fn(Str) -> Bool
 
 // Returns the body of the reply to a call that none of `stubs` matches.
 pub fn explain(stubs: [Candidate], call: Call, facts: Facts, is_unseen: IsUnseen) -> Text {

@@ -3,10 +3,11 @@ import error
 import tasks
 import server/http { Request, Response, SignedIn }
 import server/rules
+import server/saved_state
 import server/verbs { Verbs }
-import ./answering
+import ./answering { Outcome }
 import ./call { Call }
-import ./explanations
+import ./explanations { IsUnseen }
 import ./replies { Filled }
 import ./state { database }
 import ./testers
@@ -39,6 +40,15 @@ pub fn add_routes(edit router: http.Router<Text>, browser_headers: [http.HeaderN
 // has: another site's link or a prefetch can't set it off, and it isn't canceled if its client
 // hangs up.
 fn serve_read(guest: SignedIn<Text>, request: Request, key: Str, body: http.Body) -> Response {
+  claim serve.calls.size <= 1
+  claim before serve(_, passed, passed_key, passed_body) {
+    identical(passed, request) and passed_key == key and passed_body.bytes == body.bytes
+  }
+
+  claim if succeeds {
+    any serve(_, _, _, _) returned response { identical(response, result) }
+  }
+
   if is_link_or_prefetch(request) {
     fail error.new(
       403,
@@ -63,6 +73,32 @@ fn is_link_or_prefetch(request: Request) -> Bool {
 }
 
 fn serve(_: SignedIn<Text>, request: Request, key: Str, body: http.Body) -> Response {
+  // The request is taken in one change, as a call by the tester whose key it has.
+  claim saved_state.Database.change.calls.size <= 1
+  claim before answering.take_call(_, caller, taken, _) {
+    caller == testers.id_for(key)
+      and any Call.new(_, _, _, _) returned made { identical(made, taken) }
+  }
+
+  claim before Call.new(method, asked, _, sent) {
+    method == request.method and asked == below_base(request.target()) and sent == body.bytes
+  }
+
+  // The response is the reply to what was taken.
+  claim before reply_to(given, about, _) {
+    any answering.take_call(_, _, taken, _) returned made {
+      identical(made, given) and identical(taken, about)
+    }
+  }
+
+  claim before send(sent, marked) {
+    any reply_to(given, _, _) returned reply { reply == sent and identical(given, marked) }
+  }
+
+  claim if succeeds {
+    any send(_, _) returned response { identical(response, result) }
+  }
+
   tester = testers.id_for(key)
   _ = database.state().tester(tester)  // Refuse a stranger before parsing their body.
 
@@ -72,19 +108,30 @@ fn serve(_: SignedIn<Text>, request: Request, key: Str, body: http.Body) -> Resp
   call = request.compute(() => Frozen.of(Call(request.method, target, lines, body.bytes)))
 
   // This isn't `database.write`, which would skip a call that repeats an idempotency key.
-  (outcome, reply) = database.change(rules.no_caller(), (state, tx) => {
-    outcome = answering.take_call(edit state, tester, call, tx.now)
-    (outcome, outcome.stub.map(id => state.reply_of(id)))
-  })
+  outcome = database.change(
+    rules.no_caller(),
+    (state, tx) => answering.take_call(edit state, tester, call, tx.now),
+  )
+  send(reply_to(outcome, call, name => is_unseen(request, name)), outcome)
+}
 
-  filled = if reply is some(chosen) {
-    chosen.fill(call) catch _ { json_reply(500, too_large) }
+fn reply_to(outcome: Outcome, call: Call, is_unseen: IsUnseen) -> Filled {
+  claim if outcome.reply is some(chosen) {
+    if chosen.fill(call) returns filled {
+      result == filled
+    } else {
+      result.status == 500 and result.body == too_large
+    }
   } else {
-    why = explanations.explain(outcome.stubs, call, outcome.facts, name => is_unseen(request, name))
-    json_reply(404, why)
+    result.status == 404
+      and result.body == explanations.explain(outcome.stubs, call, outcome.facts, is_unseen)
   }
 
-  send(filled, outcome)
+  if outcome.reply is some(chosen) {
+    chosen.fill(call) catch _ { json_reply(500, too_large) }
+  } else {
+    json_reply(404, explanations.explain(outcome.stubs, call, outcome.facts, is_unseen))
+  }
 }
 
 // If a request's Origin is another site, the library removes all but a list of headers. It doesn't
@@ -124,10 +171,34 @@ const default_headers: List<(Text, Text)> = [
   ("access-control-expose-headers", "*"),
 ]
 
-fn send(reply: Filled, outcome: answering.Outcome) -> Response {
+fn send(reply: Filled, outcome: Outcome) -> Response {
+  claim any http.any_response(status, lines, body) returned response {
+    identical(response, result)
+      and status == reply.status
+      and body == reply.body.bytes
+      and are_headers_for(lines, reply, outcome)
+  }
+
   var headers = default_headers.filter(((name, _)) => not reply.headers.any(own => own.0 == name))
   headers.extend(reply.headers)
   headers.push(("x-mock-call", "{outcome.number}"))
   headers.push(("x-mock-stub", outcome.stub.map(id => "{id}") else "none"))
   http.any_response(u16(reply.status), headers.map(line => (line.0[..], line.1[..])), reply.body)
+}
+
+// The reply's own headers are all there, followed by what its journal entry says. Nothing that's
+// added before them has the name of one.
+spec fn are_headers_for(lines: [(Str, Str)], reply: Filled, outcome: Outcome) -> Bool {
+  added = lines.size - reply.headers.size - 2
+  if added < 0 { return false }
+  (number, stub) = (lines[lines.size - 2], lines[lines.size - 1])
+  number.0 == "x-mock-call"
+    and number.1 == signed_decimal(outcome.number)
+    and stub.0 == "x-mock-stub"
+    and stub.1 == (if outcome.stub is some(id) { signed_decimal(id) } else { "none" })
+    and every at, (name, value) in reply.headers {
+      lines[added + at].0 == name
+        and lines[added + at].1 == value
+        and every line in lines[..added] { line.0 != name }
+    }
 }

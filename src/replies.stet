@@ -24,6 +24,20 @@ const max_body_bytes = 16 << 20  // once it's filled in
 
 // Fails if the call's echoes would make the reply too large.
 pub fn Reply.fill(self, call: Call) -> Filled {
+  claim if succeeds {
+    result.status == @status
+      and result.body == templates.filled(@body, call)
+      and result.headers.size == @headers.size
+      and every at, (name, value) in @headers {
+        result.headers[at].0 == name and result.headers[at].1 == templates.filled(value, call)
+      }
+  }
+
+  claim if fails {
+    templates.filled(@body, call).size > 16 * 1024 * 1024
+      or any (_, value) in @headers { templates.filled(value, call).size > 8 * 1024 }
+  }
+
   headers =
     @headers.map(((name, value)) => (copy name, templates.fill(value, call, max_header_bytes)))
   Filled { status: @status, headers, body: templates.fill(@body, call, max_body_bytes) }

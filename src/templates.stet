@@ -118,10 +118,13 @@ fn escaped(text: Str) -> Text {
 
 // The call has to fit the pattern that the pieces were parsed with.
 pub fn fill(pieces: [Piece], call: Call, max_bytes: Size) -> Text {
-  claim if succeeds { result.size <= max_bytes }
+  claim if succeeds { result.size <= max_bytes and result == filled(pieces, call) }
+  claim if fails { filled(pieces, call).size > max_bytes }
 
   var out = ""
-  for piece in pieces {
+  for at, piece in pieces {
+    invariant out == filled(pieces[..at], call)
+
     match piece {
       :literal(text) => out.add(text)
       :echo(source, place) => out.add(echo(source, place, call))
@@ -131,6 +134,14 @@ pub fn fill(pieces: [Piece], call: Call, max_bytes: Size) -> Text {
   }
 
   out
+}
+
+// Each piece in turn, with nothing left out or added.
+pub spec fn filled(pieces: [Piece], call: Call) -> [u8] {
+  pieces.flat_map(piece => match piece {
+    :literal(text) => text.bytes
+    :echo(source, place) => echo(source, place, call).bytes
+  })
 }
 
 fn echo(source: Source, place: Place, call: Call) -> Text {
