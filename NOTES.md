@@ -30,6 +30,7 @@ None.
   the same as one that's missing. In a field's path, `\.` is a dot inside a name.
 - A header that's sent twice counts as one, joined by ", ". Of a repeated query or form name, the first
   counts.
+- An explanation cuts a header's or a field's `got` to 8 KB, and then ends it with "…".
 - A stub for GET doesn't answer HEAD.
 - A call that repeats an `idempotency-key` is a new call.
 - A reply has `cache-control: no-store` and `content-security-policy: sandbox` unless its stub sets them.

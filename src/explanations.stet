@@ -43,6 +43,8 @@ fn failed_subjects(matcher: Matcher, facts: Facts) -> List<Subject> {
       == (matcher.conditions.get(subject) is some(wanted) and facts.values.get(subject) != wanted)
   }
 
+  claim result == unmet(matcher, facts)
+
   matcher.conditions.keys()
     .filter(subject => facts.values.get(subject) != matcher.conditions.get(subject))
 }
@@ -50,6 +52,7 @@ fn failed_subjects(matcher: Matcher, facts: Facts) -> List<Subject> {
 fn miss(stub: Candidate, call: Call, facts: Facts, is_unseen: IsUnseen) -> Miss {
   // A stub is never listed without a reason.
   claim result.failed.is_empty() == stub.matcher.is_for(facts)
+  claim is_miss_of(result, stub, call, facts, is_unseen)
 
   pattern = stub.matcher.path
   var failed = List<Failure>()
@@ -57,7 +60,22 @@ fn miss(stub: Candidate, call: Call, facts: Facts, is_unseen: IsUnseen) -> Miss 
     failed.push(Failure { condition: "path", name: none, wanted: pattern.text, got: call.path })
   }
 
-  for subject in failed_subjects(stub.matcher, facts) {
+  spec first = failed.size
+  spec before = failed
+  subjects = failed_subjects(stub.matcher, facts)
+  for done, subject in subjects {
+    invariant failed.size == first + done and failed[..first] == before
+    invariant every at in 0..done {
+      stub.matcher.conditions.get(subjects[at]) is some(value)
+        and is_failure_of(
+          failed[first + at],
+          subjects[at],
+          value,
+          facts.values.get(subjects[at]),
+          is_unseen,
+        )
+    }
+
     wanted = stub.matcher.conditions[subject]
     failed.push(failure(subject, wanted, facts.values.get(subject), is_unseen))
   }
@@ -65,7 +83,74 @@ fn miss(stub: Candidate, call: Call, facts: Facts, is_unseen: IsUnseen) -> Miss 
   Miss { stub: stub.id, path: pattern.text, failed }
 }
 
+// A miss lists the path if it doesn't fit, then each condition that isn't met, and nothing else.
+spec fn is_miss_of(
+  shown: Miss,
+  stub: Candidate,
+  call: Call,
+  facts: Facts,
+  is_unseen: IsUnseen,
+) -> Bool {
+  (pattern, subjects) = (stub.matcher.path, unmet(stub.matcher, facts))
+  first = if pattern.describes(facts.segments) { 0 } else { 1 }
+  shown.stub == stub.id
+    and shown.path == pattern.text
+    and shown.failed.size == first + subjects.size
+    and (first == 0
+      or shown.failed[0]
+        == Failure { condition: "path", name: none, wanted: pattern.text, got: call.path })
+    and every at, subject in subjects {
+      stub.matcher.conditions.get(subject) is some(wanted)
+        and is_failure_of(
+          shown.failed[first + at],
+          subject,
+          wanted,
+          facts.values.get(subject),
+          is_unseen,
+        )
+    }
+}
+
+spec fn unmet(matcher: Matcher, facts: Facts) -> [Subject] {
+  matcher.conditions.keys()
+    .filter(subject => facts.values.get(subject) != matcher.conditions.get(subject))
+}
+
+spec fn is_failure_of(
+  shown: Failure,
+  subject: Subject,
+  wanted: Str,
+  got: Str?,
+  is_unseen: IsUnseen,
+) -> Bool {
+  is_named = match subject {
+    :method => shown.condition == "method" and shown.name is none
+    :header(name) => shown.condition == "header" and shown.name == some(some(name))
+    :field(path) => shown.condition == "body" and shown.name == some(some(path))
+    :scenario(name) => shown.condition == "scenario" and shown.name == some(some(name))
+  }
+
+  needs_note = subject is :header(name) and got is none and is_unseen(name)
+  is_named
+    and shown.wanted == wanted
+    and (if got is some(value) {
+      shown.got is some(text) and stands_for(text, value)
+    } else {
+      shown.got is none
+    })
+    and if needs_note { shown.note is some(some(note)) and note != "" } else { shown.note is none }
+}
+
+// A value is shown whole if it has up to 8 KB, and otherwise as much of it as fits, and a mark.
+spec fn stands_for(shown: Str, value: Str) -> Bool {
+  if value.size <= 8 * 1024 { return shown == value }
+  kept = shown.size - "…".size
+  8 * 1024 - 4 < kept <= 8 * 1024 and shown.bytes == value.bytes[..kept] + "…".bytes
+}
+
 fn failure(subject: Subject, wanted: Str, got: Str?, is_unseen: IsUnseen) -> Failure {
+  claim is_failure_of(result, subject, wanted, got, is_unseen)
+
   (condition, name): (Text, Text??) = match subject {
     :method => ("method", none)
     :header(header) => ("header", some(some(header)))

@@ -40,3 +40,8 @@ test "the distance is 0 just if the path fits" {
     paths.segments_of(each("/", "//", "/a", "/A", "/a/", "/b/a", "/a/b/c", "/a".repeat(99)[..]))
   expect (distance_between(pattern, segments) == 0) == pattern.fits(segments)
 }
+
+test "a long value is cut between characters, and marked" {
+  expect shortened("a".repeat(8192)) == "a".repeat(8192)
+  expect shortened("a".repeat(8191) + "é") == "a".repeat(8191) + "…"
+}

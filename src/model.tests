@@ -58,19 +58,40 @@ fn Rule.json(self) -> Text {
   object.finish()
 }
 
+// Returns each failure as its condition, name, `wanted` and `got`, and whether it has a note.
 fn Rule.failed(self, ask: Ask, phase: Phase) -> List<Text> {
   var failed = List<Text>()
-  if not @route.fitting.words().has(ask.target.path) { failed.push("path") }
-  if @verb is not none and @verb != ask.verb { failed.push("method") }
-  if @header is not none and ask.is_foreign {
-    failed.push("header with a note")
-  } else if @header is not none and @header != ask.header {
-    failed.push("header")
+  if not @route.fitting.words().has(ask.target.path) {
+    failed.push("path {@route.pattern} {ask.target.path}")
   }
 
-  if @field is not none and @field != ask.field { failed.push("body") }
-  if @from is not none and @from != phase { failed.push("scenario") }
+  if @verb is some(verb) and verb != ask.verb {
+    failed.push("method {verb.name.upper_ascii()} {ask.verb.name.upper_ascii()}")
+  }
+
+  if @header is some(color) and (ask.is_foreign or ask.header != color) {
+    got = if ask.is_foreign { "null with a note" } else { ask.header?.name else "null" }
+    failed.push("header x-color {color.name} {got}")
+  }
+
+  if @field is some(color) and ask.field != color {
+    got = ask.field.map(sent => json.quote(sent.name)) else "null"
+    failed.push("body hat.color {json.quote(color.name)} {got}")
+  }
+
+  if @from is some(from) and from != phase {
+    failed.push("scenario order {from.name} {phase.name}")
+  }
+
   failed
+}
+
+// Reads a failure in the same form.
+fn told(failure: json.Node) -> Text {
+  name = failure.at("name").opt_text().map(text => " {text}") else ""
+  got = failure.at("got").opt_text() else "null"
+  note = if failure.at("note").opt_text() is none { "" } else { " with a note" }
+  "{failure.at("condition").text()}{name} {failure.at("wanted").text()} {got}{note}"
 }
 
 fn Rule.score(self) -> Int {
@@ -108,14 +129,11 @@ fn Model.ask(edit self, tester: TestTester, ask: Ask) {
   }
 
   expect reply.status() == 404 and reply.int_at("closest.size") == min(@rules.size, 5)
-  for at in 0..min(@rules.size, 5) {
-    told = List.filled_by(Size(reply.int_at("closest.{at}.failed.size")), n => {
-      failure = "closest.{at}.failed.{n}"
-      note = if reply.json_at(failure).contains(`"note"`) { " with a note" } else { "" }
-      reply.text_at("{failure}.condition") + note
-    })
-
-    expect told == @rules[reply.int_at("closest.{at}.stub")].failed(ask, @phases[who])
+  explanation = json.parse(reply.body)
+  for miss in explanation.at("closest").items() {
+    rule = @rules[miss.at("stub").int()]
+    expect miss.at("path").text() == rule.route.pattern
+    expect miss.at("failed").items().map(told) == rule.failed(ask, @phases[who])
   }
 }
 
