@@ -30,6 +30,11 @@ None.
   the same as one that's missing. In a field's path, `\.` is a dot inside a name.
 - A header that's sent twice counts as one, joined by ", ". Of a repeated query or form name, the first
   counts.
+- The nearest path is the one that costs least to turn into the call's: 1 for a typo or an empty
+  `:name`, 2 to add or drop a segment, and 3 for another word. It's a typo if, whatever their case,
+  two words differ in no more than one run of two bytes, and have something else in common. Segments
+  after the 64th can only be dropped, or taken by `*`.
+- Of stubs whose paths are as near, and that failed as many other conditions, the oldest is listed first.
 - An explanation cuts a header's or a field's `got` to 8 KB, and then ends it with "…".
 - A stub for GET doesn't answer HEAD.
 - A call that repeats an `idempotency-key` is a new call.

@@ -80,6 +80,7 @@ pub fn take_call(edit state: State, tester: Str, call: Call, now: Moment) -> Out
   // An explanation is made from all of the stored stubs, and from the values that the choice was.
   claim if succeeds {
     result.stubs.size == (old state).stubs.entries().size
+      and result.stubs.all_distinct(stub => stub.id)
       and every at, (id, stub) in (old state).stubs.entries() {
         result.stubs[at].id == id and identical(result.stubs[at].matcher, stub.matcher)
       }

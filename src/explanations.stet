@@ -19,6 +19,13 @@ pub type IsUnseen = fn(Str) -> Bool
 
 // Returns the body of the reply to a call that none of `stubs` matches.
 pub fn explain(stubs: [Candidate], call: Call, facts: Facts, is_unseen: IsUnseen) -> Text {
+  claim json.try_decode<Explanation>(result) is some(told)
+    and told.error == "no_match"
+    and told.closest.size == closest(stubs, facts).size
+    and every at, stub in closest(stubs, facts) {
+      is_miss_of(told.closest[at], stub, call, facts, is_unseen)
+    }
+
   json.encode(Explanation {
     error: "no_match",
     message: "no stub matches {call.method} {call.path}",
@@ -27,7 +34,35 @@ pub fn explain(stubs: [Candidate], call: Call, facts: Facts, is_unseen: IsUnseen
 }
 
 // The nearest path comes first, then the fewest failed conditions, and then the oldest.
+spec fn is_closer(a: Candidate, b: Candidate, facts: Facts) -> Bool {
+  (a_distance, b_distance) = (
+    distance_between(a.matcher.path, facts.segments),
+    distance_between(b.matcher.path, facts.segments),
+  )
+  (a_failures, b_failures) = (unmet(a.matcher, facts).size, unmet(b.matcher, facts).size)
+  if a_distance != b_distance { return a_distance < b_distance }
+  if a_failures != b_failures { return a_failures < b_failures }
+  a.id < b.id
+}
+
 fn closest(stubs: [Candidate], facts: Facts) -> List<Candidate> {
+  claim result.size == min(stubs.size, 5)
+  claim every listed in result {
+    any stub in stubs { identical(stub, listed) }
+  }
+
+  claim if stubs.all_distinct(stub => stub.id) {
+    every later in 0..result.size {
+      every earlier in 0..later { is_closer(result[earlier], result[later], facts) }
+    }
+  }
+
+  // A stub that's left out is further than all that are listed.
+  claim every stub in stubs {
+    (any listed in result { listed.id == stub.id })
+      or every listed in result { is_closer(listed, stub, facts) }
+  }
+
   var scored = stubs.map(stub => {
     distance = distance_between(stub.matcher.path, facts.segments)
     ((distance, failed_subjects(stub.matcher, facts).size, stub.id), copy stub)

@@ -1,14 +1,15 @@
-// A slow, plain version of the whole server, written from README.md. It shares no code with the
-// real one. Each thing has only a few values, so that stubs often overlap.
+// A slow, plain version of the whole server, written from README.md and NOTES.md. It shares no code
+// with the real one. Each thing has only a few values, so that stubs often overlap.
 import json
 import ./helpers { TestTester, author }
 
-table Route | pattern: Str | specificity: Int | fitting: Str {
-  anything  | "/*"         | 0                | "/a /a/a /a/b /b/b"
-  below_a   | "/a/*"       | 1                | "/a /a/a /a/b"
-  a_then    | "/a/:x"      | 2                | "/a/a /a/b"
-  then_b    | "/:x/b"      | 2                | "/a/b /b/b"
-  exactly   | "/a/b"       | 3                | "/a/b"
+// `distances` has NOTES.md's distance to each Target in turn, worked out by hand.
+table Route | pattern: Str | specificity: Int | fitting: Str                | distances: Str {
+  anything  | "/*"         | 0                | "/a /a/a /a/b /b/b /ab/b/a" | "0 0 0 0 0"
+  below_a   | "/a/*"       | 1                | "/a /a/a /a/b"              | "0 0 0 2 1"
+  a_then    | "/a/:x"      | 2                | "/a/a /a/b"                 | "2 0 0 3 3"
+  then_b    | "/:x/b"      | 2                | "/a/b /b/b"                 | "2 3 0 0 2"
+  exactly   | "/a/b"       | 3                | "/a/b"                      | "2 3 0 3 3"
 }
 
 table Target | path: Str {
@@ -16,6 +17,7 @@ table Target | path: Str {
   a_a        | "/a/a"
   a_b        | "/a/b"
   b_b        | "/b/b"
+  mistyped   | "/ab/b/a"
 }
 
 type Verb = post | put
@@ -55,8 +57,14 @@ fn Rule.json(self) -> Text {
     object = object.object("scenario", step)
   }
 
-  object.finish()
+  object.object("reply", json.object().put("status", @status()).put("text", @text(`{{path}}`)))
+    .finish()
 }
+
+// Each reply is its own rule's, so that a stale or a swapped one shows.
+fn Rule.status(self) -> Int { 210 + @score() }
+
+fn Rule.text(self, path: Str) -> Text { "{self} got {path}" }
 
 // Returns each failure as its condition, name, `wanted` and `got`, and whether it has a note.
 fn Rule.failed(self, ask: Ask, phase: Phase) -> List<Text> {
@@ -106,6 +114,17 @@ type Model {
   journals: [List<Text>; 2] = [[], []],
 }
 
+fn Model.closest(self, ask: Ask) -> List<Int> {
+  ids = @rules.keys().sorted_by(id => {
+    distance =
+      @rules[id].route.distances.words().list()[Int(ask.target)].to_int() else panic("a bad table")
+    failed = @rules[id].failed(ask, @phases[Int(ask.who)])
+    (distance, failed.count(failure => not failure.starts_with("path")), id)
+  })
+
+  ids.first_items(5)
+}
+
 fn Model.ask(edit self, tester: TestTester, ask: Ask) {
   (who, method) = (Int(ask.who), ask.verb.name.upper_ascii())
   var best: Int? = none
@@ -123,13 +142,15 @@ fn Model.ask(edit self, tester: TestTester, ask: Ask) {
     "{@journals[who].size + 1} {method} {ask.target.path} {best.map(id => "{id}") else "null"}"
   )
   if best is some(id) {
-    expect reply.status() == 200 and reply.header("x-mock-stub") == "{id}"
+    expect reply.status() == @rules[id].status() and reply.header("x-mock-stub") == "{id}"
+    expect reply.body == @rules[id].text(ask.target.path)
     if @rules[id].to is some(phase) { @phases[who] = phase }
     return
   }
 
-  expect reply.status() == 404 and reply.int_at("closest.size") == min(@rules.size, 5)
+  expect reply.status() == 404
   explanation = json.parse(reply.body)
+  expect explanation.at("closest").items().map(miss => miss.at("stub").int()) == @closest(ask)
   for miss in explanation.at("closest").items() {
     rule = @rules[miss.at("stub").int()]
     expect miss.at("path").text() == rule.route.pattern
