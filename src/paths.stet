@@ -22,6 +22,8 @@ fn is_name(name: Str) -> Bool {
 }
 
 pub fn parse(text: Str) -> Pattern {
+  claim if succeeds { result.text == text and result.parts.size <= 32 }
+
   rest = text.strip_prefix("/") else fail BadPattern.no_slash
   if rest.has('?') or rest.has('#') { fail BadPattern.has_query }
 
