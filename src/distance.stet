@@ -41,7 +41,7 @@ pub fn distance_between(pattern: Pattern, segments: [Text]) -> Int {
   }
 
   // So a stub whose path fits is never listed after one whose path doesn't.
-  claim if parts.size <= paths.max_parts { (result == 0) == pattern.describes(segments) }
+  claim if pattern.is_valid() { (result == 0) == pattern.describes(segments) }
 
   // No pattern has parts for a longer path's last segments, so they can only be gaps or its `*`.
   compared = segments.first_items(2 * paths.max_parts)

@@ -1,6 +1,18 @@
 // Stubs that can never answer, because another always answers in their place.
+part proofs/hiding
+
 import json { Json }
 import ./matching { Candidate, Facts, Matcher }
+import ./paths { Part, Pattern }
+
+// Whenever `back` matches, so does `front`, which goes first. Every path has a segment, even "/".
+spec fn is_hidden_by(back: Candidate, front: Candidate) -> Bool {
+  every facts: Facts {
+    if facts.segments.size >= 1 and back.matcher.is_for(facts) {
+      front.matcher.is_for(facts) and matching.goes_before(front, back)
+    }
+  }
+}
 
 // Returns whether `wide` matches every call that `narrow` does.
 fn covers(wide: Matcher, narrow: Matcher) -> Bool {
@@ -22,6 +34,34 @@ fn warning(front: Candidate, back: Candidate) -> Warning {
 
 // Warns that `stub` is hidden, or else about each stub that it hides. `stubs` has the oldest first.
 pub fn warnings_about(stub: Candidate, stubs: [Candidate]) -> List<Warning> {
+  // Every warning is true.
+  claim every told in result {
+    (told.stub == stub.id
+        and any front in stubs { told.hidden_by == front.id and is_hidden_by(stub, front) })
+      or (told.hidden_by == stub.id
+        and any back in stubs { told.stub == back.id and is_hidden_by(back, stub) })
+  }
+
+  // None is missed.
+  claim if stub.matcher.path.is_valid() and any front in stubs { is_hidden_by(stub, front) } {
+    result.size == 1 and result[0].stub == stub.id
+  }
+
+  claim if every front in stubs { not is_hidden_by(stub, front) } {
+    every back in stubs {
+      if back.matcher.path.is_valid() and is_hidden_by(back, stub) {
+        any told in result { told.stub == back.id }
+      }
+    }
+  }
+
+  prove every other in stubs {
+    is_found_rightly(other, stub) and is_found_rightly(stub, other)
+  } by {
+    finds_rightly(other, stub)
+    finds_rightly(stub, other)
+  }
+
   if stubs.first_where(other => hides(other, stub)) is some(front) { return [warning(front, stub)] }
   stubs.filter(other => hides(stub, other)).map(back => warning(stub, back))
 }
@@ -31,4 +71,15 @@ pub proof fn hidden_stub_never_answers(stubs: [Candidate], front: Size, back: Si
   require front < stubs.size, back < stubs.size, hides(stubs[front], stubs[back])
 
   claim matching.choose(stubs, facts) != back
+}
+
+// So a stub for just some of another's calls is never hidden by it.
+pub proof fn only_an_older_twin_hides(front: Candidate, back: Candidate) {
+  require back.matcher.path.is_valid(), is_hidden_by(back, front)
+
+  claim front.id < back.id
+  claim every facts: Facts { front.matcher.is_for(facts) == back.matcher.is_for(facts) }
+
+  finds_rightly(front, back)
+  wider_is_less_specific(front.matcher, back.matcher)
 }

@@ -37,7 +37,7 @@ pub data Ask {
   is_foreign: Bool,
 }
 
-pub type Step = define(Rule) | replace(u8, Rule) | remove(u8) | ask(Ask) | reset(Who)
+pub type Step = define(Rule) | repeat(u8) | replace(u8, Rule) | remove(u8) | ask(Ask) | reset(Who)
 
 fn Rule.json(self) -> Text {
   var object = json.object().put("path", @route.pattern)
@@ -158,12 +158,34 @@ fn Model.ask(edit self, tester: TestTester, ask: Ask) {
   }
 }
 
+fn Rule.is_twin_of(self, other: Rule) -> Bool {
+  Rule { ..self, to: none } == Rule { ..other, to: none }
+}
+
+// Returns each of a stub's warnings as the stub that's hidden, and the one that hides it.
+fn Model.warnings(self, id: Int) -> List<(Int, Int)> {
+  twins = @rules.keys().filter(other => @rules[other].is_twin_of(@rules[id]))
+  if twins[0] == id { twins[1..].map(newer => (newer, id)) } else { [(id, twins[0])] }
+}
+
+fn Model.check_warnings(self) {
+  listed = json.parse(author().get("/stubs?limit=200").body)
+  for stub in listed.at("stubs").items() {
+    pairs =
+      stub.at("warnings").items().map(each => (each.at("stub").int(), each.at("hidden_by").int()))
+    expect pairs == @warnings(stub.at("id").int())
+  }
+}
+
 fn Model.take_step(edit self, testers: [TestTester], step: Step) {
   match step {
     :define(rule) => {
       @last_id += 1
       @rules[@last_id] = rule
       expect helpers.define(rule.json()) == @last_id
+    }
+    :repeat(n) => if @rules.get(Int(n) % (@last_id + 1)) is some(rule) {
+      @take_step(testers, :define(rule))
     }
     :replace(n, rule) => {
       id = Int(n) % (@last_id + 1)
@@ -194,6 +216,7 @@ pub fn compare(first_rules: [Rule], rounds: [Round]) {
   for rule in first_rules { model.take_step(testers, :define(rule)) }
   for round in rounds {
     model.take_step(testers, round.step)
+    model.check_warnings()
     for ask in round.asks { model.take_step(testers, :ask(ask)) }
   }
 

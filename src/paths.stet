@@ -22,7 +22,7 @@ fn is_name(name: Str) -> Bool {
 }
 
 pub fn parse(text: Str) -> Pattern {
-  claim if succeeds { result.text == text and result.parts.size <= 32 }
+  claim if succeeds { result.text == text and result.is_valid() }
 
   rest = text.strip_prefix("/") else fail BadPattern.no_slash
   if rest.has('?') or rest.has('#') { fail BadPattern.has_query }
@@ -79,6 +79,9 @@ pub spec fn Pattern.describes(self, segments: [Text]) -> Bool {
       }
     }
 }
+
+// What's true of every pattern that's parsed. No path would fit one with no parts and no `*`.
+pub spec fn Pattern.is_valid(self) -> Bool { @parts.size <= 32 and (@is_open or @parts.size >= 1) }
 
 // Returns whether every path that fits `other` fits this pattern too.
 pub fn Pattern.covers(self, other: Pattern) -> Bool {
