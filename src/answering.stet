@@ -108,11 +108,16 @@ pub fn take_call(edit state: State, tester: Str, call: Call, now: Moment) -> Out
 
 // The value that a tester's call has for a subject. Nobody else's scenarios come into it.
 spec fn value_for(subject: Subject, call: Call, state: State, tester: Str) -> Text? {
+  if subject is :scenario(name) { return state.scenarios.row((tester, name)) else "start" }
+  sent_value(subject, call)
+}
+
+spec fn sent_value(subject: Subject, call: Call) -> Text? {
   match subject {
     :method => call.method
     :header(name) => call.headers.get(name)
     :field(path) => comparable(try call.field(path))
-    :scenario(name) => state.scenarios.row((tester, name)) else "start"
+    :scenario(_) => none
   }
 }
 
@@ -141,33 +146,77 @@ fn facts_of(state: State, tester: Str, call: Call, stubs: [Candidate]) -> Facts 
   claim are_facts_of(result, stubs, call, state, tester)
   claim every subject, value in result.values { value_for(subject, call, state, tester) == value }
 
-  var facts = Facts { segments: call.segments, values: Map() }
+  // The store is read here, and not in a loop, so that privacy.stet can compare two runs.
+  states =
+    scenarios_asked_about(stubs).map(name => (Subject.scenario(name), state.scenario(tester, name)))
+  Facts { segments: call.segments, values: with_values_from(call, stubs, Map.of_pairs(states)) }
+}
+
+fn scenarios_asked_about(stubs: [Candidate]) -> List<Text> {
+  claim every stub in stubs { asks_only_about(stub.matcher, result) }
+
+  var names = Set<Text>()
   for at, stub in stubs {
-    invariant are_facts_of(facts, stubs[..at], call, state, tester)
-    invariant every known, value in facts.values { value_for(known, call, state, tester) == value }
+    invariant every earlier in stubs[..at] { asks_only_about(earlier.matcher, names.keys()) }
 
     for subject, _ in stub.matcher.conditions {
-      invariant are_facts_of(facts, stubs[..at], call, state, tester)
-      invariant every known, value in facts.values {
-        value_for(known, call, state, tester) == value
-      }
-
+      invariant every earlier in stubs[..at] { asks_only_about(earlier.matcher, names.keys()) }
       invariant every done, _ in stub.matcher.conditions {
-        _rest.has(done) or facts.values.get(done) == value_for(done, call, state, tester)
+        _rest.has(done) or if done is :scenario(known) { names.has(known) }
       }
 
-      if facts.values.has(subject) { continue }
-      facts.values[subject] = match subject {
-        :scenario(name) => state.scenario(tester, name)
-        :method | :header(_) | :field(_) => call.value_of(subject) else continue
-      }
+      if subject is :scenario(name) { names.add(name) }
     }
   }
 
-  facts
+  names.keys()
+}
+
+spec fn asks_only_about(matcher: Matcher, names: [Text]) -> Bool {
+  every subject, _ in matcher.conditions {
+    if subject is :scenario(name) { names.has(name) }
+  }
+}
+
+// Adds the call's value for each subject that some stub asks about.
+fn with_values_from(
+  call: Call,
+  stubs: [Candidate],
+  take known: Map<Subject, Text>,
+) -> Map<Subject, Text> {
+  claim adds_from(call, old known, result) and has_values_for(stubs, call, result)
+
+  for at, stub in stubs {
+    invariant adds_from(call, old known, known) and has_values_for(stubs[..at], call, known)
+
+    for subject, _ in stub.matcher.conditions {
+      invariant adds_from(call, old known, known) and has_values_for(stubs[..at], call, known)
+      invariant every done, _ in stub.matcher.conditions {
+        _rest.has(done) or known.has(done) or sent_value(done, call) is none
+      }
+
+      if not known.has(subject) and call.value_of(subject) is some(value) { known[subject] = value }
+    }
+  }
+
+  known
+}
+
+spec fn adds_from(call: Call, before: Map<Subject, Text>, after: Map<Subject, Text>) -> Bool {
+  (every subject, value in before { after.get(subject) == value })
+    and every subject, value in after { before.has(subject) or sent_value(subject, call) == value }
+}
+
+spec fn has_values_for(stubs: [Candidate], call: Call, values: Map<Subject, Text>) -> Bool {
+  every stub in stubs {
+    every subject, _ in stub.matcher.conditions {
+      values.has(subject) or sent_value(subject, call) is none
+    }
+  }
 }
 
 pub fn reset_scenarios(edit state: State, tester: Str) {
+  claim succeeds == ((old state).testers.row(tester) is not none)
   claim every owner: Text {
     every name: Text {
       state.scenarios.row((owner, name))

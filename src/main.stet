@@ -10,6 +10,7 @@ import server/http
 import server/saved_state
 import server/saved_state_disk
 import ./mock
+import ./privacy
 import ./progress
 import ./state { database }
 import ./stubs

@@ -1,6 +1,7 @@
 // A slow, plain version of the whole server, written from README.md and NOTES.md. It shares no code
 // with the real one. Each thing has only a few values, so that stubs often overlap.
 import json
+import server/scenarios { Reply }
 import ./helpers { TestTester, author }
 
 // `distances` has NOTES.md's distance to each Target in turn, worked out by hand.
@@ -39,7 +40,15 @@ pub data Ask {
 
 pub type Step = define(Rule) | repeat(u8) | replace(u8, Rule) | remove(u8) | ask(Ask) | reset(Who)
 
-fn Rule.json(self) -> Text {
+pub fn Ask.sent_by(self, tester: TestTester) -> Reply {
+  body = @field.map(color => "\{\"hat\":\{\"color\":\"{color.name}\"}}") else ""
+  tester
+    .with_header("origin", if @is_foreign { "http://app.test" } else { "" })
+    .with_header("x-color", @header?.name else "")
+    .call(@verb.name.upper_ascii(), @target.path, body)
+}
+
+pub fn Rule.json(self) -> Text {
   var object = json.object().put("path", @route.pattern)
   if @verb is some(verb) { object = object.put("method", verb.name) }
   if @header is some(color) {
@@ -133,11 +142,7 @@ fn Model.ask(edit self, tester: TestTester, ask: Ask) {
     if rule.score() > (best.map(earlier => @rules[earlier].score()) else -1) { best = id }
   }
 
-  body = ask.field.map(color => "\{\"hat\":\{\"color\":\"{color.name}\"}}") else ""
-  reply = tester
-    .with_header("origin", if ask.is_foreign { "http://app.test" } else { "" })
-    .with_header("x-color", ask.header?.name else "")
-    .call(method, ask.target.path, body)
+  reply = ask.sent_by(tester)
   @journals[who].push(
     "{@journals[who].size + 1} {method} {ask.target.path} {best.map(id => "{id}") else "null"}"
   )

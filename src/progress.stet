@@ -3,9 +3,10 @@
 import json { Json }
 import server/http { Anyone, NoLimit, Request }
 import server/rules
+import server/store
 import server/verbs { Verbs }
 import ./answering
-import ./state { database, Entry, State }
+import ./state { database, Entry, State, Stub }
 import ./testers
 
 pub fn add_routes(edit router: http.Router<Text>) {
@@ -14,15 +15,15 @@ pub fn add_routes(edit router: http.Router<Text>) {
   router.write("DELETE /tester/:key/scenarios", reset)
 }
 
-type PageSize = Int where 1 <= it <= 1000
-type CallNumber = Int where it >= 0
-data Wanted is http.Query { after: CallNumber = 0, limit: PageSize = 100 }
+pub type PageSize = Int where 1 <= it <= 1000
+pub type CallNumber = Int where it >= 0
+pub data Wanted is http.Query { after: CallNumber = 0, limit: PageSize = 100 }
 
-data CallView { number: Int, at: Moment, method: Text, path: Text, query: Text, stub: Int? }
+pub data CallView { number: Int, at: Moment, method: Text, path: Text, query: Text, stub: Int? }
 CallView is Json { writes_null = true }
 
 // `total` is the number of the journal's last call.
-data JournalView is Json { calls: List<CallView>, total: Int }
+pub data JournalView is Json { calls: List<CallView>, total: Int }
 
 fn journal(_: Anyone, request: Request, key: Str, wanted: Wanted) -> JournalView {
   claim before journal_page(_, owner, asked) { owner == testers.id_for(key) and asked == wanted }
@@ -34,7 +35,7 @@ fn journal(_: Anyone, request: Request, key: Str, wanted: Wanted) -> JournalView
   database.read(request, state => journal_page(state, tester, wanted))
 }
 
-fn journal_page(state: State, tester: Str, wanted: Wanted) -> JournalView {
+pub fn journal_page(state: State, tester: Str, wanted: Wanted) -> JournalView {
   claim succeeds == (state.testers.row(tester) is not none)
   claim if succeeds { state.testers.row(tester)?.calls == result.total }
 
@@ -113,21 +114,37 @@ proof fn counts_up(calls: [CallView], after: Int, last: Int) {
   }
 }
 
-data ScenariosView is Json { scenarios: Map<Text, Text> }
+pub data ScenariosView is Json { scenarios: Map<Text, Text> }
 
 fn scenarios(_: Anyone, request: Request, key: Str) -> ScenariosView {
+  claim before scenarios_of(_, owner) { owner == testers.id_for(key) }
+  claim if succeeds {
+    any scenarios_of(_, _) returned view { identical(view, result) }
+  }
+
   tester = testers.id_for(key)
-  database.read(request, state => {
-    _ = state.tester(tester)
-    names = scenario_names(state).sorted()
-    ScenariosView { scenarios: Map.of(names, name => (name, state.scenario(tester, name))) }
-  })
+  database.read(request, state => scenarios_of(state, tester))
+}
+
+pub fn scenarios_of(state: State, tester: Str) -> ScenariosView {
+  claim succeeds == (state.testers.row(tester) is not none)
+  claim if succeeds {
+    every name, shown in result.scenarios {
+      shown == (state.scenarios.row((tester, name)) else "start")
+    }
+  }
+
+  _ = state.tester(tester)
+  names = scenario_names(state.stubs).sorted()
+  ScenariosView {
+    scenarios: Map.of_pairs(names.map(name => (copy name, state.scenario(tester, name)))),
+  }
 }
 
 // Returns each scenario that a stub asks about or moves.
-fn scenario_names(state: State) -> List<Text> {
+fn scenario_names(stubs: store.Table<Int, Stub>) -> List<Text> {
   var names = Set<Text>()
-  for stub in state.stubs.all().values() {
+  for stub in stubs.all().values() {
     if stub.move is some(move) { names.add(move.scenario) }
     for subject, _ in stub.matcher.conditions {
       if subject is :scenario(name) { names.add(name) }
@@ -139,6 +156,9 @@ fn scenario_names(state: State) -> List<Text> {
 
 // There's no rate limit, since this can only remove rows, and only for someone who has a key.
 fn reset(_: Anyone<NoLimit>, key: Str) {
+  claim before answering.reset_scenarios(_, owner) { owner == testers.id_for(key) }
+  claim if succeeds { answering.reset_scenarios returned _ }
+
   tester = testers.id_for(key)
   database.change(rules.no_caller(), (state, _) => answering.reset_scenarios(edit state, tester))
 }

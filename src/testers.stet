@@ -66,6 +66,18 @@ fn remove(author: SignedIn<Text>, request: Request, id: Str) -> Response {
 const rows_per_change = 500
 
 fn erase_some(edit state: State, edit _tx: Tx, id: Str) {
+  // Nobody else loses a row.
+  claim every owner: Text {
+    if owner != id {
+      (every name: Text {
+        state.scenarios.row((owner, name)) == (old state).scenarios.row((owner, name))
+      })
+        and every number: Int {
+          state.journal.row((owner, number)) == (old state).journal.row((owner, number))
+        }
+    }
+  }
+
   if state.testers.has(id) { panic("a removed tester's id isn't used again") }
 
   erased = state.journal.remove_range(:under(id), rows_per_change).size
