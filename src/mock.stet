@@ -115,7 +115,7 @@ fn serve(_: SignedIn<Text>, request: Request, key: Str, body: http.Body) -> Resp
   send(reply_to(outcome, call, name => is_unseen(request, name)), outcome)
 }
 
-fn reply_to(outcome: Outcome, call: Call, is_unseen: IsUnseen) -> Filled {
+fn reply_to(outcome: Outcome, call: Call, is_unseen: IsUnseen) -> Filled uses nothing {
   claim if outcome.reply is some(chosen) {
     if chosen.fill(call) returns filled {
       result == filled
@@ -136,7 +136,7 @@ fn reply_to(outcome: Outcome, call: Call, is_unseen: IsUnseen) -> Filled {
 
 // If a request's Origin is another site, the library removes all but a list of headers. It doesn't
 // say so, except by failing with 500 when it's asked for every header, or for one that's unlisted.
-fn is_unseen(request: Request, name: Str) -> Bool {
+fn is_unseen(request: Request, name: Str) -> Bool uses nothing {
   fails_with_500(() => { _ = request.headers_with_prefix("") })
     and fails_with_500(() => { _ = request.header(http.HeaderToRead.of(name)) })
     and not kept_though_unlisted.has(name)
@@ -186,19 +186,19 @@ fn send(reply: Filled, outcome: Outcome) -> Response {
   http.any_response(u16(reply.status), headers.map(line => (line.0[..], line.1[..])), reply.body)
 }
 
-// The reply's own headers are all there, followed by what its journal entry says. Nothing that's
-// added before them has the name of one.
+// The reply's own headers are all there, followed by what its journal entry says. Before them
+// are just the defaults that it doesn't replace.
 spec fn are_headers_for(lines: [(Str, Str)], reply: Filled, outcome: Outcome) -> Bool {
-  added = lines.size - reply.headers.size - 2
-  if added < 0 { return false }
+  defaults = default_headers.filter(((name, _)) => not reply.headers.any(own => own.0 == name))
+  added = defaults.size
+  if lines.size != added + reply.headers.size + 2 { return false }
   (number, stub) = (lines[lines.size - 2], lines[lines.size - 1])
   number.0 == "x-mock-call"
     and number.1 == signed_decimal(outcome.number)
     and stub.0 == "x-mock-stub"
     and stub.1 == (if outcome.stub is some(id) { signed_decimal(id) } else { "none" })
     and every at, (name, value) in reply.headers {
-      lines[added + at].0 == name
-        and lines[added + at].1 == value
-        and every line in lines[..added] { line.0 != name }
+      lines[added + at].0 == name and lines[added + at].1 == value
     }
+    and every at, (name, value) in defaults { lines[at].0 == name and lines[at].1 == value }
 }
