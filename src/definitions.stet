@@ -32,6 +32,27 @@ const max_conditions = 32  // on headers, and as many on the body
 const max_condition_bytes = 8192
 
 pub fn Definition.check(self) -> Checked {
+  // The stub has each condition that its author gave, and no other.
+  claim if succeeds {
+    paths.parse(@path) returns pattern
+      and result.matcher.path == pattern
+      and (every subject, wanted in result.matcher.conditions { @asks(subject, wanted) })
+      and result.matcher.conditions.has(:method) == (@method is not none)
+      and has_headers(result.matcher.conditions, @headers)
+      and has_fields(result.matcher.conditions, @body)
+      and if @scenario is some(step) {
+        result.matcher.conditions.get(:scenario(step.name)) == step.from
+      }
+  }
+
+  claim if succeeds {
+    if @scenario is some(step) and step.to is some(to) {
+      result.move == Move { scenario: step.name, to }
+    } else {
+      result.move is none
+    }
+  }
+
   path = paths.parse(@path) catch e { fail invalid("path", describe(e)) }
   var conditions = Map<Subject, Text>()
   if @method is some(method) {
@@ -62,6 +83,25 @@ pub fn Definition.check(self) -> Checked {
   Checked { matcher: Matcher { path, conditions }, move, reply }
 }
 
+spec fn Definition.asks(self, subject: Subject, wanted: Str) -> Bool {
+  match subject {
+    :method => @method is some(method) and method.upper_ascii() == wanted
+    :header(name) => any given, value in @headers {
+      given.lower_ascii() == name and value == wanted
+    }
+    :field(path) => @body.get(path) is some(value) and call.comparable(value) == wanted
+    :scenario(name) => @scenario is some(step) and step.name == name and step.from == wanted
+  }
+}
+
+spec fn has_headers(conditions: Map<Subject, Text>, headers: Map<Text, Text>) -> Bool {
+  every name, value in headers { conditions.get(:header(name.lower_ascii())) == value }
+}
+
+spec fn has_fields(conditions: Map<Subject, Text>, fields: Map<Text, json.Tree>) -> Bool {
+  every path, _ in fields { conditions.has(:field(path)) }
+}
+
 fn describe(problem: BadPattern) -> error.Sentence {
   match problem {
     :no_slash => "must begin with a slash"
@@ -74,6 +114,15 @@ fn describe(problem: BadPattern) -> error.Sentence {
 }
 
 fn Definition.add_header_conditions(self, edit conditions: Map<Subject, Text>) {
+  claim if succeeds {
+    has_headers(conditions, @headers) and every subject: Subject {
+      conditions.get(subject) == (old conditions).get(subject)
+        or (subject is :header(_)
+          and conditions.get(subject) is some(wanted)
+          and @asks(subject, wanted))
+    }
+  }
+
   if @headers.size > max_conditions { fail invalid("headers", "can have at most {max_conditions}") }
   for name, value in @headers {
     (field, subject) = ("headers.{name}", Subject.header(name.lower_ascii()))
@@ -85,6 +134,15 @@ fn Definition.add_header_conditions(self, edit conditions: Map<Subject, Text>) {
 }
 
 fn Definition.add_body_conditions(self, edit conditions: Map<Subject, Text>) {
+  claim if succeeds {
+    has_fields(conditions, @body) and every subject: Subject {
+      conditions.get(subject) == (old conditions).get(subject)
+        or (subject is :field(_)
+          and conditions.get(subject) is some(wanted)
+          and @asks(subject, wanted))
+    }
+  }
+
   if @body.size > max_conditions {
     fail invalid("body", "can have at most {max_conditions} fields")
   }
