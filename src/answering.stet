@@ -147,72 +147,59 @@ fn facts_of(state: State, tester: Str, call: Call, stubs: [Candidate]) -> Facts 
   claim every subject, value in result.values { value_for(subject, call, state, tester) == value }
 
   // The store is read here, and not in a loop, so that privacy.stet can compare two runs.
-  states =
-    scenarios_asked_about(stubs).map(name => (Subject.scenario(name), state.scenario(tester, name)))
-  Facts { segments: call.segments, values: with_values_from(call, stubs, Map.of_pairs(states)) }
+  asked = asked_by(stubs, call)
+  states = asked.scenarios.keys().map(name => (copy name, state.scenario(tester, name)))
+  Facts { segments: call.segments, values: with_scenarios(take asked.values, states) }
 }
 
-fn scenarios_asked_about(stubs: [Candidate]) -> List<Text> {
-  claim every stub in stubs { asks_only_about(stub.matcher, result) }
+// The call's values that stubs ask about, and the names of the scenarios that they do.
+data Asked { values: Map<Subject, Text> = Map(), scenarios: Set<Text> = Set() }
 
-  var names = Set<Text>()
+spec fn Asked.has(self, subject: Subject, call: Call) -> Bool {
+  if subject is :scenario(name) { return @scenarios.has(name) }
+  @values.has(subject) or sent_value(subject, call) is none
+}
+
+spec fn Asked.is_right_for(self, stubs: [Candidate], call: Call) -> Bool {
+  (every subject, value in @values { sent_value(subject, call) == value }) and every stub in stubs {
+    every subject, _ in stub.matcher.conditions { @has(subject, call) }
+  }
+}
+
+fn asked_by(stubs: [Candidate], call: Call) -> Asked {
+  claim result.is_right_for(stubs, call)
+
+  var asked = Asked {}
   for at, stub in stubs {
-    invariant every earlier in stubs[..at] { asks_only_about(earlier.matcher, names.keys()) }
+    invariant asked.is_right_for(stubs[..at], call)
 
     for subject, _ in stub.matcher.conditions {
-      invariant every earlier in stubs[..at] { asks_only_about(earlier.matcher, names.keys()) }
+      invariant asked.is_right_for(stubs[..at], call)
       invariant every done, _ in stub.matcher.conditions {
-        _rest.has(done) or if done is :scenario(known) { names.has(known) }
+        _rest.has(done) or asked.has(done, call)
       }
 
-      if subject is :scenario(name) { names.add(name) }
-    }
-  }
-
-  names.keys()
-}
-
-spec fn asks_only_about(matcher: Matcher, names: [Text]) -> Bool {
-  every subject, _ in matcher.conditions {
-    if subject is :scenario(name) { names.has(name) }
-  }
-}
-
-// Adds the call's value for each subject that some stub asks about.
-fn with_values_from(
-  call: Call,
-  stubs: [Candidate],
-  take known: Map<Subject, Text>,
-) -> Map<Subject, Text> {
-  claim adds_from(call, old known, result) and has_values_for(stubs, call, result)
-
-  for at, stub in stubs {
-    invariant adds_from(call, old known, known) and has_values_for(stubs[..at], call, known)
-
-    for subject, _ in stub.matcher.conditions {
-      invariant adds_from(call, old known, known) and has_values_for(stubs[..at], call, known)
-      invariant every done, _ in stub.matcher.conditions {
-        _rest.has(done) or known.has(done) or sent_value(done, call) is none
+      if subject is :scenario(name) {
+        asked.scenarios.add(name)
+      } else if not asked.values.has(subject) {
+        asked.values[subject] = call.value_of(subject) else continue
       }
-
-      if not known.has(subject) and call.value_of(subject) is some(value) { known[subject] = value }
     }
   }
 
-  known
+  asked
 }
 
-spec fn adds_from(call: Call, before: Map<Subject, Text>, after: Map<Subject, Text>) -> Bool {
-  (every subject, value in before { after.get(subject) == value })
-    and every subject, value in after { before.has(subject) or sent_value(subject, call) == value }
-}
-
-spec fn has_values_for(stubs: [Candidate], call: Call, values: Map<Subject, Text>) -> Bool {
-  every stub in stubs {
-    every subject, _ in stub.matcher.conditions {
-      values.has(subject) or sent_value(subject, call) is none
-    }
+fn with_scenarios(take values: Map<Subject, Text>, states: [(Text, Text)]) -> Map<Subject, Text> {
+  claim every (name, _) in states { result.has(:scenario(name)) }
+  claim every subject, _ in old values { result.has(subject) }
+  claim every subject, value in result {
+    (old values).get(subject) == value
+      or any (name, now) in states { subject == :scenario(name) and value == now }
   }
+
+  for (name, now) in states { values[:scenario(name)] = now }
+  values
 }
 
 pub fn reset_scenarios(edit state: State, tester: Str) {
