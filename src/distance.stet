@@ -55,9 +55,12 @@ pub fn distance_between(pattern: Pattern, segments: [Text]) -> Int {
     var diagonal = costs[0]
     costs[0] += gap_cost
     for at, segment in compared {
-      invariant costs.size == compared.size + 1
       invariant diagonal == edits(parts, done, segments, at)
+
+      // Up to `at`, the costs take in this part.
       invariant every n in 0..=at { costs[n] == edits(parts, done + 1, segments, n) }
+
+      // The rest don't yet.
       invariant every n in at + 1..costs.size { costs[n] == edits(parts, done, segments, n) }
 
       swapped = diagonal + swap_cost(part, segment)

@@ -59,7 +59,7 @@ pub fn warnings_about(stub: Candidate, stubs: [Candidate]) -> List<Warning> {
     is_found_rightly(other, stub) and is_found_rightly(stub, other)
   } by {
     finds_rightly(other, stub)
-    finds_rightly(stub, other)
+    finds_rightly(stub, other)  // The stub may be on either side.
   }
 
   if stubs.first_where(other => hides(other, stub)) is some(front) { return [warning(front, stub)] }

@@ -107,11 +107,7 @@ proof fn counts_up(calls: [CallView], after: Int, last: Int) {
 
   claim calls.size == last - after and every at, call in calls { call.number == after + at + 1 }
 
-  if after < last {
-    prove any call in calls { call.number == last }
-    prove calls[calls.size - 1].number == last
-    counts_up(calls[..calls.size - 1], after, last - 1)
-  }
+  if after < last { counts_up(calls[..calls.size - 1], after, last - 1) }
 }
 
 pub data ScenariosView is Json { scenarios: Map<Text, Text> }
