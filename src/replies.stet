@@ -33,6 +33,11 @@ pub fn Reply.fill(self, call: Call) -> Filled {
       }
   }
 
+  claim if succeeds {
+    result.body.size <= 16 * 1024 * 1024
+      and every (_, value) in result.headers { value.size <= 8 * 1024 }
+  }
+
   claim if fails {
     templates.filled(@body, call).size > 16 * 1024 * 1024
       or any (_, value) in @headers { templates.filled(value, call).size > 8 * 1024 }
