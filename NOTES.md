@@ -5,10 +5,11 @@ None.
 
 ## Rules that must always hold
 1. If any stub matches my call, the most specific one answers it, and of equals the oldest.
-2. Nobody else's calls move my scenarios, and nobody else's scenarios decide my replies.
+2. Nobody else's calls move my scenarios, and nothing that I'm sent depends on another tester's calls,
+   scenarios or journal.
 3. Each of my calls is in my journal exactly once, in order, with the stub that answered it or none.
 4. When nothing matches, I'm shown the closest stubs, with just the conditions that each failed.
-5. A stub that I'm told is hidden can never answer.
+5. A stub that I'm told is hidden can never answer, and I'm told of each that another plainly hides.
 6. Only an author can change stubs, and only someone with my key can see my journal or scenarios.
 7. A request below my base URL is a call, unless README.md says that its kind is refused.
 8. An explanation never tells me, without a note, that I left out a header that I sent.
@@ -17,6 +18,8 @@ None.
 ## Other rules
 - "Most specific" goes by the path first, and then by the number of other conditions. README.md has
   the exact order.
+- A stub is "plainly" hidden if one other stub answers all of its calls. There's no warning if it
+  takes several, such as one for each method, or if the stub asks for a state that's never reached.
 - One server has one set of stubs, which all its authors share. They all use the token in AUTHOR_TOKEN.
 - An author adds a tester, who gets a secret base URL.
 - A call is any request below a tester's base URL, other than those that README.md lists under "What

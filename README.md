@@ -140,22 +140,22 @@ can have 32 path segments, 32 headers and 32 body fields, with 8 KB for those he
 
 ## What's checked
 
-Proved, taking the store's word for how its tables work:
-- Given the values that were read from a call, it's answered just if a stored stub matches, and by
-  the one that the order above puts first. A new stub's id is higher than any before it.
-- Taking a call changes no scenario but the caller's own, as the answering stub says, and any
-  scenario state that it's matched against is the caller's own. A reset clears only their own.
-- Taking a call adds just one entry, at the end of the caller's journal, with the stub that was
-  chosen or none. No route edits an entry, or removes one while its tester exists.
-- A stub that another is found to hide is never chosen while that one is there.
-- A stub's failed conditions, other than its path, are just those that the values read from the call
-  didn't meet, and a stub that doesn't match always has a failure to show.
+The proofs take the libraries' word for how the store's tables and HTTP work. They don't rule out a
+panic, which fails just that request.
+
+| Proved | Where the proof stops, and tests take over |
+|-|-|
+| **Stubs.** A definition that's accepted gives just the conditions and the move that its author wrote. A new stub's id is higher than any before it | Which definitions are accepted, reading a path's pattern or a reply, and that the routes store the result |
+| **Matching.** A call is answered just if a stored stub matches its own path, method, headers and fields, and its tester's scenarios. It's answered by the one that the order above puts first | Finding the tester from the key, taking the base URL off, fetching the header lines, splitting and decoding the path, and parsing the body, finding a field in it and spelling its value |
+| **Replies.** The response has that stub's status, headers and body, with the echoes filled in. The only headers that the app adds are its defaults, and the call's number and stub. It's 500 `reply_too_large` just if the reply would be over its limits | What each echo says, and how it's escaped. What the library does to a response, such as CORS |
+| **Scenarios.** A call moves no scenario but the caller's own, as the answering stub says. A reset clears just their own, and the states that they're shown are their own | Which scenarios are listed |
+| **Journals.** A call that's replied to is taken in one change. That adds just one entry, at the end of the caller's journal, with its time, method, path, query, and the stub that was chosen or none. No route edits an entry, leaves a gap, or removes one while its tester exists. A page has just that tester's next entries, in order | That each request reaches its handler once, and a change is saved once, when calls overlap, clients hang up, the server crashes or the disk fills. Reading the clock, and writing a page as JSON |
+| **No match.** The 404 lists the five closest stubs, or all if there are fewer, in order, by the distance in NOTES.md. Each has just the conditions that it failed, at least one, with the right `wanted` and `got`. A failure has a `note` just if it's for a missing header that's taken to be out of sight | Which two words are a typo apart, which headers are out of sight, and the wording of messages and notes |
+| **Warnings.** Every warning is true, and a stub that's warned of is never chosen while the other is there. If one stub always answers in place of another, the hidden one gets a warning, and so does the first unless it's hidden too. Only an older stub for the very same calls can do that | That the routes show those warnings. "Always" is for any values at all, even those that no real call or scenario could have |
+| **Privacy.** Nothing that a tester's call, journal, scenarios or reset is answered with depends on another tester's calls, resets, scenarios or journal, and nor does a refusal for an unknown key. Erasing a removed tester's rows touches nobody else's | The proof is about the function that each of those four routes answers from, and not the rest of its handler. A test compares whole responses. Neither covers timing, or the refusals of a server that others have overloaded or filled |
 
 Checked on every change: only an author changes stubs, or adds or removes testers.
 
-Only tested: reading definitions, and a call's key, path, headers and body; that each call is taken
-once, and sent its stub's reply; echoes; which stubs are closest, and how explanations and warnings
-are written; that every hidden stub is found; who may use each route; CORS, which headers reach the
-stubs or get a note, and which requests are refused, though not in a real browser; and overlapping
-calls, clients that hang up, crashes and a full disk. The tests compare the server with a plain
-model, and run the largest inputs through the built program.
+Also only tested: who may use each route; and CORS, which headers reach the stubs, and which requests
+are refused, though not in a real browser. The tests compare the server with a plain model, and run
+the largest inputs through the built program.
