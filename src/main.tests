@@ -418,6 +418,20 @@ test "a page on another origin can call its mocks, and its preflights aren't cal
   })
 }
 
+test "a preflight isn't a call when its path has an escaped slash" {
+  with_server(() => {
+    page = Sender.other_site.acting_for(new_tester("ann"))
+    _ = define(`{"path":"/files/:name","scenario":{"name":"file","from":"start","to":"saved"}}`)
+
+    path = "/files/docs%2Fplan.txt"
+    approval = page.with_header("access-control-request-method", "PUT").call("OPTIONS", path)
+    expect page.journal_lines().is_empty() and page.scenarios() == `{"file":"start"}`
+    expect approval.status() == 204
+    expect approval.header("access-control-allow-methods").split_text(", ").has("PUT")
+    expect page.call("PUT", path).status() == 200 and page.journal_lines() == ["1 PUT {path} 1"]
+  })
+}
+
 test "a page can read why its call was refused, but can't use the authors' routes" {
   with_server(() => {
     ann = new_tester("ann").with_header("origin", front_end)
