@@ -432,6 +432,41 @@ test "a preflight isn't a call when its path has an escaped slash" {
   })
 }
 
+// Returns what a browser reads in the answer to its preflight.
+fn approval_of(page: TestTester, method: Str, path: Str) -> List<Text> {
+  reply = page.with_header("access-control-request-method", method).call("OPTIONS", path)
+  expect reply.status() == 204
+  expect reply.header("access-control-allow-methods").split_text(", ").has(method)
+  allowed = reply.header("access-control-allow-headers").split_text(", ").list().sorted()
+  [
+    reply.header("access-control-allow-origin"),
+    reply.header("access-control-max-age"),
+    allowed.join(" "),
+  ]
+}
+
+test "whatever its path, a page's call is approved, and is all that's journaled" (
+  pieces: [senders.PathPiece; 4],
+  sender: Sender,
+) {
+  with_server(() => {
+    page = sender.acting_for(new_tester("ann").with_header("origin", front_end))
+    _ = define(`{"path":"/*","scenario":{"name":"s","to":"moved"}}`)
+
+    path = senders.path_of(pieces)
+    var journal = List<Text>()
+    for method in Method.all {
+      expect approval_of(page, method.text, path) == approval_of(page, method.text, "/a")
+      expect page.scenarios() == `{"s":"start"}`
+      expect page.call(method.text, path).status() == 200
+      journal.push("{journal.size + 1} {method.text} {path} 1")
+      _ = page.reset()
+    }
+
+    expect page.journal_lines() == journal
+  })
+}
+
 test "a page can read why its call was refused, but can't use the authors' routes" {
   with_server(() => {
     ann = new_tester("ann").with_header("origin", front_end)

@@ -73,6 +73,31 @@ pub fn Credentials.sent_by(self, tester: TestTester) -> TestTester {
   tester.with_header("authorization", @authorization()).with_header("cookie", @cookie())
 }
 
+// What a browser may leave in a path, though some servers would find it ambiguous.
+pub table Mark | text: Str {
+  slash        | "/"
+  letter       | "a"
+  semicolon    | ";"
+  backslash    | `\`
+  percent      | "%"
+  colon        | ":"
+  star         | "*"
+  accent       | "é"
+}
+
+pub type PathPiece = plain(Mark) | escaped(u8)
+
+// A dot always follows a letter, since a segment that's just dots is refused.
+pub fn path_of(pieces: [PathPiece]) -> Text {
+  texts = pieces.map(piece => match piece {
+    :plain(mark) => copy mark.text
+    :escaped('.') => "a%2e"
+    :escaped(byte) => "%{Int(byte).hex(2)}"
+  })
+
+  "/" + texts.join("")
+}
+
 // README.md lists these as reaching the stubs from another site, along with the ones that a scene's
 // client writes for itself. The scenes add x-a by BROWSER_HEADERS.
 const seen_from_other_sites = """
