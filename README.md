@@ -70,9 +70,10 @@ from another site unless its `Origin` is its own `Host`, or a name in `HOSTS`.
 
 From another site, the server sees only:
 - `authorization`, if it's one `Bearer` with a token after it;
-- `cache-control`, `content-type`, `idempotency-key`, `if-match`, `if-none-match`, `last-event-id`,
-  `stet-unattended`, `x-api-key`, `x-csrf-token`, `x-request-id`, `x-requested-with` and those in
-  `BROWSER_HEADERS`. With `authorization`, these are the ones that a preflight lets a page set;
+- `access-control-request-method`, `cache-control`, `content-type`, `idempotency-key`, `if-match`,
+  `if-none-match`, `last-event-id`, `stet-unattended`, `x-api-key`, `x-csrf-token`, `x-request-id`,
+  `x-requested-with` and those in `BROWSER_HEADERS`. With `authorization`, these are the ones that a
+  preflight allows;
 - `accept`, `accept-encoding`, `accept-language`, `cdn-loop`, `connection`, `content-encoding`,
   `content-length`, `content-range`, `forwarded`, `host`, `if-modified-since`, `if-range`,
   `if-unmodified-since`, `origin`, `range`, `sec-websocket-extensions`, `sec-websocket-key`,

@@ -25,7 +25,7 @@ pub data Definition is Json {
 
 pub data Checked { matcher: Matcher, move: Move?, reply: Reply }
 
-const methods: List<Text> = ["GET", "HEAD", "POST", "PUT", "PATCH", "DELETE", "OPTIONS"]
+pub const methods: List<Text> = ["GET", "HEAD", "POST", "PUT", "PATCH", "DELETE", "OPTIONS"]
 const max_conditions = 32  // on headers, and as many on the body
 
 // for all of those together, since every call is compared with them

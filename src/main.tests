@@ -584,9 +584,9 @@ test "another site's preflight and framing headers are as README.md lists them" 
       approval = page.with_header("access-control-request-method", method).call("OPTIONS", "/a")
       expect approval.status() == 204
       expect approval.header("access-control-allow-headers").split_text(", ").list().sorted() == [
-        "authorization", "cache-control", "content-type", "idempotency-key", "if-match",
-        "if-none-match", "last-event-id", "stet-unattended", "x-a", "x-api-key", "x-csrf-token",
-        "x-request-id", "x-requested-with",
+        "access-control-request-method", "authorization", "cache-control", "content-type",
+        "idempotency-key", "if-match", "if-none-match", "last-event-id", "stet-unattended", "x-a",
+        "x-api-key", "x-csrf-token", "x-request-id", "x-requested-with",
       ]
     }
   })

@@ -7,6 +7,7 @@ import server/saved_state
 import server/verbs { Verbs }
 import ./answering { Outcome }
 import ./call { Call }
+import ./definitions
 import ./explanations { IsUnseen }
 import ./replies { Filled }
 import ./state { database }
@@ -19,9 +20,10 @@ import ./testers
 // But from a page on another origin, the library only passes on some standard headers, a bearer
 // token and those in `browser_headers`. README.md has the list.
 pub fn add_routes(edit router: http.Router<Text>, browser_headers: [http.HeaderName]) {
+  readable = browser_headers + [asking_header]
   options = http.Options {
     caller_kinds: ["_", "guest"],
-    readable_request_headers: browser_headers,
+    readable_request_headers: readable,
     slow: :finish,  // A call that's waiting its turn is taken even if its client has left.
   }
 
@@ -29,10 +31,63 @@ pub fn add_routes(edit router: http.Router<Text>, browser_headers: [http.HeaderN
     group.read_with_access("GET HEAD OPTIONS /mock/:key", serve_read)
     group.write("POST PUT PATCH DELETE /mock/:key", serve)
     group.any_raw_tail(below => {
-      below.read_with_access("GET HEAD OPTIONS /mock/:key/*", serve_read)
+      below.read_with_access(
+        "GET HEAD OPTIONS /mock/:key/*",
+        (guest: SignedIn<Text>, request: Request, key: Str, body: http.Body) => {
+          approve_or_serve(guest, request, key, body, readable)
+        },
+      )
       below.write("POST PUT PATCH DELETE /mock/:key/*", serve)
     })
   })))
+}
+
+// With an Origin, this header marks a preflight, and names the method that the page wants to use.
+const asking_header: http.HeaderName = "access-control-request-method"
+
+// The library answers most preflights itself, but passes on one whose path it finds ambiguous, as
+// it does any with `//`, `;` or `%2F`.
+fn approve_or_serve(
+  guest: SignedIn<Text>,
+  request: Request,
+  key: Str,
+  body: http.Body,
+  readable: [http.HeaderName],
+) -> Response {
+  claim serve_read.calls.size <= 1
+  claim before serve_read(_, passed, passed_key, passed_body) {
+    identical(passed, request) and passed_key == key and passed_body.bytes == body.bytes
+  }
+
+  claim if succeeds and not is_preflight(request) {
+    any serve_read(_, _, _, _) returned response { identical(response, result) }
+  }
+
+  if is_preflight(request) { approval(readable) } else { serve_read(guest, request, key, body) }
+}
+
+fn is_preflight(request: Request) -> Bool {
+  headers = http.any_wire(request).headers
+  request.method == "OPTIONS"
+    and headers.get("origin") is not none
+    and headers.get(asking_header) is not none
+}
+
+// The library lets a page set these on any route.
+const always_allowed =
+  "authorization, content-type, idempotency-key, last-event-id, stet-unattended"
+
+// Allows what the library's own answer would. The library adds the allowed origin.
+fn approval(readable: [http.HeaderName]) -> Response {
+  methods = definitions.methods.join(", ")
+  headers = "{always_allowed}, {readable.join(", ")}"
+  lines: List<(Str, Str)> = [
+    ("access-control-allow-methods", methods),
+    ("access-control-allow-headers", headers),
+    ("access-control-max-age", "600"),
+  ]
+
+  http.any_response(204, lines, "")
 }
 
 // A GET writes too, since it's journaled. But on a route that writes, the library refuses a guest's

@@ -106,6 +106,7 @@ const seen_from_other_sites = """
   if-range if-unmodified-since last-event-id range sec-websocket-extensions sec-websocket-key
   sec-websocket-version stet-unattended traceparent upgrade user-agent x-api-key x-csrf-token
   x-forwarded-for x-forwarded-proto x-request-id x-requested-with x-a
+  access-control-request-method
   """
 
 const some_other_headers = """
