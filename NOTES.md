@@ -1,7 +1,23 @@
 # Notes
 
 ## Open questions about the spec
-None.
+1. **Should a miss say when it couldn't read the body?** A multipart form, a gzipped body, and JSON
+   that repeats a name or is over 100 deep have no fields. So the miss says `"got": null` for a field
+   that was sent. It could add a `note`, as it does for a header, or such bodies could be read.
+2. **Should authors be warned about more stubs that never answer?** There's no warning for a `from`
+   that's misspelled, for a stub behind one with `"from": "start"` in a scenario that nothing moves,
+   for one that several others cover together, or for a path that no call can have, such as `/a/../b`.
+   A warning about a scenario would also show while its author is still adding its stubs.
+3. **Should the names in a JSON reply have echoes?** `{"{{path.id}}": 1}` is accepted, and sent as
+   it's written. It could be filled in, which could repeat a name, or be refused.
+4. **Should a tester be shown a scenario that no stub names any more?** Its state is kept but not
+   listed, and applies again if a stub names it. It could be listed, or reset when its last stub goes.
+5. **Should a path with a bad escape be decoded as far as it can be, as a query is?** Such a segment is
+   taken as it's written. So a page's `/50%%20off` misses the stub `/50% off`, and `/%ff` matches the
+   stub `/%25ff`. A change would have to upgrade the stored stubs.
+6. **Must a page on another origin be able to use cookies?** It can't send one or use
+   `credentials: "include"`, so it needs a dev proxy. The server library allows that only for origins
+   that are listed, which would take a new setting.
 
 ## Rules that must always hold
 1. If any stub matches my call, the most specific one answers it, and of equals the oldest.
@@ -43,6 +59,9 @@ None.
 - A call that repeats an `idempotency-key` is a new call.
 - A reply has `cache-control: no-store` and `content-security-policy: sandbox` unless its stub sets them.
   A stub can't set the framing headers, the allowed origin, `x-mock-call` or `x-mock-stub`.
+- A path's segment that has a bad escape, or isn't UTF-8 once decoded, is matched and echoed as it's
+  written.
+- A call with no body has an empty one, so `"{{body}}"` gives `""` and not null.
 - Echoes are text, so bytes that aren't UTF-8 become U+FFFD. In a header, what isn't printable ASCII is
   percent-encoded. In `text`, nothing is escaped.
 - If echoes take a reply's body over 16 MiB, or a header over 8 KB, the call gets 500 `reply_too_large`.
@@ -51,5 +70,6 @@ None.
   reply, and one with a large reply may get 503 while memory is short. It may still be journaled.
 - A journal has each call's time, method, path and query, but not its headers or body. It has no size
   limit, and is kept until its tester is removed. Resets aren't calls, so they aren't in it.
-- Changing or removing a stub leaves testers' scenarios and journals as they are.
+- Changing or removing a stub leaves testers' scenarios and journals as they are. A tester is shown
+  just the scenarios that some stub names now.
 - Testers' names needn't be unique. A lost key can't be shown again, so add another tester.

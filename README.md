@@ -53,7 +53,8 @@ The first call gets `{"order":"7","paid":250}`. The second gets 404, since Ann h
 | `GET /tester/KEY/scenarios` | The state of each scenario |
 | `DELETE /tester/KEY/scenarios` | Put them all back to `start` |
 
-A page on any origin can `fetch` a tester's routes.
+A page on any origin can `fetch` a tester's routes. Replies allow the origin `*`, so a browser won't
+accept one with `credentials: "include"`. Leave that off, or call through the page's dev proxy.
 
 ## What reaches the stubs
 
@@ -95,8 +96,8 @@ server won't start if `BROWSER_HEADERS` has `authorization`, `cookie` or a few l
 | A `Host` that's a name with a dot, and isn't in `HOSTS`. If `HOSTS` isn't set, some of these are taken, such as a script's with no port in its `Host` | 421. If `HOSTS` isn't set, a page's POST may get 403, and a script's with credentials 401 | Put the name in `HOSTS`, or have the proxy rewrite `Host` |
 | POST, PUT, PATCH or DELETE with a `stet-owner` header | 412 | |
 | A POST that a form could have sent, with `Origin` twice | 403 | |
-| A method that a stub can't have | 405 | |
-| A `.` or `..` segment in the path, even if it's escaped | 400 | |
+| A method that a stub can't have | 405, or 400 if the path has `//`, `%2F` or the like | |
+| A `.` or `..` segment in the path, even if it's escaped, or set off by `;` or `\` | 400 | |
 | An `Expect` other than `100-continue` | 417 | |
 | A path over 4 KB, headers over 32 KB or 100 lines, or a body over 2 MB | 414, 431 or 413 | |
 | One that isn't valid HTTP | 400, or HTTP's own status for the fault | |
@@ -129,11 +130,13 @@ one for the very same calls. It's still saved, and both have `warnings` for as l
 
 **Echoes.** A reply's text, JSON strings and header values can have `{{method}}`, `{{path}}`,
 `{{path.NAME}}`, `{{path.*}}`, `{{query.NAME}}`, `{{header.NAME}}`, `{{body}}` and `{{body.FIELD}}`.
+The names in a JSON object can't, and are sent as they're written.
 A JSON string that's just one placeholder takes its value's type, or is null if the call lacks it.
 Anywhere else, what the call lacks is empty. Write `{{{{` for `{{`.
 
 **No match.** The reply is 404, with up to five stubs: those with the nearest path, and of those the
-ones that failed the fewest conditions. A body field's `wanted` and `got` are written as JSON text.
+ones that failed the fewest conditions. A body field's `wanted` and `got` are written as JSON text,
+though `got` says just `a list` or `an object` for those.
 A failed header has a `note` just if the server can't see it on that kind of call.
 
 **Limits.** There can be 2,000 stubs and 100,000 testers, and a request's body can have 2 MB. A stub
@@ -150,7 +153,7 @@ panic, which fails just that request.
 | **Matching.** A call is answered just if a stored stub matches its own path, method, headers and fields, and its tester's scenarios. It's answered by the one that the order above puts first | Finding the tester from the key, taking the base URL off, fetching the header lines, splitting and decoding the path, and parsing the body, finding a field in it and spelling its value |
 | **Replies.** The response has that stub's status, headers and body, with the echoes filled in. The only headers that the app adds are its defaults, and the call's number and stub. It's 500 `reply_too_large` just if the reply would be over its limits | What each echo says, and how it's escaped. What the library does to a response, such as CORS |
 | **Scenarios.** A call moves no scenario but the caller's own, as the answering stub says. A reset clears just their own, and the states that they're shown are their own | Which scenarios are listed |
-| **Journals.** A call that's replied to is taken in one change. That adds just one entry, at the end of the caller's journal, with its time, method, path, query, and the stub that was chosen or none. No route edits an entry, leaves a gap, or removes one while its tester exists. A page has just that tester's next entries, in order | That each request reaches its handler once, and a change is saved once, when calls overlap, clients hang up, the server crashes or the disk fills. Reading the clock, and writing a page as JSON |
+| **Journals.** A call that's replied to is taken in one change. That adds just one entry, at the end of the caller's journal, with its time, method, path, query, and the stub that was chosen or none. No route edits an entry, leaves a gap, or removes one while its tester exists. A page has just that tester's next entries, in order | Telling a call from a preflight. That each request reaches its handler once, and a change is saved once, when calls overlap, clients hang up, the server crashes or the disk fills. Reading the clock, and writing a page as JSON |
 | **No match.** The 404 lists the five closest stubs, or all if there are fewer, in order, by the distance in NOTES.md. Each has just the conditions that it failed, at least one, with the right `wanted` and `got`. A failure has a `note` just if it's for a missing header that's taken to be out of sight | Which two words are a typo apart, which headers are out of sight, and the wording of messages and notes |
 | **Warnings.** Every warning is true, and a stub that's warned of is never chosen while the other is there. If one stub always answers in place of another, the hidden one gets a warning, and so does the first unless it's hidden too. Only an older stub for the very same calls can do that | That the routes show those warnings. "Always" is for any values at all, even those that no real call or scenario could have |
 | **Privacy.** Nothing that a tester's call, journal, scenarios or reset is answered with depends on another tester's calls, resets, scenarios or journal, and nor does a refusal for an unknown key. Erasing a removed tester's rows touches nobody else's | The proof is about the function that each of those four routes answers from, and not the rest of its handler. A test compares whole responses. Neither covers timing, or the refusals of a server that others have overloaded or filled |
