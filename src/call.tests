@@ -66,8 +66,9 @@ fn fields_in(tree: json.Tree) -> List<(Text, json.Tree)> {
 test "every field of any body is found by its path, and no other is" (sample: json.Sample) {
   body = `{"a.b":1,"a":` + sample.tree().json() + "}"
   call = Call("POST", "/", [], body)
+  absent = "x".repeat(body.size)  // No name in the body is as long as this.
   for (path, value) in fields_in(json.parse(body).tree()) {
     expect call.field(path)?.json() == value.json()
-    expect call.field("{path}.not-one-of-its-names") is none
+    expect call.field("{path}.{absent}") is none
   }
 }
