@@ -42,6 +42,11 @@ pub fn TestTester.call(self, method: Str, path: Str, body: Str = "") -> Reply {
 
 pub fn TestTester.get(self, path: Str) -> Reply { @call("GET", path) }
 
+pub fn TestTester.post(self, path: Str, content_type: Str, body: [u8]) -> Reply {
+  @client.with_header("content-type", content_type)
+    .call_with_bytes("POST", "/mock/{@key}{path}", body)
+}
+
 pub fn TestTester.journal(self, query: Str = "") -> Reply {
   @client.get("/tester/{@key}/journal{query}")
 }

@@ -1,6 +1,7 @@
 // These tests run the real server on a simulated network, disk and clock.
 import tasks
 import server/scenarios { anonymous, kill, set_disk_fault, start, wait }
+import ./forms { multipart_body, multipart_type }
 import ./helpers { TestTester, author, define, new_tester }
 import ./model
 import ./senders { Credentials, Method, Sender }
@@ -780,6 +781,45 @@ test "a tester is sent the same, whatever another does meanwhile" (
     for at, turn in turns {
       for deed in turn.bos { _ = deed.done_by(bo) }
       expect turn.anns.done_by(ann) == sent_alone[at]
+    }
+  })
+}
+
+// These are stubs 1 to 4.
+fn define_shop_api() {
+  _ = define(
+    `{"method":"POST","path":"/avatar","body":{"user":"ann"},"reply":{"status":201,"json":{"photo":"{{body.photo}}","all":"{{body}}"}}}`
+  )
+  _ = define(
+    `{"path":"/echo","reply":{"headers":{"x-q":"{{query.userId}}"},"json":{"q":"{{query.userId}}","n":"{{body.firstName}}"}}}`
+  )
+  _ = define(`{"path":"/pay","scenario":{"name":"order","to":"paid"}}`)
+  _ = define(`{"path":"/cart","scenario":{"name":"cart","from":"start"}}`)
+}
+
+fn avatar_upload() -> List<u8> {
+  photo = forms.file("photo", "me.png", List.filled_by(1_500_000, i => u8.wrap(i)))
+  multipart_body([forms.text("user", "ann"), photo, forms.text("user", "bo")])
+}
+
+test "an upload is matched on its fields, and they're echoed" {
+  with_server(() => {
+    ann = new_tester("ann")
+    define_shop_api()
+    uploaded = ann.post("/avatar", multipart_type, avatar_upload())
+    expect uploaded.status() == 201
+    expect uploaded.body == `{"photo":"me.png","all":{"user":"ann","photo":"me.png"}}`
+
+    no_photo = multipart_body([forms.text("user", "ann"), forms.file("photo", "", "")])
+    for reply in [
+      ann.post(
+        "/avatar",
+        multipart_type.replace("multipart/form-data", "Multipart/Form-Data"),
+        no_photo,
+      ),
+      ann.post("/avatar", "Application/X-WWW-Form-Urlencoded", "user=ann"),
+    ] {
+      expect reply.status() == 201 and reply.body == `{"photo":null,"all":{"user":"ann"}}`
     }
   })
 }
