@@ -1,3 +1,5 @@
+import ./forms
+
 fn field(body: Str, path: Str, content_type: Str = "application/json") -> Text? {
   Call("POST", "/", [("Content-Type", content_type)], body).value_of(:field(path))
 }
@@ -71,4 +73,33 @@ test "every field of any body is found by its path, and no other is" (sample: js
     expect call.field(path)?.json() == value.json()
     expect call.field("{path}.{absent}") is none
   }
+}
+
+fn posted(content_type: Str, body: [u8]) -> Call {
+  Call("POST", "/", [("Content-Type", content_type)], body)
+}
+
+fn uploaded(parts: [forms.Part]) -> Call {
+  posted(forms.multipart_type, forms.multipart_body(parts))
+}
+
+test "a form has the same fields, whether it's multipart or URL-encoded" (
+  inputs: List<forms.Input>,
+) {
+  encoded = posted(forms.url_encoded_type, inputs.filter_map(input => input.pair()).join("&"))
+  expect encoded.fields is not none
+  expect uploaded(inputs.map(input => input.part())).fields?.json() == encoded.fields?.json()
+}
+
+test "a multipart form that's cut off anywhere has no fields" (inputs: [forms.Input; 3]) {
+  body = forms.multipart_body(inputs.map(input => input.part()))
+  whole = body.size - "\r\n".size
+  for size in 0..=whole {
+    expect (posted(forms.multipart_type, body[..size]).fields is none) == (size < whole)
+  }
+}
+
+test "a multipart form's text can fill the whole body" {
+  long = "a".repeat(1_999_000)
+  expect uploaded([forms.text("a", long)]).field("a")?.as_text() is some(text) and text == long
 }

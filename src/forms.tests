@@ -28,4 +28,34 @@ pub fn multipart_body(parts: [Part]) -> List<u8> {
   body
 }
 
-fn quoted(name: Str) -> Text { `"` + name.replace(`"`, "%22").replace("\n", "%0A") + `"` }
+fn quoted(name: Str) -> Text {
+  `"` + name.replace(`"`, "%22").replace("\r", "%0D").replace("\n", "%0A") + `"`
+}
+
+// There are few of these, so that names often repeat.
+pub table Name | text: Str {
+  lower        | "user"
+  upper        | "User"
+  dotted       | "a.b[0]"
+  accented     | "prénom"
+  marked       | ` a&b=c;"d"+\%41`
+}
+
+pub type Input = typed(Name, List<u8>) | chosen(Name, Name, List<u8>) | left_empty(Name)
+
+pub fn Input.part(self) -> Part {
+  match self {
+    :typed(name, value) => text(name.text, value)
+    :chosen(name, file_name, content) => file(name.text, file_name.text, content)
+    :left_empty(name) => file(name.text, "", "")
+  }
+}
+
+// A URL-encoded form has a file's name in place of the file.
+pub fn Input.pair(self) -> Text? {
+  match self {
+    :typed(name, value) => "{name.text.percent_encode()}={value.percent_encode()}"
+    :chosen(name, file_name, _) => "{name.text.percent_encode()}={file_name.text.percent_encode()}"
+    :left_empty(_) => none
+  }
+}
