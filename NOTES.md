@@ -1,7 +1,7 @@
 # Notes
 
 ## Open questions about the spec
-1. **Should a miss say when it couldn't read the body?** A multipart form, a gzipped body, and JSON
+1. **Should a miss say when it couldn't read the body?** A gzipped body, and JSON
    that repeats a name or is over 100 deep have no fields. So the miss says `"got": null` for a field
    that was sent. It could add a `note`, as it does for a header, or such bodies could be read.
 2. **Should authors be warned about more stubs that never answer?** There's no warning for a `from`
@@ -30,6 +30,7 @@
 7. A request below my base URL is a call, unless README.md says that its kind is refused.
 8. An explanation never tells me, without a note, that I left out a header that I sent.
 9. Nothing that I put in `Authorization`, other than the authors' token, lets me use an author's route.
+10. A form's text fields match and echo alike, whether I send it as multipart or URL-encoded.
 
 ## Other rules
 - "Most specific" goes by the path first, and then by the number of other conditions. README.md has
@@ -44,7 +45,12 @@
 - A GET that another site's link or picture could have sent may be refused. It is if the browser says
   that it's one, or a prefetch. A cookie or an `Authorization` header doesn't make it one.
 - A body that's valid JSON has fields whatever its content type. One that repeats a name, or is nested
-  over 100 deep, has none. A form's fields are strings, and a multipart form has none.
+  over 100 deep, has none.
+- In a form, bytes that aren't UTF-8 become U+FFFD. But multipart text that's labeled as Latin-1 or
+  ASCII is read as Latin-1.
+- In a multipart form, a name's `%22`, `%0D` and `%0A` are decoded, as browsers mean them to be. A file
+  name's control characters, other than tab, become U+FFFD. A part with `filename=""` that has bytes is
+  a text field.
 - Numbers in a body are compared by value, so 1.0 equals 1, but "1" doesn't. A field that's null isn't
   the same as one that's missing. In a field's path, `\.` is a dot inside a name.
 - A header that's sent twice counts as one, joined by ", ". Of a repeated query or form name, the first

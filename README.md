@@ -128,6 +128,14 @@ Only `path` is required. A call matches if it meets every condition that's given
 So a stub for just some of another's calls always goes first, and a stub is hidden only by an older
 one for the very same calls. It's still saved, and both have `warnings` for as long as that lasts.
 
+**Forms.** A form is `application/x-www-form-urlencoded` or `multipart/form-data`, in any case. Its
+fields are strings. A file's field is its file name, and a file input that was left empty is no field.
+A multipart form has no fields if it's malformed, or has over 1,000 parts, or over 8 KB of headers in
+a part. It also counts as malformed if parsers could read it differently, as when:
+- a name is empty, isn't UTF-8, begins with `=?`, or has U+FFFD, a NUL or two backslashes in a row;
+- a part is a nested form, or has a transfer encoding such as base64;
+- it names a charset other than UTF-8, Latin-1 or ASCII, or has over 8 KB before its first boundary.
+
 **Echoes.** A reply's text, JSON strings and header values can have `{{method}}`, `{{path}}`,
 `{{path.NAME}}`, `{{path.*}}`, `{{query.NAME}}`, `{{header.NAME}}`, `{{body}}` and `{{body.FIELD}}`.
 The names in a JSON object can't, and are sent as they're written.

@@ -1,5 +1,8 @@
 // A tester's request as plain data, and the parts of it that stubs look at.
 import json
+import multipart
+import streams
+import system
 import url
 import ./matching { Subject }
 import ./paths
@@ -62,19 +65,23 @@ spec fn sent_as(name: Str, lines: [(Text, Text)]) -> [u8]? {
 // JSON is recognized whatever its content type, since curl and fetch both mislabel it by default.
 fn fields_of(body: [u8], content_type: Str) -> json.Tree? {
   json.parse(body).tree() catch _ {
+    if multipart.is_form(content_type) {
+      return form_fields(parts_of(body, content_type) catch _ { return none })
+    }
+
     is_form =
       content_type.cut(';').0.trim().equals_no_case_ascii("application/x-www-form-urlencoded")
-    return if is_form { form_fields(body.utf8_lossy()) } else { none }
+    return if is_form { form_fields(params_of(body.utf8_lossy())) } else { none }
   }
 }
 
-fn form_fields(form: Str) -> json.Tree {
+fn form_fields(form: Map<Text, Text>) -> json.Tree {
   var fields = json.from_members([])
-  for name, value in params_of(form) { _ = fields.put(name, :text(value)) }
+  for name, value in form { _ = fields.put(name, :text(value)) }
   fields
 }
 
-// Decodes a query or a form. If a name is repeated, its first value counts.
+// Decodes a query or a URL-encoded form. If a name is repeated, its first value counts.
 fn params_of(encoded: Str) -> Map<Text, Text> {
   var params = Map<Text, Text>()
   for pair in encoded.split('&') {  // One pair at a time, so that a large form takes little memory.
@@ -82,6 +89,28 @@ fn params_of(encoded: Str) -> Map<Text, Text> {
   }
 
   params
+}
+
+// Decodes a multipart form in the same way, with each file's name as its value. Fails if the form
+// is malformed, or is over the reader's limits on parts and their headers.
+fn parts_of(body: [u8], content_type: Str) -> Map<Text, Text> {
+  var form = multipart.form(content_type, max_files: system.no_limit)
+  form.max_total_field_bytes = system.no_limit
+
+  var files = List<(Int, multipart.FileHeader)>(), at: Size = 0
+  while form.next_file(() => streams.next_from(body, edit at)) is some(file) {
+    files.push((form.field_count(), file))
+  }
+
+  // The reader keeps texts apart from files, so put them back in the order they were sent.
+  var sent = form.finish_as_bytes().map(((name, value)) => (copy name, value.utf8_lossy()))
+  for (position, file) in reverse files {
+    sent.insert(position, (file.field_name, file.client_file_name))
+  }
+
+  var parts = Map<Text, Text>()
+  for (name, value) in take sent { _ = parts.get_or_insert(name, value) }
+  parts
 }
 
 // Returns the body's field at a path such as "items.0.name". A dot inside a name is written `\.`.

@@ -103,3 +103,28 @@ test "a multipart form's text can fill the whole body" {
   long = "a".repeat(1_999_000)
   expect uploaded([forms.text("a", long)]).field("a")?.as_text() is some(text) and text == long
 }
+
+test "a multipart form can have 1,000 parts, and 8 KB of headers in each" {
+  part = each(forms.text("a", "b"), forms.file("a", "b", "c"))
+  expect uploaded(List.filled(1000, part)).fields?.json() == `{"a":"b"}`
+  expect uploaded(List.filled(1001, part)).fields is none
+  expect uploaded([forms.Part { ..part, name: "a".repeat(8000) }]).fields is not none
+  expect uploaded([forms.Part { ..part, name: "a".repeat(8192) }]).fields is none
+}
+
+test "a multipart form is malformed if parsers could disagree about a name or a charset" {
+  user = forms.text("user", "ann")
+  for name in [""[..], "\u{fffd}", "=?a", `a\\b`] {
+    expect uploaded([user, forms.text(name, "")]).fields is none
+  }
+
+  expect uploaded([user, forms.text("_charset_", "utf-16")]).fields is none
+  expect posted("{forms.multipart_type}; charset=utf-16", forms.multipart_body([user])).fields
+    is none
+}
+
+test "a multipart form's bytes that aren't UTF-8 become U+FFFD, unless it says that they're Latin-1" {
+  body = forms.multipart_body([forms.text("a", [0xe9])])
+  expect posted(forms.multipart_type, body).field("a")?.as_text() == "\u{fffd}"
+  expect posted("{forms.multipart_type}; charset=iso-8859-1", body).field("a")?.as_text() == "é"
+}

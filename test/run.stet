@@ -2,6 +2,7 @@
 // It starts in an empty folder, with the program's path in PROGRAM and its address in URL.
 import exec
 import json
+import multipart
 import net { Net }
 import settings
 import tasks
@@ -26,6 +27,10 @@ fn start() -> exec.Child {
 
 fn send(api: web.Client, method: Str, path: Url, body: Str, status: Int) -> json.Doc {
   sent = if body.is_empty() { web.Body.empty } else { web.Body.json(body) }
+  send_body(api, method, path, sent, status)
+}
+
+fn send_body(api: web.Client, method: Str, path: Url, sent: web.Body, status: Int) -> json.Doc {
   :response(response) =
     api.send(path, web.Request { method, body: sent }) else panic("no reply came")
   if response.status != status { panic("{method} got {response.status}, and not {status}") }
@@ -79,6 +84,14 @@ fn main() {
     "a large call is echoed",
   )
 
+  // The largest upload, with the most parts.
+  text = "a".repeat(1_800_000)
+  form = multipart.encode(
+    List.filled(999, multipart.Part.file("f", "f.png", "", "1")) + [:field("t", text)]
+  )
+  echoed = send_body(api, "POST", "/mock/{key}/echo", :bytes(form.content_type, form.body), 200)
+  check(echoed.json() == `{"f":"f.png","t":"` + text + `"}`, "a large upload is echoed")
+
   // Many calls at once.
   _ = tasks.map_index(8, caller => {
     for _ in 0..100 {
@@ -96,7 +109,7 @@ fn main() {
   // Among those stubs a call is slow, so these clients leave before theirs are taken.
   call_and_hang_up("/mock/{key}/gone", 20)
   for _ in 0..60 {
-    if send(api, "GET", "/tester/{key}/journal?limit=1", "", 200).at("total").int() >= 823 { break }
+    if send(api, "GET", "/tester/{key}/journal?limit=1", "", 200).at("total").int() >= 824 { break }
     _ = tasks.sleep(1s)
   }
 
@@ -105,6 +118,6 @@ fn main() {
   server = start()
   journal = send(api, "GET", "/tester/{key}/journal?limit=1000", "", 200)
   listed = journal.at("calls").list(f: call => call.at("number").int())
-  check(listed == List.filled_by(823, i => i + 1), "each call is in the journal once")
+  check(listed == List.filled_by(824, i => i + 1), "each call is in the journal once")
   check(exec.stop(server, :term, 10s) is :exited(0), "the server stops cleanly")
 }
