@@ -1,4 +1,5 @@
 // These tests run the real server on a simulated network, disk and clock.
+import codec
 import tasks
 import server/scenarios { anonymous, kill, set_disk_fault, start, wait }
 import ./forms { multipart_body, multipart_type }
@@ -820,6 +821,51 @@ test "an upload is matched on its fields, and they're echoed" {
       ann.post("/avatar", "Application/X-WWW-Form-Urlencoded", "user=ann"),
     ] {
       expect reply.status() == 201 and reply.body == `{"photo":null,"all":{"user":"ann"}}`
+    }
+  })
+}
+
+// This is {"user":"ann"}.
+const gzipped_json = "1f8b0800000000000203ab562a2d4e2d52b2524acccb53aa0500eca1bcdc0e000000"
+
+test "a miss says when the body couldn't be read" {
+  with_server(() => {
+    ann = new_tester("ann")
+    define_shop_api()
+    gzipped = codec.from_hex(gzipped_json) else panic("it's hex")
+    for reply in [
+      ann.call("POST", "/avatar", `{"user":"ann",}`),
+      ann.call("POST", "/avatar", `{"user":"ann","a":1,"a":2}`),
+      ann.call("POST", "/avatar", "[object Object]"),
+      ann.with_header("content-encoding", "gzip").post("/avatar", "application/json", gzipped),
+      ann.post("/avatar", multipart_type, avatar_upload()[..750_000]),
+      ann.post("/avatar", "multipart/form-data", avatar_upload()),
+    ] {
+      expect reply.status() == 404 and reply.int_at("closest.0.stub") == 1
+      expect reply.json_at("closest.0.failed")
+        == `[{"condition":"body","name":"user","wanted":"\"ann\"","got":null,"note":"`
+          + "The body couldn't be read: it has to be uncompressed, and either valid JSON that repeats no name and is at most 100 deep, a URL-encoded form, or a well-formed multipart form with at most 1,000 parts and 8 KB of headers in each."
+          + `"}]`
+    }
+
+    expect ann.journal_lines() == List.filled_by(6, i => "{i + 1} POST /avatar null")
+  })
+}
+
+test "a miss has no note if the body was empty, or was read" {
+  with_server(() => {
+    ann = new_tester("ann")
+    define_shop_api()
+    for (reply, got) in [
+      (ann.call("POST", "/avatar"), "null"[..]),
+      (ann.call("POST", "/avatar", `{}`), "null"),
+      (ann.call("POST", "/avatar", "5"), "null"),
+      (ann.post("/avatar", multipart_type, multipart_body([forms.text("name", "ann")])), "null"),
+      (ann.post("/avatar", multipart_type, multipart_body([forms.text("user", "bo")])), `"\"bo\""`),
+    ] {
+      expect reply.status() == 404 and reply.int_at("closest.0.stub") == 1
+      expect reply.json_at("closest.0.failed")
+        == `[{"condition":"body","name":"user","wanted":"\"ann\"","got":` + got + "}]"
     }
   })
 }
