@@ -28,6 +28,7 @@ pub fn Call.new(method: Str, target: Str, header_lines: [(Text, Text)], body: [u
     result.headers.get(name).map(value => value.bytes) == sent_as(name, header_lines)
   }
 
+  claim result.body.is_empty() == body.is_empty()
   claim identical(result.fields, fields_of(body, result.headers.get("content-type") else ""))
 
   var headers = Map<Text, Text>()

@@ -1,3 +1,4 @@
+import codec
 import ./forms
 
 fn field(body: Str, path: Str, content_type: Str = "application/json") -> Text? {
@@ -75,8 +76,8 @@ test "every field of any body is found by its path, and no other is" (sample: js
   }
 }
 
-fn posted(content_type: Str, body: [u8]) -> Call {
-  Call("POST", "/", [("Content-Type", content_type)], body)
+fn posted(content_type: Str, body: [u8], coding: Str = "") -> Call {
+  Call("POST", "/", [("Content-Type", content_type), ("Content-Encoding", coding)], body)
 }
 
 fn uploaded(parts: [forms.Part]) -> Call {
@@ -127,4 +128,24 @@ test "a multipart form's bytes that aren't UTF-8 become U+FFFD, unless it says t
   body = forms.multipart_body([forms.text("a", [0xe9])])
   expect posted(forms.multipart_type, body).field("a")?.as_text() == "\u{fffd}"
   expect posted("{forms.multipart_type}; charset=iso-8859-1", body).field("a")?.as_text() == "é"
+}
+
+// Any bytes at all would parse as a URL-encoded form. These are user=ann.
+test "a compressed body isn't read, whatever its content type" {
+  gzipped = "1f8b08000000000002032b2d4e2db24dcccb0300702c199d08000000"
+  deflated = "789c2b2d4e2db24dcccb03000ece033a"
+  (coding, hex) = each(("gzip", gzipped), ("", gzipped), ("Deflate", deflated))
+  content_type = each(forms.url_encoded_type, forms.multipart_type, "application/json")
+  body = codec.from_hex(hex) else panic("it's hex")
+  expect posted(content_type, body, coding).fields is none
+}
+
+test "a body that isn't compressed is read, whatever its content encoding" {
+  (plain, latin1) = (each("user=ann", `{"user":"ann"}`), concat(["user=ann&a=", [0xe9]]))
+  for call in [
+    posted(forms.url_encoded_type, plain, "gzip"),
+    posted(forms.url_encoded_type, latin1, each("identity", "iso-8859-1")),
+  ] {
+    expect call.value_of(:field("user")) == `"ann"`
+  }
 }

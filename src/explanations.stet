@@ -107,12 +107,13 @@ fn miss(stub: Candidate, call: Call, facts: Facts, is_unseen: IsUnseen) -> Miss 
           subjects[at],
           value,
           facts.values.get(subjects[at]),
+          call,
           is_unseen,
         )
     }
 
     wanted = stub.matcher.conditions[subject]
-    failed.push(failure(subject, wanted, facts.values.get(subject), is_unseen))
+    failed.push(failure(subject, wanted, facts.values.get(subject), call, is_unseen))
   }
 
   Miss { stub: stub.id, path: pattern.text, failed }
@@ -141,6 +142,7 @@ spec fn is_miss_of(
           subject,
           wanted,
           facts.values.get(subject),
+          call,
           is_unseen,
         )
     }
@@ -156,6 +158,7 @@ spec fn is_failure_of(
   subject: Subject,
   wanted: Str,
   got: Str?,
+  call: Call,
   is_unseen: IsUnseen,
 ) -> Bool {
   is_named = match subject {
@@ -165,7 +168,12 @@ spec fn is_failure_of(
     :scenario(name) => shown.condition == "scenario" and shown.name == some(some(name))
   }
 
-  needs_note = subject is :header(name) and got is none and is_unseen(name)
+  needs_note = got is none and match subject {
+    :header(name) => is_unseen(name)
+    :field(_) => call.body != "" and call.fields is none
+    :method | :scenario(_) => false
+  }
+
   is_named
     and shown.wanted == wanted
     and (if got is some(value) {
@@ -183,8 +191,8 @@ spec fn stands_for(shown: Str, value: Str) -> Bool {
   8 * 1024 - 4 < kept <= 8 * 1024 and shown.bytes == value.bytes[..kept] + "…".bytes
 }
 
-fn failure(subject: Subject, wanted: Str, got: Str?, is_unseen: IsUnseen) -> Failure {
-  claim is_failure_of(result, subject, wanted, got, is_unseen)
+fn failure(subject: Subject, wanted: Str, got: Str?, call: Call, is_unseen: IsUnseen) -> Failure {
+  claim is_failure_of(result, subject, wanted, got, call, is_unseen)
 
   (condition, name): (Text, Text??) = match subject {
     :method => ("method", none)

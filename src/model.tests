@@ -28,7 +28,8 @@ type Who = ann | bo
 
 pub data Rule { route: Route, verb: Verb?, header: Color?, field: Color?, from: Phase?, to: Phase? }
 
-// The server can't see the header of a call that's from another site.
+// The server can't see the header of a call that's from another site, or read a body that's cut
+// short.
 pub data Ask {
   who: Who,
   verb: Verb,
@@ -36,6 +37,7 @@ pub data Ask {
   header: Color?,
   field: Color?,
   is_foreign: Bool,
+  is_cut_short: Bool,
 }
 
 pub type Step = define(Rule) | repeat(u8) | replace(u8, Rule) | remove(u8) | ask(Ask) | reset(Who)
@@ -45,7 +47,11 @@ pub fn Ask.sent_by(self, tester: TestTester) -> Reply {
   tester
     .with_header("origin", if @is_foreign { "http://app.test" } else { "" })
     .with_header("x-color", @header?.name else "")
-    .call(@verb.name.upper_ascii(), @target.path, body)
+    .call(
+      @verb.name.upper_ascii(),
+      @target.path,
+      if @is_cut_short { body.trim_suffix("}") } else { body },
+    )
 }
 
 pub fn Rule.json(self) -> Text {
@@ -91,8 +97,13 @@ fn Rule.failed(self, ask: Ask, phase: Phase) -> List<Text> {
     failed.push("header x-color {color.name} {got}")
   }
 
-  if @field is some(color) and ask.field != color {
-    got = ask.field.map(sent => json.quote(sent.name)) else "null"
+  if @field is some(color) and (ask.is_cut_short or ask.field != color) {
+    got = match ask.field {
+      none => "null"
+      some(_) if ask.is_cut_short => "null with a note"
+      some(sent) => json.quote(sent.name)
+    }
+
     failed.push("body hat.color {json.quote(color.name)} {got}")
   }
 
