@@ -1,9 +1,6 @@
 # Notes
 
 ## Open questions about the spec
-1. **Should a miss say when it couldn't read the body?** A gzipped body, and JSON
-   that repeats a name or is over 100 deep have no fields. So the miss says `"got": null` for a field
-   that was sent. It could add a `note`, as it does for a header, or such bodies could be read.
 2. **Should authors be warned about more stubs that never answer?** There's no warning for a `from`
    that's misspelled, for a stub behind one with `"from": "start"` in a scenario that nothing moves,
    for one that several others cover together, or for a path that no call can have, such as `/a/../b`.
@@ -31,6 +28,7 @@
 8. An explanation never tells me, without a note, that I left out a header that I sent.
 9. Nothing that I put in `Authorization`, other than the authors' token, lets me use an author's route.
 10. A form's text fields match and echo alike, whether I send it as multipart or URL-encoded.
+11. A failed body condition has a note just if my body wasn't empty and couldn't be read.
 
 ## Other rules
 - "Most specific" goes by the path first, and then by the number of other conditions. README.md has
@@ -46,6 +44,10 @@
   that it's one, or a prefetch. A cookie or an `Authorization` header doesn't make it one.
 - A body that's valid JSON has fields whatever its content type. One that repeats a name, or is nested
   over 100 deep, has none.
+- Any other body that's labeled as URL-encoded is read as a form, unless it's compressed. So bad JSON
+  that's sent by `curl -d`, which gives it that label, gets no note.
+- A body is compressed if it begins as gzip does, or if it isn't UTF-8 and its `Content-Encoding` has
+  br, compress, deflate, gzip or zstd.
 - In a form, bytes that aren't UTF-8 become U+FFFD. But multipart text that's labeled as Latin-1 or
   ASCII is read as Latin-1.
 - In a multipart form, a name's `%22`, `%0D` and `%0A` are decoded, as browsers mean them to be. A file

@@ -145,7 +145,9 @@ Anywhere else, what the call lacks is empty. Write `{{{{` for `{{`.
 **No match.** The reply is 404, with up to five stubs: those with the nearest path, and of those the
 ones that failed the fewest conditions. A body field's `wanted` and `got` are written as JSON text,
 though `got` says just `a list` or `an object` for those.
-A failed header has a `note` just if the server can't see it on that kind of call.
+A failed header has a `note` just if the server can't see it on that kind of call. A failed body field
+has one just if the body wasn't empty and couldn't be read as JSON or a form. Its `got` is then null.
+Compressed bodies aren't unpacked.
 
 **Limits.** There can be 2,000 stubs and 100,000 testers, and a request's body can have 2 MB. A stub
 can have 32 path segments, 32 headers and 32 body fields, with 8 KB for those headers and fields.
@@ -162,7 +164,7 @@ panic, which fails just that request.
 | **Replies.** The response has that stub's status, headers and body, with the echoes filled in. The only headers that the app adds are its defaults, and the call's number and stub. It's 500 `reply_too_large` just if the reply would be over its limits | What each echo says, and how it's escaped. What the library does to a response, such as CORS |
 | **Scenarios.** A call moves no scenario but the caller's own, as the answering stub says. A reset clears just their own, and the states that they're shown are their own | Which scenarios are listed |
 | **Journals.** A call that's replied to is taken in one change. That adds just one entry, at the end of the caller's journal, with its time, method, path, query, and the stub that was chosen or none. No route edits an entry, leaves a gap, or removes one while its tester exists. A page has just that tester's next entries, in order | Telling a call from a preflight. That each request reaches its handler once, and a change is saved once, when calls overlap, clients hang up, the server crashes or the disk fills. Reading the clock, and writing a page as JSON |
-| **No match.** The 404 lists the five closest stubs, or all if there are fewer, in order, by the distance in NOTES.md. Each has just the conditions that it failed, at least one, with the right `wanted` and `got`. A failure has a `note` just if it's for a missing header that's taken to be out of sight | Which two words are a typo apart, which headers are out of sight, and the wording of messages and notes |
+| **No match.** The 404 lists the five closest stubs, or all if there are fewer, in order, by the distance in NOTES.md. Each has just the conditions that it failed, at least one, with the right `wanted` and `got`. A failure has a `note` just if it's for a missing header that's taken to be out of sight, or for a missing field of a body that isn't empty and wasn't read | Which two words are a typo apart, which headers are out of sight, which bodies can be read, and the wording of messages and notes |
 | **Warnings.** Every warning is true, and a stub that's warned of is never chosen while the other is there. If one stub always answers in place of another, the hidden one gets a warning, and so does the first unless it's hidden too. Only an older stub for the very same calls can do that | That the routes show those warnings. "Always" is for any values at all, even those that no real call or scenario could have |
 | **Privacy.** Nothing that a tester's call, journal, scenarios or reset is answered with depends on another tester's calls, resets, scenarios or journal, and nor does a refusal for an unknown key. Erasing a removed tester's rows touches nobody else's | The proof is about the function that each of those four routes answers from, and not the rest of its handler. A test compares whole responses. Neither covers timing, or the refusals of a server that others have overloaded or filled |
 

@@ -29,7 +29,7 @@ pub fn Call.new(method: Str, target: Str, header_lines: [(Text, Text)], body: [u
   }
 
   claim result.body.is_empty() == body.is_empty()
-  claim identical(result.fields, fields_of(body, result.headers.get("content-type") else ""))
+  claim identical(result.fields, fields_of(body, result.headers))
 
   var headers = Map<Text, Text>()
   for at, (name, value) in header_lines {
@@ -42,7 +42,7 @@ pub fn Call.new(method: Str, target: Str, header_lines: [(Text, Text)], body: [u
   }
 
   (path, query) = target.cut('?')
-  fields = fields_of(body, headers.get("content-type") else "")
+  fields = fields_of(body, headers)
   Call {
     method,
     path,
@@ -64,16 +64,30 @@ spec fn sent_as(name: Str, lines: [(Text, Text)]) -> [u8]? {
 }
 
 // JSON is recognized whatever its content type, since curl and fetch both mislabel it by default.
-fn fields_of(body: [u8], content_type: Str) -> json.Tree? {
-  json.parse(body).tree() catch _ {
-    if multipart.is_form(content_type) {
-      return form_fields(parts_of(body, content_type) catch _ { return none })
-    }
+fn fields_of(body: [u8], headers: Map<Text, Text>) -> json.Tree? {
+  json.parse(body).tree() catch _ { return form_fields(try form_of(body, headers)) }
+}
 
-    is_form =
-      content_type.cut(';').0.trim().equals_no_case_ascii("application/x-www-form-urlencoded")
-    return if is_form { form_fields(params_of(body.utf8_lossy())) } else { none }
+fn form_of(body: [u8], headers: Map<Text, Text>) -> Map<Text, Text>? {
+  if is_compressed(body, headers.get("content-encoding") else "") { return none }
+
+  content_type = headers.get("content-type") else ""
+  match content_type.cut(';').0.trim().lower_ascii() {
+    "application/x-www-form-urlencoded" => params_of(body.utf8_lossy())
+    "multipart/form-data" => parts_of(body, content_type) catch _ { return none }
+    else => none
   }
+}
+
+const gzip_start: [u8] = [0x1f, 0x8b]
+const compressions: List<Text> = ["br", "compress", "deflate", "gzip", "zstd"]
+
+// Any bytes parse as a URL-encoded form, so a compressed one would seem to lack its fields. A body
+// that's plain text is only mislabeled.
+fn is_compressed(body: [u8], content_encoding: Str) -> Bool {
+  is_labeled =
+    content_encoding.split(',').any(coding => compressions.has(coding.trim().lower_ascii()))
+  body.starts_with(gzip_start) or (is_labeled and body.utf8() is none)
 }
 
 fn form_fields(form: Map<Text, Text>) -> json.Tree {
@@ -113,6 +127,8 @@ fn parts_of(body: [u8], content_type: Str) -> Map<Text, Text> {
   for (name, value) in take sent { _ = parts.get_or_insert(name, value) }
   parts
 }
+
+pub fn Call.has_unread_body(self) -> Bool { @fields is none and not @body.is_empty() }
 
 // Returns the body's field at a path such as "items.0.name". A dot inside a name is written `\.`.
 pub fn Call.field(self, path: Str) -> read json.Tree? { descend(try @fields, steps_of(path)) }

@@ -9,8 +9,8 @@ const max_closest = 5
 data Explanation is Json { error: Text, message: Text, closest: List<Miss> }
 data Miss is Json { stub: Int, path: Text, failed: List<Failure> }
 
-// `got` is null if the call had no such header or field. If the header may have been sent, though
-// the server couldn't see it, there's a `note`.
+// `got` is null if the call had no such header or field. If it may have been sent, though the
+// server couldn't see the header or read the body, there's a `note`.
 data Failure { condition: Text, name: Text??, wanted: Text, got: Text?, note: Text?? = none }
 Failure is Json { writes_null = true }
 
@@ -205,8 +205,14 @@ fn failure(subject: Subject, wanted: Str, got: Str?, call: Call, is_unseen: IsUn
     return Failure { condition, name, wanted, got: none, note: some(some(note_about(header))) }
   }
 
+  if got is none and subject is :field(_) and call.has_unread_body() {
+    return Failure { condition, name, wanted, got: none, note: some(some(unread_body_note)) }
+  }
+
   Failure { condition, name, wanted, got: got.map(shortened) }
 }
+
+const unread_body_note = "The body couldn't be read: it has to be uncompressed, and either valid JSON that repeats no name and is at most 100 deep, a URL-encoded form, or a well-formed multipart form with at most 1,000 parts and 8 KB of headers in each."
 
 fn note_about(header: Str) -> Text {
   by_proxy = "call through a dev proxy that removes Origin"
