@@ -869,3 +869,21 @@ test "a miss has no note if the body was empty, or was read" {
     }
   })
 }
+
+test "a stub whose path has a dot segment is refused" {
+  with_server(() => {
+    define_shop_api()
+    before = author().get("/stubs").body
+    for reply in [
+      author().post("/stubs", `{"path":"/a/../b"}`),
+      author().post("/stubs", `{"path":"/a/%2e/b"}`),
+      author().put("/stubs/2", `{"path":"/.."}`),
+    ] {
+      expect reply.status() == 400
+      expect reply.text_at("error") == "bad_stub" and reply.text_at("field") == "path"
+    }
+
+    expect author().get("/stubs").body == before
+    expect define(`{"path":"/.well-known/x"}`) == 5 and define(`{"path":"/a/..."}`) == 6
+  })
+}
