@@ -1,5 +1,6 @@
 // These tests run the real server on a simulated network, disk and clock.
 import codec
+import json
 import tasks
 import server/scenarios { anonymous, kill, set_disk_fault, start, wait }
 import ./forms { multipart_body, multipart_type }
@@ -885,5 +886,26 @@ test "a stub whose path has a dot segment is refused" {
 
     expect author().get("/stubs").body == before
     expect define(`{"path":"/.well-known/x"}`) == 5 and define(`{"path":"/a/..."}`) == 6
+  })
+}
+
+test "a stub's path is accepted just if a call can have it" {
+  with_server(() => {
+    ann = new_tester("ann")
+
+    // These are what can stand beside the dots: nothing, a plain mark, or any escaped ASCII byte.
+    var sides = senders.Mark.all
+      .filter(mark => mark is not :percent | :colon | :star)
+      .map(mark => copy mark.text)
+    sides.push("")
+    sides.append(List.filled_by(128, byte => "%{byte.hex(2)}"))
+
+    dots = each(".", "..", "%2e", ".%2E", "...", "%252e")
+    for side in sides {
+      for path in ["/{dots}{side}", "/a{side}{dots}/b"] {
+        added = author().post("/stubs", json.object().put("path", path).finish())
+        expect (added.status(), ann.get(path).status()) is (201, 200) | (400, 400)
+      }
+    }
   })
 }
