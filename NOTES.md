@@ -3,7 +3,7 @@
 ## Open questions about the spec
 2. **Should authors be warned about more stubs that never answer?** There's no warning for a `from`
    that's misspelled, for a stub behind one with `"from": "start"` in a scenario that nothing moves,
-   for one that several others cover together, or for a path that no call can have, such as `/a/../b`.
+   or for one that several others cover together.
    A warning about a scenario would also show while its author is still adding its stubs.
 3. **Should the names in a JSON reply have echoes?** `{"{{path.id}}": 1}` is accepted, and sent as
    it's written. It could be filled in, which could repeat a name, or be refused.
@@ -63,6 +63,8 @@
   after the 64th can only be dropped, or taken by `*`.
 - Of stubs whose paths are as near, and that failed as many other conditions, the oldest is listed first.
 - An explanation cuts a header's or a field's `got` to 8 KB, and then ends it with "…".
+- A stored stub whose path has a `.` or `..` segment never answers, but can be shown, replaced and
+  removed.
 - A stub for GET doesn't answer HEAD.
 - A call that repeats an `idempotency-key` is a new call.
 - A reply has `cache-control: no-store` and `content-security-policy: sandbox` unless its stub sets them.

@@ -111,7 +111,7 @@ Only `path` is required. A call matches if it meets every condition that's given
 
 | Field | |
 |-|-|
-| `path` | `:name` is any one segment that isn't empty, and a final `*` is any number of segments. Case and a final slash count, and the query doesn't |
+| `path` | `:name` is any one segment that isn't empty, and a final `*` is any number of segments. Case and a final slash count, and the query doesn't. It can't have a `.` or `..` segment, even one that's escaped or set off by `;` or `\`, since no call can |
 | `method` | GET, HEAD, POST, PUT, PATCH, DELETE or OPTIONS |
 | `headers` | The exact value of each header, whose name can be in any case |
 | `body` | The value of each field of a JSON body or a form, by a path such as `items.0.name`. It's a string, a number, a boolean or null |

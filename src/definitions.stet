@@ -107,6 +107,7 @@ fn describe(problem: BadPattern) -> error.Sentence {
     :no_slash => "must begin with a slash"
     :has_query => "can't have a query or a fragment"
     :inner_star => "can only have * as its whole last segment"
+    :dot_segment => "can't have a . or .. segment, since no call can"
     :bad_name => "must name each parameter with letters, digits, _ or -"
     :repeated_name => "can't give two parameters the same name"
     :too_long => "can have at most {paths.max_parts} segments"

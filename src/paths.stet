@@ -7,7 +7,14 @@ pub type Part = literal(Text) | param(Text)
 // `is_open` says that the pattern ends in `*`, which stands for any number of segments, even none.
 pub data Pattern { text: Text, parts: List<Part>, is_open: Bool }
 
-pub type BadPattern = no_slash | has_query | inner_star | bad_name | repeated_name | too_long
+pub type BadPattern =
+  | no_slash
+  | has_query
+  | inner_star
+  | dot_segment
+  | bad_name
+  | repeated_name
+  | too_long
 
 // Splits a path, which begins with a slash, into its decoded segments. Empty ones are kept, so /a
 // and /a/ differ, as they do on most real servers. A segment that can't be decoded stays as it is.
@@ -19,6 +26,13 @@ const name_bytes = ascii_set_where(c => c.is_letter() or c.is_digit() or c == '_
 
 fn is_name(name: Str) -> Bool {
   not name.is_empty() and name.bytes.all(c => name_bytes.has(c))
+}
+
+const separators = ascii_set(`/;\`)
+
+// The server refuses a request whose decoded path has `.` or `..` between any of those separators.
+fn has_dot_segment(literal: Str) -> Bool {
+  literal.split_in(separators).any(piece => piece is "." | "..")
 }
 
 pub fn parse(text: Str) -> Pattern {
@@ -38,7 +52,9 @@ pub fn parse(text: Str) -> Pattern {
       pattern.parts.push(:param(name))
     } else {
       if segment.has('*') { fail BadPattern.inner_star }
-      pattern.parts.push(:literal(decoded(segment)))
+      literal = decoded(segment)
+      if has_dot_segment(literal) { fail BadPattern.dot_segment }
+      pattern.parts.push(:literal(literal))
     }
 
     if pattern.parts.size > max_parts { fail BadPattern.too_long }

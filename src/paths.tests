@@ -28,3 +28,8 @@ test "a pattern that can't mean what its author wanted is refused" {
   expect parse("/a".repeat(32)).parts.size == 32
   expect parse("/a".repeat(33)) fails :too_long
 }
+
+test "a badly escaped segment is searched for dots as it's written" {
+  expect parse("/%zz;..") fails :dot_segment
+  expect fits("/%zz%2F..", "/%25zz%252F..")
+}
