@@ -909,3 +909,28 @@ test "a stub's path is accepted just if a call can have it" {
     }
   })
 }
+
+test "a tester is shown a scenario that they've moved, after its last stub is removed" {
+  with_server(() => {
+    (ann, bo) = (new_tester("ann"), new_tester("bo"))
+    define_shop_api()
+    expect ann.scenarios() == `{"cart":"start","order":"start"}`
+    expect ann.get("/pay").status() == 200 and author().delete("/stubs/3").status() == 204
+    expect ann.scenarios() == `{"cart":"start","order":"paid"}`
+    kill()
+    start([])
+    expect ann.scenarios() == `{"cart":"start","order":"paid"}`
+    expect bo.scenarios() == `{"cart":"start"}`
+    expect ann.reset().status() == 204 and ann.scenarios() == `{"cart":"start"}`
+  })
+}
+
+test "a scenario that no stub names isn't shown if a call moved it back to start" {
+  with_server(() => {
+    ann = new_tester("ann")
+    define_ticket_shop()
+    for path in ["/buy", "/refund"] { expect ann.call("POST", path).status() == 200 }
+    for id in 1..=4 { _ = author().delete("/stubs/{id}") }
+    expect ann.scenarios() == `{}`
+  })
+}
