@@ -193,6 +193,12 @@ fn Model.check_warnings(self) {
   }
 }
 
+fn Model.scenarios(self, who: Int) -> Text {
+  is_named = @rules.any((_, rule) => rule.from is not none or rule.to is not none)
+  if not is_named and @phases[who] is :start { return `{}` }
+  json.object().put("order", @phases[who].name).finish()
+}
+
 fn Model.take_step(edit self, testers: [TestTester], step: Step) {
   match step {
     :define(rule) => {
@@ -233,8 +239,15 @@ pub fn compare(first_rules: [Rule], rounds: [Round]) {
   for round in rounds {
     model.take_step(testers, round.step)
     model.check_warnings()
+    for who, tester in testers { expect tester.scenarios() == model.scenarios(who) }
     for ask in round.asks { model.take_step(testers, :ask(ask)) }
   }
 
-  for who, tester in testers { expect tester.journal_lines() == model.journals[who] }
+  // Journals and scenarios outlast the stubs.
+  for id in model.rules.keys() { _ = author().delete("/stubs/{id}") }
+  model.rules = Map()
+  for who, tester in testers {
+    expect tester.journal_lines() == model.journals[who]
+    expect tester.scenarios() == model.scenarios(who)
+  }
 }

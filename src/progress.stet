@@ -130,10 +130,25 @@ pub fn scenarios_of(state: State, tester: Str) -> ScenariosView {
     }
   }
 
+  // A scenario is left out just if it's in `start` and no stub names it.
+  claim if succeeds {
+    every name: Text {
+      result.scenarios.has(name)
+        == (is_named(name, state.stubs)
+          or (state.scenarios.row((tester, name)) else "start") != "start")
+    }
+  }
+
   _ = state.tester(tester)
   names = scenario_names(state.stubs).sorted()
   ScenariosView {
     scenarios: Map.of_pairs(names.map(name => (copy name, state.scenario(tester, name)))),
+  }
+}
+
+spec fn is_named(name: Text, stubs: store.Table<Int, Stub>) -> Bool {
+  any (_, stub) in stubs.entries() {
+    stub.move?.scenario == name or stub.matcher.conditions.has(:scenario(name))
   }
 }
 
