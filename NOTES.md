@@ -7,8 +7,6 @@
    A warning about a scenario would also show while its author is still adding its stubs.
 3. **Should the names in a JSON reply have echoes?** `{"{{path.id}}": 1}` is accepted, and sent as
    it's written. It could be filled in, which could repeat a name, or be refused.
-4. **Should a tester be shown a scenario that no stub names any more?** Its state is kept but not
-   listed, and applies again if a stub names it. It could be listed, or reset when its last stub goes.
 5. **Should a path with a bad escape be decoded as far as it can be, as a query is?** Such a segment is
    taken as it's written. So a page's `/50%%20off` misses the stub `/50% off`, and `/%ff` matches the
    stub `/%25ff`. A change would have to upgrade the stored stubs.
@@ -29,6 +27,7 @@
 9. Nothing that I put in `Authorization`, other than the authors' token, lets me use an author's route.
 10. A form's text fields match and echo alike, whether I send it as multipart or URL-encoded.
 11. A failed body condition has a note just if my body wasn't empty and couldn't be read.
+12. I'm shown every scenario that a stub names or that I have away from `start`, and no other.
 
 ## Other rules
 - "Most specific" goes by the path first, and then by the number of other conditions. README.md has
@@ -80,6 +79,5 @@
   reply, and one with a large reply may get 503 while memory is short. It may still be journaled.
 - A journal has each call's time, method, path and query, but not its headers or body. It has no size
   limit, and is kept until its tester is removed. Resets aren't calls, so they aren't in it.
-- Changing or removing a stub leaves testers' scenarios and journals as they are. A tester is shown
-  just the scenarios that some stub names now.
+- Changing or removing a stub leaves testers' scenarios and journals as they are.
 - Testers' names needn't be unique. A lost key can't be shown again, so add another tester.

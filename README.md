@@ -50,7 +50,7 @@ The first call gets `{"order":"7","paid":250}`. The second gets 404, since Ann h
 |-|-|
 | `/mock/KEY/…` | The mock endpoints, so use `/mock/KEY` as the front end's base URL. A reply's `x-mock-stub` is its stub or `none`, and `x-mock-call` is its number in the journal |
 | `GET /tester/KEY/journal` | Their calls in order, each with its `stub` or null. Pass a call's number as `after`, and a `limit` of up to 1,000 |
-| `GET /tester/KEY/scenarios` | The state of each scenario |
+| `GET /tester/KEY/scenarios` | The state of each scenario that a stub names, and of any other of theirs that isn't in `start` |
 | `DELETE /tester/KEY/scenarios` | Put them all back to `start` |
 
 A page on any origin can `fetch` a tester's routes. Replies allow the origin `*`, so a browser won't
@@ -162,7 +162,7 @@ panic, which fails just that request.
 | **Stubs.** A definition that's accepted gives just the conditions and the move that its author wrote. A new stub's id is higher than any before it | Which definitions are accepted, reading a path's pattern or a reply, and that the routes store the result |
 | **Matching.** A call is answered just if a stored stub matches its own path, method, headers and fields, and its tester's scenarios. It's answered by the one that the order above puts first | Finding the tester from the key, taking the base URL off, fetching the header lines, splitting and decoding the path, and parsing the body, finding a field in it and spelling its value |
 | **Replies.** The response has that stub's status, headers and body, with the echoes filled in. The only headers that the app adds are its defaults, and the call's number and stub. It's 500 `reply_too_large` just if the reply would be over its limits | What each echo says, and how it's escaped. What the library does to a response, such as CORS |
-| **Scenarios.** A call moves no scenario but the caller's own, as the answering stub says. A reset clears just their own, and the states that they're shown are their own | Which scenarios are listed |
+| **Scenarios.** A call moves no scenario but the caller's own, as the answering stub says. A reset clears just their own, and the states that they're shown are their own. They're shown each scenario that a stub names or that they have away from `start`, and no other | Writing that list as JSON |
 | **Journals.** A call that's replied to is taken in one change. That adds just one entry, at the end of the caller's journal, with its time, method, path, query, and the stub that was chosen or none. No route edits an entry, leaves a gap, or removes one while its tester exists. A page has just that tester's next entries, in order | Telling a call from a preflight. That each request reaches its handler once, and a change is saved once, when calls overlap, clients hang up, the server crashes or the disk fills. Reading the clock, and writing a page as JSON |
 | **No match.** The 404 lists the five closest stubs, or all if there are fewer, in order, by the distance in NOTES.md. Each has just the conditions that it failed, at least one, with the right `wanted` and `got`. A failure has a `note` just if it's for a missing header that's taken to be out of sight, or for a missing field of a body that isn't empty and wasn't read | Which two words are a typo apart, which headers are out of sight, which bodies can be read, and the wording of messages and notes |
 | **Warnings.** Every warning is true, and a stub that's warned of is never chosen while the other is there. If one stub always answers in place of another, the hidden one gets a warning, and so does the first unless it's hidden too. Only an older stub for the very same calls can do that | That the routes show those warnings. "Always" is for any values at all, even those that no real call or scenario could have |

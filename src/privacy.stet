@@ -8,7 +8,7 @@
 import error
 import ./answering { reset_scenarios, take_call }
 import ./call { Call }
-import ./progress { Wanted, journal_page, scenarios_of }
+import ./progress { Wanted, journal_page, moved_scenarios, scenarios_of }
 import ./state { State }
 
 // The two have the same stubs, and the same rows for this tester. Others' may differ in any way.
@@ -92,6 +92,9 @@ pub fn my_journals_agree(a: State, b: State, me: Str, wanted: Wanted) -> ProofOn
 pub fn my_scenarios_agree(a: State, b: State, me: Str) -> ProofOnly<Bool> fails nothing {
   proved require look_the_same(a, b, me)
   claim result
+
+  (moved_in_a, moved_in_b) = (moved_scenarios(a, me), moved_scenarios(b, me))
+  proof same_members_sorted(moved_in_a, moved_in_b, (x, y) => x < y)
 
   from_a = answer(() => scenarios_of(a, me))
   from_b = answer(() => scenarios_of(b, me))

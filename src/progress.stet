@@ -3,10 +3,9 @@
 import json { Json }
 import server/http { Anyone, NoLimit, Request }
 import server/rules
-import server/store
 import server/verbs { Verbs }
 import ./answering
-import ./state { database, Entry, State, Stub }
+import ./state { database, first_state, Entry, State, Stub }
 import ./testers
 
 pub fn add_routes(edit router: http.Router<Text>) {
@@ -134,35 +133,66 @@ pub fn scenarios_of(state: State, tester: Str) -> ScenariosView {
   claim if succeeds {
     every name: Text {
       result.scenarios.has(name)
-        == (is_named(name, state.stubs)
+        == (is_named(name, state.stubs.entries())
           or (state.scenarios.row((tester, name)) else "start") != "start")
     }
   }
 
   _ = state.tester(tester)
-  names = scenario_names(state.stubs).sorted()
-  ScenariosView {
-    scenarios: Map.of_pairs(names.map(name => (copy name, state.scenario(tester, name)))),
-  }
+  var names = scenario_names(state.stubs.all().to_list())
+  names.extend(moved_scenarios(state, tester))
+  listed = names.keys().sorted()
+  prove every name: Text { listed.has(name) == names.has(name) }
+
+  states = Map.of_pairs(listed.map(name => (copy name, state.scenario(tester, name))))
+  prove every name: Text { states.has(name) == names.has(name) }
+
+  ScenariosView { scenarios: states }
 }
 
-spec fn is_named(name: Text, stubs: store.Table<Int, Stub>) -> Bool {
-  any (_, stub) in stubs.entries() {
+spec fn is_named(name: Text, stubs: [(Int, Stub)]) -> Bool {
+  any (_, stub) in stubs {
     stub.move?.scenario == name or stub.matcher.conditions.has(:scenario(name))
   }
 }
 
 // Returns each scenario that a stub asks about or moves.
-fn scenario_names(stubs: store.Table<Int, Stub>) -> List<Text> {
+fn scenario_names(stubs: [(Int, Stub)]) -> Set<Text> {
+  claim every name: Text { result.has(name) == is_named(name, stubs) }
+
   var names = Set<Text>()
-  for stub in stubs.all().values() {
+  for at, (_, stub) in stubs {
+    invariant every done: Text { names.has(done) == is_named(done, stubs[..at]) }
+
     if stub.move is some(move) { names.add(move.scenario) }
+    spec before = names
     for subject, _ in stub.matcher.conditions {
+      invariant every done: Text {
+        names.has(done)
+          == (before.has(done)
+            or (stub.matcher.conditions.has(:scenario(done)) and not _rest.has(:scenario(done))))
+      }
+
       if subject is :scenario(name) { names.add(name) }
     }
   }
 
-  names.keys()
+  names
+}
+
+// Returns each scenario that the tester has away from its first state.
+pub fn moved_scenarios(state: State, tester: Str) -> List<Text> {
+  claim result.strictly_sorted((a, b) => a < b)
+  claim every name: Text {
+    result.has(name) == ((state.scenarios.row((tester, name)) else "start") != "start")
+  }
+
+  rows = state.scenarios.all().under(tester).to_list()
+  prove every (key, now) in rows {
+    key.0 == tester and state.scenarios.row((tester, key.1)) == now
+  }
+
+  rows.filter(((_, now)) => now != first_state).map((((_, name), _)) => copy name)
 }
 
 // There's no rate limit, since this can only remove rows, and only for someone who has a key.
