@@ -934,3 +934,30 @@ test "a scenario that no stub names isn't shown if a call moved it back to start
     expect ann.scenarios() == `{}`
   })
 }
+
+test "a placeholder's query or field name keeps its case" {
+  with_server(() => {
+    ann = new_tester("ann")
+    define_shop_api()
+    reply = ann.call("POST", "/echo?userid=1&userId=2", `{"firstname":"x","firstName":"Ann"}`)
+    expect reply.status() == 200 and reply.body == `{"q":"2","n":"Ann"}`
+    expect reply.header("x-q") == "2"
+  })
+}
+
+test "an echo in a header encodes just what isn't printable ASCII" {
+  with_server(() => {
+    ann = new_tester("ann")
+    define_shop_api()
+    for byte in 0..128 {
+      sent = "a%{byte.hex(2).upper_ascii()}b"
+      reply = ann.get("/echo?userId={sent}")
+      is_control = byte < 32 or byte == 127
+      expect reply.status() == 200
+      expect reply.header("x-q") == if is_control { sent } else { "a{Char(u8(byte))}b" }
+    }
+
+    beyond_ascii = "%C2%80%C3%BF%F4%8F%BF%BF"
+    expect ann.get("/echo?userId={beyond_ascii}").header("x-q") == beyond_ascii
+  })
+}
