@@ -1,18 +1,11 @@
 # Notes
 
 ## Open questions about the spec
-2. **Should authors be warned about more stubs that never answer?** There's no warning for a `from`
-   that's misspelled, for a stub behind one with `"from": "start"` in a scenario that nothing moves,
-   or for one that several others cover together.
-   A warning about a scenario would also show while its author is still adding its stubs.
-3. **Should the names in a JSON reply have echoes?** `{"{{path.id}}": 1}` is accepted, and sent as
-   it's written. It could be filled in, which could repeat a name, or be refused.
-5. **Should a path with a bad escape be decoded as far as it can be, as a query is?** Such a segment is
-   taken as it's written. So a page's `/50%%20off` misses the stub `/50% off`, and `/%ff` matches the
-   stub `/%25ff`. A change would have to upgrade the stored stubs.
-6. **Must a page on another origin be able to use cookies?** It can't send one or use
-   `credentials: "include"`, so it needs a dev proxy. The server library allows that only for origins
-   that are listed, which would take a new setting.
+1. **Is a multipart form malformed if parsers could read it differently?** It's taken to be, as the
+   multipart library has it, and README.md lists the kinds under "Forms". So a form with a name that's
+   empty or isn't UTF-8 has fields if it's URL-encoded, but as multipart it has none, and a miss gets
+   the note. That's an exception to rule 10, as is text that's labeled as Latin-1 (below). Removing
+   them would take a parser of our own.
 
 ## Rules that must always hold
 1. If any stub matches my call, the most specific one answers it, and of equals the oldest.
@@ -33,14 +26,19 @@
 - "Most specific" goes by the path first, and then by the number of other conditions. README.md has
   the exact order.
 - A stub is "plainly" hidden if one other stub answers all of its calls. There's no warning if it
-  takes several, such as one for each method, or if the stub asks for a state that's never reached.
+  takes several, such as one for each method, or if the stub asks for a state that's never reached, as with a
+  misspelled `from`. Nor is there for a stub behind one whose scenario nothing moves.
 - One server has one set of stubs, which all its authors share. They all use the token in AUTHOR_TOKEN.
 - An author adds a tester, who gets a secret base URL.
 - A call is any request below a tester's base URL, other than those that README.md lists under "What
   reaches the stubs". Those are a browser's CORS preflight, and requests that are turned away unread.
   They move no scenario and aren't in the journal.
 - A GET that another site's link or picture could have sent may be refused. It is if the browser says
-  that it's one, or a prefetch. A cookie or an `Authorization` header doesn't make it one.
+  that it's one, or a prefetch. A cookie or an `Authorization` header doesn't make it one. Another
+  site's prefetch that has an `Origin` is a call.
+- A GET, HEAD or OPTIONS whose client leaves while an overloaded server keeps it waiting is dropped.
+- A page on another origin needs a dev proxy to use cookies or `credentials: "include"`, or to send a
+  header that's neither listed in README.md nor in `BROWSER_HEADERS`.
 - A body that's valid JSON has fields whatever its content type. One that repeats a name, or is nested
   over 100 deep, has none.
 - Any other body that's labeled as URL-encoded is read as a form, unless it's compressed. So bad JSON
@@ -69,7 +67,8 @@
 - A reply has `cache-control: no-store` and `content-security-policy: sandbox` unless its stub sets them.
   A stub can't set the framing headers, the allowed origin, `x-mock-call` or `x-mock-stub`.
 - A path's segment that has a bad escape, or isn't UTF-8 once decoded, is matched and echoed as it's
-  written.
+  written. So `/50%%20off` misses the stub `/50% off`.
+- The names in a JSON reply are sent as they're written, even if they look like placeholders.
 - A call with no body has an empty one, so `"{{body}}"` gives `""` and not null.
 - Echoes are text, so bytes that aren't UTF-8 become U+FFFD. In a header, what isn't printable ASCII is
   percent-encoded. In `text`, nothing is escaped.

@@ -170,6 +170,7 @@ panic, which fails just that request.
 
 Checked on every change: only an author changes stubs, or adds or removes testers.
 
-Also only tested: who may use each route; and CORS, which headers reach the stubs, and which requests
-are refused, though not in a real browser. The tests compare the server with a plain model, and run
-the largest inputs through the built program.
+Also only tested: who may use each route; that a form has the same fields in either encoding; that a
+stub can't have a dot segment; and CORS, which headers reach the stubs, and which requests are refused,
+though not in a real browser. The tests compare the server with a plain model, and run the largest
+inputs through the built program.
