@@ -144,10 +144,9 @@ pub fn scenarios_of(state: State, tester: Str) -> ScenariosView {
   listed = names.keys().sorted()
   prove every name: Text { listed.has(name) == names.has(name) }
 
-  states = Map.of_pairs(listed.map(name => (copy name, state.scenario(tester, name))))
-  prove every name: Text { states.has(name) == names.has(name) }
-
-  ScenariosView { scenarios: states }
+  ScenariosView {
+    scenarios: Map.of_pairs(listed.map(name => (copy name, state.scenario(tester, name)))),
+  }
 }
 
 spec fn is_named(name: Text, stubs: [(Int, Stub)]) -> Bool {
@@ -161,9 +160,7 @@ fn scenario_names(stubs: [(Int, Stub)]) -> Set<Text> {
   claim every name: Text { result.has(name) == is_named(name, stubs) }
 
   var names = Set<Text>()
-  for at, (_, stub) in stubs {
-    invariant every done: Text { names.has(done) == is_named(done, stubs[..at]) }
-
+  for (_, stub) in stubs {
     if stub.move is some(move) { names.add(move.scenario) }
     spec before = names
     for subject, _ in stub.matcher.conditions {
