@@ -81,7 +81,7 @@ fn posted(content_type: Str, body: [u8], coding: Str = "") -> Call {
 }
 
 fn uploaded(parts: [forms.Part]) -> Call {
-  posted(forms.multipart_type, forms.multipart_body(parts))
+  posted(forms.multipart_type_for(parts), forms.multipart_body(parts))
 }
 
 test "a form has the same fields, whether it's multipart or URL-encoded" (
@@ -93,10 +93,11 @@ test "a form has the same fields, whether it's multipart or URL-encoded" (
 }
 
 test "a multipart form that's cut off anywhere has no fields" (inputs: [forms.Input; 3]) {
-  body = forms.multipart_body(inputs.map(input => input.part()))
+  parts = inputs.map(input => input.part())
+  (content_type, body) = (forms.multipart_type_for(parts), forms.multipart_body(parts))
   whole = body.size - "\r\n".size
   for size in 0..=whole {
-    expect (posted(forms.multipart_type, body[..size]).fields is none) == (size < whole)
+    expect (posted(content_type, body[..size]).fields is none) == (size < whole)
   }
 }
 

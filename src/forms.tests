@@ -2,9 +2,23 @@
 
 pub const url_encoded_type = "application/x-www-form-urlencoded"
 
-const boundary = "----WebKitFormBoundary7MA4YWxkTrZu0gW"
+const usual_boundary = "----WebKitFormBoundary7MA4YWxkTrZu0gW"
 
-pub const multipart_type = "multipart/form-data; boundary={boundary}"
+pub const multipart_type = "multipart/form-data; boundary={usual_boundary}"
+
+// This is for parts that may contain the usual boundary, as drawn ones can.
+pub fn multipart_type_for(parts: [Part]) -> Text { "multipart/form-data; boundary={boundary_for(parts)}" }
+
+// A sender has to choose a boundary that's in none of the parts.
+fn boundary_for(parts: [Part]) -> Text {
+  var boundary: Text = usual_boundary, tries = 0
+  while parts.any(part => part.content.contains(boundary)) {
+    tries += 1
+    boundary = "{usual_boundary}{tries}"
+  }
+
+  boundary
+}
 
 pub data Part { name: Text, file_name: Text?, content: List<u8> }
 
@@ -14,6 +28,7 @@ pub fn file(name: Str, file_name: Str, content: [u8]) -> Part { Part { name, fil
 
 // `multipart.encode` can't write an empty file input, or a value that isn't UTF-8.
 pub fn multipart_body(parts: [Part]) -> List<u8> {
+  boundary = boundary_for(parts)
   var body = List<u8>()
   for part in parts {
     body.extend("--{boundary}\r\nContent-Disposition: form-data; name={quoted(part.name)}")
