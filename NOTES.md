@@ -26,8 +26,8 @@
 - "Most specific" goes by the path first, and then by the number of other conditions. README.md has
   the exact order.
 - A stub is "plainly" hidden if one other stub answers all of its calls. There's no warning if it
-  takes several, such as one for each method, or if the stub asks for a state that's never reached, as with a
-  misspelled `from`. Nor is there for a stub behind one whose scenario nothing moves.
+  takes several, such as one for each method, or if the stub asks for a state that's never reached, as
+  with a misspelled `from`. Nor is there for a stub behind one whose scenario nothing moves.
 - One server has one set of stubs, which all its authors share. They all use the token in AUTHOR_TOKEN.
 - An author adds a tester, who gets a secret base URL.
 - A call is any request below a tester's base URL, other than those that README.md lists under "What

@@ -133,8 +133,10 @@ fields are strings. A file's field is its file name, and a file input that was l
 A multipart form has no fields if it's malformed, or has over 1,000 parts, or over 8 KB of headers in
 a part. It also counts as malformed if parsers could read it differently, as when:
 - a name is empty, isn't UTF-8, begins with `=?`, or has U+FFFD, a NUL or two backslashes in a row;
-- a part is a nested form, or has a transfer encoding such as base64;
-- it names a charset other than UTF-8, Latin-1 or ASCII, or has over 8 KB before its first boundary.
+- a part is a nested form, or has a transfer encoding such as base64, or a header with over 16 parameters;
+- its content type names a charset other than UTF-8, Latin-1 or ASCII, or a part or a `_charset_` field
+  names one in which its text would read differently;
+- it has over 8 KB before its first boundary.
 
 **Echoes.** A reply's text, JSON strings and header values can have `{{method}}`, `{{path}}`,
 `{{path.NAME}}`, `{{path.*}}`, `{{query.NAME}}`, `{{header.NAME}}`, `{{body}}` and `{{body.FIELD}}`.
