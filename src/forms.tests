@@ -7,7 +7,9 @@ const usual_boundary = "----WebKitFormBoundary7MA4YWxkTrZu0gW"
 pub const multipart_type = "multipart/form-data; boundary={usual_boundary}"
 
 // This is for parts that may contain the usual boundary, as drawn ones can.
-pub fn multipart_type_for(parts: [Part]) -> Text { "multipart/form-data; boundary={boundary_for(parts)}" }
+pub fn multipart_type_for(parts: [Part]) -> Text {
+  "multipart/form-data; boundary={boundary_for(parts)}"
+}
 
 // A sender has to choose a boundary that's in none of the parts.
 fn boundary_for(parts: [Part]) -> Text {
