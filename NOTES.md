@@ -1,26 +1,29 @@
 # Notes
 
 ## Open questions about the spec
-1. **Is a multipart form malformed if parsers could read it differently?** It's taken to be, as the
-   multipart library has it, and README.md lists the kinds under "Forms". So a form with a name that's
-   empty or isn't UTF-8 has fields if it's URL-encoded, but as multipart it has none, and a miss gets
-   the note. That's an exception to rule 10, as is text that's labeled as Latin-1 (below). Removing
-   them would take a parser of our own.
+1. **Do a `one_of`'s repeats count toward the limits?** They're taken to, both for its 32 values and
+   for the 8 KB, since a miss shows them. If all of its values are the same, their bytes count once.
 
 ## Rules that must always hold
 1. If any stub matches my call, the most specific one answers it, and of equals the oldest.
 2. Nobody else's calls move my scenarios, and nothing that I'm sent depends on another tester's calls,
    scenarios or journal.
 3. Each of my calls is in my journal exactly once, in order, with the stub that answered it or none.
-4. When nothing matches, I'm shown the closest stubs, with just the conditions that each failed.
-5. A stub that I'm told is hidden can never answer, and I'm told of each that another plainly hides.
+4. When nothing matches, I'm shown the closest stubs, with just the conditions that I failed, of every
+   kind.
+5. A stub that I'm told is hidden can never answer. I'm warned that it's hidden just if an older one is
+   for the very same calls.
 6. Only an author can change stubs, and only someone with my key can see my journal or scenarios.
 7. A request below my base URL is a call, unless README.md says that its kind is refused.
 8. An explanation never tells me, without a note, that I left out a header that I sent.
 9. Nothing that I put in `Authorization`, other than the authors' token, lets me use an author's route.
-10. A form's text fields match and echo alike, whether I send it as multipart or URL-encoded.
+10. A form's text fields match and echo alike, whether I send it as multipart or URL-encoded, other than
+    in the odd multipart forms and Latin-1 text below.
 11. A failed body condition has a note just if my body wasn't empty and couldn't be read.
 12. I'm shown every scenario that a stub names or that I have away from `start`, and no other.
+13. If both match my call, a stub for just some of another's calls goes first, whichever is older.
+
+In rules 4, 5 and 13, conditions on different names are unrelated, even `card` and `card.kind`.
 
 ## Other rules
 - "Most specific" goes by the path first, and then by the number of other conditions. README.md has
@@ -45,6 +48,9 @@
   that's sent by `curl -d`, which gives it that label, gets no note.
 - A body is compressed if it begins as gzip does, or if it isn't UTF-8 and its `Content-Encoding` has
   br, compress, deflate, gzip or zstd.
+- A multipart form is malformed if parsers could read it differently, and README.md lists the kinds. So
+  a form with a name that's empty or isn't UTF-8 has fields if it's URL-encoded, but as multipart it has
+  none, and a miss gets the note.
 - In a form, bytes that aren't UTF-8 become U+FFFD. But multipart text that's labeled as Latin-1 or
   ASCII is read as Latin-1.
 - In a multipart form, a name's `%22`, `%0D` and `%0A` are decoded, as browsers mean them to be. A file
@@ -54,12 +60,20 @@
   the same as one that's missing. In a field's path, `\.` is a dot inside a name.
 - A header that's sent twice counts as one, joined by ", ". Of a repeated query or form name, the first
   counts.
+- A header's condition is refused if no header could have its value, or begin with its text. So that
+  text can't begin with a space.
+- Toward the 8 KB, a body's exact values count as JSON text, and other values and `starts_with` texts as
+  their own bytes. With `present`, just the name counts.
+- A miss lists a stub's failures in the order path, method, query, headers, body and scenario.
+- A `one_of`'s `wanted` keeps its order and repeats, but spells 1.0 as 1, as an exact value's does. With
+  just one distinct value, its `wanted` is that value's.
+- A stub's `definition` has a `query` only if its author gave one.
 - The nearest path is the one that costs least to turn into the call's: 1 for a typo or an empty
   `:name`, 2 to add or drop a segment, and 3 for another word. It's a typo if, whatever their case,
   two words differ in no more than one run of two bytes, and have something else in common. Segments
   after the 64th can only be dropped, or taken by `*`.
 - Of stubs whose paths are as near, and that failed as many other conditions, the oldest is listed first.
-- An explanation cuts a header's or a field's `got` to 8 KB, and then ends it with "…".
+- An explanation cuts a query name's, a header's or a field's `got` to 8 KB, and then ends it with "…".
 - A stored stub whose path has a `.` or `..` segment never answers, but can be shown, replaced and
   removed.
 - A stub for GET doesn't answer HEAD.
