@@ -115,6 +115,7 @@ spec fn value_for(subject: Subject, call: Call, state: State, tester: Str) -> Te
 spec fn sent_value(subject: Subject, call: Call) -> Text? {
   match subject {
     :method => call.method
+    :query(name) => call.params.get(name)
     :header(name) => call.headers.get(name)
     :field(path) => comparable(try call.field(path))
     :scenario(_) => none

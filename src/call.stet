@@ -172,6 +172,7 @@ pub fn comparable(value: json.Tree) -> Text {
 pub fn Call.value_of(self, subject: Subject) -> Text? {
   match subject {
     :method => @method
+    :query(name) => @params.get(name)
     :header(name) => @headers.get(name)
     :field(path) => comparable(try @field(path))
     :scenario(_) => none  // That's in the store, and not in the call.

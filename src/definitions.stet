@@ -17,6 +17,7 @@ pub data Step is Json { name: Word, from: Word?, to: Word? }
 pub data Definition is Json {
   method: Text?,
   path: PathText,
+  query: Map<Text, json.Tree>?,
   headers: Map<Text, Text> = Map(),
   body: Map<Text, json.Tree> = Map(),
   scenario: Step?,
@@ -26,7 +27,7 @@ pub data Definition is Json {
 pub data Checked { matcher: Matcher, move: Move?, reply: Reply }
 
 pub const methods: List<Text> = ["GET", "HEAD", "POST", "PUT", "PATCH", "DELETE", "OPTIONS"]
-const max_conditions = 32  // on headers, and as many on the body
+const max_conditions = 32  // on each of the query, the headers and the body
 
 // for all of those together, since every call is compared with them
 const max_condition_bytes = 8192
@@ -38,6 +39,7 @@ pub fn Definition.check(self) -> Checked {
       and result.matcher.path == pattern
       and (every subject, wanted in result.matcher.conditions { @asks(subject, wanted) })
       and result.matcher.conditions.has(:method) == (@method is not none)
+      and (if @query is some(query) { has_query(result.matcher.conditions, query) })
       and has_headers(result.matcher.conditions, @headers)
       and has_fields(result.matcher.conditions, @body)
       and if @scenario is some(step) {
@@ -63,11 +65,12 @@ pub fn Definition.check(self) -> Checked {
     conditions[:method] = method.upper_ascii()
   }
 
+  @add_query_conditions(edit conditions)
   @add_header_conditions(edit conditions)
   @add_body_conditions(edit conditions)
   if size_of(conditions) > max_condition_bytes {
     fail error.bad_request(
-      "headers and body can have at most {max_condition_bytes} bytes together",
+      "query, headers and body can have at most {max_condition_bytes} bytes together",
       code: "bad_stub",
     )
   }
@@ -86,12 +89,18 @@ pub fn Definition.check(self) -> Checked {
 spec fn Definition.asks(self, subject: Subject, wanted: Str) -> Bool {
   match subject {
     :method => @method is some(method) and method.upper_ascii() == wanted
+    :query(name) =>
+      @query is some(query) and query.get(name) is some(:text(value)) and value == wanted
     :header(name) => any given, value in @headers {
       given.lower_ascii() == name and value == wanted
     }
     :field(path) => @body.get(path) is some(value) and call.comparable(value) == wanted
     :scenario(name) => @scenario is some(step) and step.name == name and step.from == wanted
   }
+}
+
+spec fn has_query(conditions: Map<Subject, Text>, query: Map<Text, json.Tree>) -> Bool {
+  every name, _ in query { conditions.has(:query(name)) }
 }
 
 spec fn has_headers(conditions: Map<Subject, Text>, headers: Map<Text, Text>) -> Bool {
@@ -105,12 +114,35 @@ spec fn has_fields(conditions: Map<Subject, Text>, fields: Map<Text, json.Tree>)
 fn describe(problem: BadPattern) -> error.Sentence {
   match problem {
     :no_slash => "must begin with a slash"
-    :has_query => "can't have a query or a fragment"
+    :has_query => "can't have a query or a fragment, so put the query's conditions in `query`"
     :inner_star => "can only have * as its whole last segment"
     :dot_segment => "can't have a . or .. segment, since no call can"
     :bad_name => "must name each parameter with letters, digits, _ or -"
     :repeated_name => "can't give two parameters the same name"
     :too_long => "can have at most {paths.max_parts} segments"
+  }
+}
+
+fn Definition.add_query_conditions(self, edit conditions: Map<Subject, Text>) {
+  claim if succeeds {
+    (if @query is some(given) { has_query(conditions, given) }) and every subject: Subject {
+      conditions.get(subject) == (old conditions).get(subject)
+        or (subject is :query(_)
+          and conditions.get(subject) is some(wanted)
+          and @asks(subject, wanted))
+    }
+  }
+
+  query = @query else return
+  if query.size > max_conditions {
+    fail invalid("query", "can have at most {max_conditions} names")
+  }
+
+  for name, value in query {
+    field = "query.{name}"
+    if name.is_empty() { fail invalid(field, "needs a name") }
+    :text(text) = value else fail invalid(field, "must be a string")
+    conditions[:query(name)] = text
   }
 }
 
@@ -165,7 +197,7 @@ fn Definition.add_body_conditions(self, edit conditions: Map<Subject, Text>) {
 fn size_of(conditions: Map<Subject, Text>) -> Int {
   var bytes = 0
   for subject, wanted in conditions {
-    if subject is :header(name) | :field(name) { bytes += name.size + wanted.size }
+    if subject is :query(name) | :header(name) | :field(name) { bytes += name.size + wanted.size }
   }
 
   bytes

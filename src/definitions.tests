@@ -54,16 +54,23 @@ test "a reply that couldn't be sent is refused" {
 }
 
 test "conditions are limited in number" {
-  kind = each("headers", "body")
+  kind = each("query", "headers", "body")
   for (count, refused) in [(32, false), (33, true)] {
     members = List.filled_by(count, i => "\"h{i}\":\"a\"").join(",")
     expect (refused_field("\"{kind}\":\{{members}}") == kind) == refused
   }
 }
 
-test "conditions on headers and the body share a limit in bytes" {
+test "conditions on the query, headers and the body share a limit in bytes" {
+  kind = each("query", "headers")
   half = "b".repeat(4094)
-  start = "\{\"path\":\"/\",\"headers\":\{\"a\":\"{half}\"},\"body\":\{\"a\":\"{half}"
+  start = "\{\"path\":\"/\",\"{kind}\":\{\"a\":\"{half}\"},\"body\":\{\"a\":\"{half}"
   expect checked(start + `"}}`).matcher.conditions.size == 2
   expect checked(start + `b"}}`) fails error.Error { status: 400, .. }
+}
+
+test "a query's condition needs a name, and its exact value is a string" {
+  expect refused_field(`"query":{"":"a"}`) == "query."
+  expect refused_field(`"query":{"a":` + each("2", "true", "null", `["a"]`) + "}") == "query.a"
+  expect refused_field(`"query":{"a":"","A":" \n"}`) is none
 }

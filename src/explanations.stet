@@ -9,8 +9,8 @@ const max_closest = 5
 data Explanation is Json { error: Text, message: Text, closest: List<Miss> }
 data Miss is Json { stub: Int, path: Text, failed: List<Failure> }
 
-// `got` is null if the call had no such header or field. If it may have been sent, though the
-// server couldn't see the header or read the body, there's a `note`.
+// `got` is null if the call had no such query name, header or field. If it may have been sent,
+// though the server couldn't see the header or read the body, there's a `note`.
 data Failure { condition: Text, name: Text??, wanted: Text, got: Text?, note: Text?? = none }
 Failure is Json { writes_null = true }
 
@@ -163,6 +163,7 @@ spec fn is_failure_of(
 ) -> Bool {
   is_named = match subject {
     :method => shown.condition == "method" and shown.name is none
+    :query(name) => shown.condition == "query" and shown.name == some(some(name))
     :header(name) => shown.condition == "header" and shown.name == some(some(name))
     :field(path) => shown.condition == "body" and shown.name == some(some(path))
     :scenario(name) => shown.condition == "scenario" and shown.name == some(some(name))
@@ -171,7 +172,7 @@ spec fn is_failure_of(
   needs_note = got is none and match subject {
     :header(name) => is_unseen(name)
     :field(_) => call.body != "" and call.fields is none
-    :method | :scenario(_) => false
+    :method | :query(_) | :scenario(_) => false
   }
 
   is_named
@@ -196,6 +197,7 @@ fn failure(subject: Subject, wanted: Str, got: Str?, call: Call, is_unseen: IsUn
 
   (condition, name): (Text, Text??) = match subject {
     :method => ("method", none)
+    :query(param) => ("query", some(some(param)))
     :header(header) => ("header", some(some(header)))
     :field(path) => ("body", some(some(path)))
     :scenario(scenario) => ("scenario", some(some(scenario)))

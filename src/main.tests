@@ -961,3 +961,25 @@ test "an echo in a header encodes just what isn't printable ASCII" {
     expect ann.get("/echo?userId={beyond_ascii}").header("x-q") == beyond_ascii
   })
 }
+
+test "a query is decoded as echoes decode it, and a stub's names and values aren't" {
+  with_server(() => {
+    ann = new_tester("ann")
+    _ = define(`{"path":"/a","query":{"f[a]":"b c","%41":"a+b"}}`)
+    for query in ["f[a]=b+c&%2541=a%2Bb", "%2541=a%2bb&x&f%5Ba%5D=b%20c&f[a]=d"] {
+      expect ann.get("/a?{query}").status() == 200
+    }
+
+    expect ann.get("/a?f[a]=B+c&f[a]=b+c&%41=a%2Bb").json_at("closest.0.failed")
+      == `[{"condition":"query","name":"f[a]","wanted":"b c","got":"B c"},`
+        + `{"condition":"query","name":"%41","wanted":"a+b","got":null}]`
+  })
+}
+
+test "an author who puts a query in a path is told where it goes" {
+  with_server(() => {
+    reply = author().post("/stubs", `{"path":"/items?page=2"}`)
+    expect reply.status() == 400 and reply.text_at("field") == "path"
+    expect reply.text_at("message").contains("in `query`")
+  })
+}

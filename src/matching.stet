@@ -3,7 +3,7 @@ import ./paths { Pattern }
 
 // What a condition is about. A header's name is in lower case, and a body field's is its path.
 // A scenario's value is the state that it's in for the tester who is calling.
-pub type Subject = method | header(Text) | field(Text) | scenario(Text)
+pub type Subject = method | header(Text) | field(Text) | scenario(Text) | query(Text)
 
 // The calls that a stub is for: those that fit its path, and give each subject the value listed.
 pub data Matcher { path: Pattern, conditions: Map<Subject, Text> }
