@@ -1,5 +1,6 @@
 // What a tester's requests do to the stored data.
 import ./call { Call, comparable }
+import ./conditions { Value }
 import ./matching { Candidate, Facts, Matcher, Subject }
 import ./replies { Reply }
 import ./state { Entry, State }
@@ -107,16 +108,19 @@ pub fn take_call(edit state: State, tester: Str, call: Call, now: Moment) -> Out
 }
 
 // The value that a tester's call has for a subject. Nobody else's scenarios come into it.
-spec fn value_for(subject: Subject, call: Call, state: State, tester: Str) -> Text? {
-  if subject is :scenario(name) { return state.scenarios.row((tester, name)) else "start" }
+spec fn value_for(subject: Subject, call: Call, state: State, tester: Str) -> Value? {
+  if subject is :scenario(name) {
+    return Value { text: state.scenarios.row((tester, name)) else "start" }
+  }
+
   sent_value(subject, call)
 }
 
-spec fn sent_value(subject: Subject, call: Call) -> Text? {
+spec fn sent_value(subject: Subject, call: Call) -> Value? {
   match subject {
-    :method => call.method
-    :query(name) => call.params.get(name)
-    :header(name) => call.headers.get(name)
+    :method => Value { text: call.method }
+    :query(name) => Value { text: try call.params.get(name) }
+    :header(name) => Value { text: try call.headers.get(name) }
     :field(path) => comparable(try call.field(path))
     :scenario(_) => none
   }
@@ -124,7 +128,7 @@ spec fn sent_value(subject: Subject, call: Call) -> Text? {
 
 spec fn is_met(matcher: Matcher, call: Call, state: State, tester: Str) -> Bool {
   matcher.path.describes(call.segments) and every subject, wanted in matcher.conditions {
-    value_for(subject, call, state, tester) == wanted
+    wanted.holds_for(value_for(subject, call, state, tester))
   }
 }
 
@@ -154,7 +158,7 @@ fn facts_of(state: State, tester: Str, call: Call, stubs: [Candidate]) -> Facts 
 }
 
 // The call's values that stubs ask about, and the names of the scenarios that they do.
-data Asked { values: Map<Subject, Text> = Map(), scenarios: Set<Text> = Set() }
+data Asked { values: Map<Subject, Value> = Map(), scenarios: Set<Text> = Set() }
 
 spec fn Asked.has(self, subject: Subject, call: Call) -> Bool {
   if subject is :scenario(name) { return @scenarios.has(name) }
@@ -191,15 +195,15 @@ fn asked_by(stubs: [Candidate], call: Call) -> Asked {
   asked
 }
 
-fn with_scenarios(take values: Map<Subject, Text>, states: [(Text, Text)]) -> Map<Subject, Text> {
+fn with_scenarios(take values: Map<Subject, Value>, states: [(Text, Text)]) -> Map<Subject, Value> {
   claim every (name, _) in states { result.has(:scenario(name)) }
   claim every subject, _ in old values { result.has(subject) }
   claim every subject, value in result {
     (old values).get(subject) == value
-      or any (name, now) in states { subject == :scenario(name) and value == now }
+      or any (name, now) in states { subject == :scenario(name) and value == Value { text: now } }
   }
 
-  for (name, now) in states { values[:scenario(name)] = now }
+  for (name, now) in states { values[:scenario(name)] = Value { text: now } }
   values
 }
 

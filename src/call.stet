@@ -4,6 +4,7 @@ import multipart
 import streams
 import system
 import url
+import ./conditions { Value }
 import ./matching { Subject }
 import ./paths
 
@@ -158,22 +159,25 @@ fn descend(tree: json.Tree, steps: [Text]) -> read json.Tree? {
   descend(inner, steps[1..])
 }
 
-// Returns the text by which a body's field is compared, so that 1.0 equals 1 but not "1". A
+// Returns the value by which a body's field is compared, so that 1.0 equals 1 but not "1". A
 // condition can't ask for a list or an object, so only their kind is given.
-pub fn comparable(value: json.Tree) -> Text {
-  match value {
+pub fn comparable(value: json.Tree) -> Value {
+  text: Text = match value {
+    :text(text) => text
     :list(_) => "a list"
     :object(_) => "an object"
     :number(number) => json.normalize(number.source) catch _ { panic("a number is valid JSON") }
-    :null | :bool(_) | :text(_) => value.json()
+    :null | :bool(_) => value.json()
   }
+
+  Value { text, is_string: value is :text(_) }
 }
 
-pub fn Call.value_of(self, subject: Subject) -> Text? {
+pub fn Call.value_of(self, subject: Subject) -> Value? {
   match subject {
-    :method => @method
-    :query(name) => @params.get(name)
-    :header(name) => @headers.get(name)
+    :method => Value { text: @method }
+    :query(name) => Value { text: try @params.get(name) }
+    :header(name) => Value { text: try @headers.get(name) }
     :field(path) => comparable(try @field(path))
     :scenario(_) => none  // That's in the store, and not in the call.
   }

@@ -1,14 +1,16 @@
 import codec
 import ./forms
 
+fn Call.spelled(self, subject: Subject) -> Text? { subject.spell(try @value_of(subject)) }
+
 fn field(body: Str, path: Str, content_type: Str = "application/json") -> Text? {
-  Call("POST", "/", [("Content-Type", content_type)], body).value_of(:field(path))
+  Call("POST", "/", [("Content-Type", content_type)], body).spelled(:field(path))
 }
 
 test "a header is found in any case, and its lines are joined" {
   call = Call("GET", "/a?b=c?d", [("X-Tag", "red"), ("x-tag", "Blue")], "")
-  expect call.value_of(:header("x-tag")) == "red, Blue"
-  expect call.value_of(:header("x-other")) is none
+  expect call.spelled(:header("x-tag")) == "red, Blue"
+  expect call.spelled(:header("x-other")) is none
   expect call.path == "/a" and call.query == "b=c?d"
 }
 
@@ -147,6 +149,6 @@ test "a body that isn't compressed is read, whatever its content encoding" {
     posted(forms.url_encoded_type, plain, "gzip"),
     posted(forms.url_encoded_type, latin1, each("identity", "iso-8859-1")),
   ] {
-    expect call.value_of(:field("user")) == `"ann"`
+    expect call.spelled(:field("user")) == `"ann"`
   }
 }

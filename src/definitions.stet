@@ -2,6 +2,7 @@
 import error
 import json { Json }
 import ./call
+import ./conditions { Condition, Value }
 import ./matching { Matcher, Subject }
 import ./paths { BadPattern }
 import ./replies { Reply, invalid }
@@ -43,7 +44,7 @@ pub fn Definition.check(self) -> Checked {
       and has_headers(result.matcher.conditions, @headers)
       and has_fields(result.matcher.conditions, @body)
       and if @scenario is some(step) {
-        result.matcher.conditions.get(:scenario(step.name)) == step.from
+        result.matcher.conditions.get(:scenario(step.name)) == step.from.map(from => exact(from))
       }
   }
 
@@ -56,13 +57,13 @@ pub fn Definition.check(self) -> Checked {
   }
 
   path = paths.parse(@path) catch e { fail invalid("path", describe(e)) }
-  var conditions = Map<Subject, Text>()
+  var conditions = Map<Subject, Condition>()
   if @method is some(method) {
     if not methods.has(method.upper_ascii()) {
       fail invalid("method", "must be GET, HEAD, POST, PUT, PATCH, DELETE or OPTIONS")
     }
 
-    conditions[:method] = method.upper_ascii()
+    conditions[:method] = exact(method.upper_ascii())
   }
 
   @add_query_conditions(edit conditions)
@@ -78,7 +79,7 @@ pub fn Definition.check(self) -> Checked {
   var move: Move? = none
   if @scenario is some(step) {
     if step.from is none and step.to is none { fail invalid("scenario", "needs from, to or both") }
-    if step.from is some(from) { conditions[:scenario(step.name)] = from }
+    if step.from is some(from) { conditions[:scenario(step.name)] = exact(from) }
     if step.to is some(to) { move = Move { scenario: step.name, to } }
   }
 
@@ -86,28 +87,33 @@ pub fn Definition.check(self) -> Checked {
   Checked { matcher: Matcher { path, conditions }, move, reply }
 }
 
-spec fn Definition.asks(self, subject: Subject, wanted: Str) -> Bool {
+fn exact(text: Str) -> Condition { :exactly(Value { text }) }
+
+spec fn Definition.asks(self, subject: Subject, wanted: Condition) -> Bool {
   match subject {
-    :method => @method is some(method) and method.upper_ascii() == wanted
+    :method => @method is some(method) and exact(method.upper_ascii()) == wanted
     :query(name) =>
-      @query is some(query) and query.get(name) is some(:text(value)) and value == wanted
+      @query is some(query) and query.get(name) is some(:text(value)) and exact(value) == wanted
     :header(name) => any given, value in @headers {
-      given.lower_ascii() == name and value == wanted
+      given.lower_ascii() == name and exact(value) == wanted
     }
-    :field(path) => @body.get(path) is some(value) and call.comparable(value) == wanted
-    :scenario(name) => @scenario is some(step) and step.name == name and step.from == wanted
+    :field(path) => @body.get(path) is some(value) and wanted == :exactly(call.comparable(value))
+    :scenario(name) => @scenario is some(step)
+      and step.name == name
+      and step.from is some(from)
+      and exact(from) == wanted
   }
 }
 
-spec fn has_query(conditions: Map<Subject, Text>, query: Map<Text, json.Tree>) -> Bool {
+spec fn has_query(conditions: Map<Subject, Condition>, query: Map<Text, json.Tree>) -> Bool {
   every name, _ in query { conditions.has(:query(name)) }
 }
 
-spec fn has_headers(conditions: Map<Subject, Text>, headers: Map<Text, Text>) -> Bool {
-  every name, value in headers { conditions.get(:header(name.lower_ascii())) == value }
+spec fn has_headers(conditions: Map<Subject, Condition>, headers: Map<Text, Text>) -> Bool {
+  every name, value in headers { conditions.get(:header(name.lower_ascii())) == exact(value) }
 }
 
-spec fn has_fields(conditions: Map<Subject, Text>, fields: Map<Text, json.Tree>) -> Bool {
+spec fn has_fields(conditions: Map<Subject, Condition>, fields: Map<Text, json.Tree>) -> Bool {
   every path, _ in fields { conditions.has(:field(path)) }
 }
 
@@ -123,7 +129,7 @@ fn describe(problem: BadPattern) -> error.Sentence {
   }
 }
 
-fn Definition.add_query_conditions(self, edit conditions: Map<Subject, Text>) {
+fn Definition.add_query_conditions(self, edit conditions: Map<Subject, Condition>) {
   claim if succeeds {
     (if @query is some(given) { has_query(conditions, given) }) and every subject: Subject {
       conditions.get(subject) == (old conditions).get(subject)
@@ -142,11 +148,11 @@ fn Definition.add_query_conditions(self, edit conditions: Map<Subject, Text>) {
     field = "query.{name}"
     if name.is_empty() { fail invalid(field, "needs a name") }
     :text(text) = value else fail invalid(field, "must be a string")
-    conditions[:query(name)] = text
+    conditions[:query(name)] = exact(text)
   }
 }
 
-fn Definition.add_header_conditions(self, edit conditions: Map<Subject, Text>) {
+fn Definition.add_header_conditions(self, edit conditions: Map<Subject, Condition>) {
   claim if succeeds {
     has_headers(conditions, @headers) and every subject: Subject {
       conditions.get(subject) == (old conditions).get(subject)
@@ -162,11 +168,11 @@ fn Definition.add_header_conditions(self, edit conditions: Map<Subject, Text>) {
     if not replies.is_header_name(name) { fail invalid(field, "isn't a header's name") }
     if not replies.is_header_value(value) { fail invalid(field, "isn't a header's value") }
     if conditions.has(subject) { fail invalid(field, "is listed twice") }
-    conditions[subject] = value
+    conditions[subject] = exact(value)
   }
 }
 
-fn Definition.add_body_conditions(self, edit conditions: Map<Subject, Text>) {
+fn Definition.add_body_conditions(self, edit conditions: Map<Subject, Condition>) {
   claim if succeeds {
     has_fields(conditions, @body) and every subject: Subject {
       conditions.get(subject) == (old conditions).get(subject)
@@ -190,15 +196,23 @@ fn Definition.add_body_conditions(self, edit conditions: Map<Subject, Text>) {
       )
     }
 
-    conditions[:field(path)] = call.comparable(value)
+    conditions[:field(path)] = :exactly(call.comparable(value))
   }
 }
 
-fn size_of(conditions: Map<Subject, Text>) -> Int {
+fn size_of(conditions: Map<Subject, Condition>) -> Int {
   var bytes = 0
   for subject, wanted in conditions {
-    if subject is :query(name) | :header(name) | :field(name) { bytes += name.size + wanted.size }
+    if subject is :query(name) | :header(name) | :field(name) {
+      bytes += name.size + size_of_values(subject, wanted)
+    }
   }
 
   bytes
+}
+
+fn size_of_values(subject: Subject, wanted: Condition) -> Int {
+  match wanted {
+    :exactly(value) => subject.spell(value).size
+  }
 }

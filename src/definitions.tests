@@ -13,11 +13,11 @@ fn refused_field(members: Str) -> Text? {
 test "a definition's conditions are put in the form that a call's values have" {
   stub =
     checked(`{"method":"post","path":"/a","headers":{"X-Tag":"Red"},"body":{"n":1.0,"s":null}}`)
-  expect stub.matcher.conditions == Map<Subject, Text>.of_pairs([
-    (:method, "POST"),
-    (:header("x-tag"), "Red"),
-    (:field("n"), "1"),
-    (:field("s"), "null"),
+  expect stub.matcher.conditions == Map<Subject, Condition>.of_pairs([
+    (:method, exact("POST")),
+    (:header("x-tag"), exact("Red")),
+    (:field("n"), :exactly(Value { text: "1", is_string: false })),
+    (:field("s"), :exactly(Value { text: "null", is_string: false })),
   ])
 }
 

@@ -1,6 +1,7 @@
 // Why no stub matched a call: the closest stubs, and the conditions that each failed.
 import json { Json }
 import ./call { Call }
+import ./conditions { Condition, Value }
 import ./distance { distance_between }
 import ./matching { Candidate, Facts, Matcher, Subject }
 
@@ -75,13 +76,12 @@ fn closest(stubs: [Candidate], facts: Facts) -> List<Candidate> {
 fn failed_subjects(matcher: Matcher, facts: Facts) -> List<Subject> {
   claim every subject: Subject {
     result.has(subject)
-      == (matcher.conditions.get(subject) is some(wanted) and facts.values.get(subject) != wanted)
+      == (matcher.conditions.get(subject) is some(wanted) and not facts.satisfies(subject, wanted))
   }
 
   claim result == unmet(matcher, facts)
 
-  matcher.conditions.keys()
-    .filter(subject => facts.values.get(subject) != matcher.conditions.get(subject))
+  matcher.conditions.keys().filter(subject => not facts.meets(subject, matcher.conditions[subject]))
 }
 
 fn miss(stub: Candidate, call: Call, facts: Facts, is_unseen: IsUnseen) -> Miss {
@@ -149,15 +149,17 @@ spec fn is_miss_of(
 }
 
 spec fn unmet(matcher: Matcher, facts: Facts) -> [Subject] {
-  matcher.conditions.keys()
-    .filter(subject => facts.values.get(subject) != matcher.conditions.get(subject))
+  matcher.conditions.keys().filter(
+    subject => matcher.conditions.get(subject) is some(wanted)
+      and not facts.satisfies(subject, wanted)
+  )
 }
 
 spec fn is_failure_of(
   shown: Failure,
   subject: Subject,
-  wanted: Str,
-  got: Str?,
+  wanted: Condition,
+  got: Value?,
   call: Call,
   is_unseen: IsUnseen,
 ) -> Bool {
@@ -176,9 +178,9 @@ spec fn is_failure_of(
   }
 
   is_named
-    and shown.wanted == wanted
+    and shown.wanted == describe(subject, wanted)
     and (if got is some(value) {
-      shown.got is some(text) and stands_for(text, value)
+      shown.got is some(text) and stands_for(text, subject.spell(value))
     } else {
       shown.got is none
     })
@@ -192,9 +194,16 @@ spec fn stands_for(shown: Str, value: Str) -> Bool {
   8 * 1024 - 4 < kept <= 8 * 1024 and shown.bytes == value.bytes[..kept] + "…".bytes
 }
 
-fn failure(subject: Subject, wanted: Str, got: Str?, call: Call, is_unseen: IsUnseen) -> Failure {
-  claim is_failure_of(result, subject, wanted, got, call, is_unseen)
+fn failure(
+  subject: Subject,
+  asked: Condition,
+  got: read Value?,
+  call: Call,
+  is_unseen: IsUnseen,
+) -> Failure {
+  claim is_failure_of(result, subject, asked, got, call, is_unseen)
 
+  wanted = describe(subject, asked)
   (condition, name): (Text, Text??) = match subject {
     :method => ("method", none)
     :query(param) => ("query", some(some(param)))
@@ -211,7 +220,13 @@ fn failure(subject: Subject, wanted: Str, got: Str?, call: Call, is_unseen: IsUn
     return Failure { condition, name, wanted, got: none, note: some(some(unread_body_note)) }
   }
 
-  Failure { condition, name, wanted, got: got.map(shortened) }
+  Failure { condition, name, wanted, got: got.map(value => shortened(subject.spell(value))) }
+}
+
+fn describe(subject: Subject, wanted: Condition) -> Text {
+  match wanted {
+    :exactly(value) => subject.spell(value)
+  }
 }
 
 const unread_body_note = "The body couldn't be read: it has to be uncompressed, and either valid JSON that repeats no name and is at most 100 deep, a URL-encoded form, or a well-formed multipart form with at most 1,000 parts and 8 KB of headers in each."

@@ -2,7 +2,8 @@
 part proofs/hiding
 
 import json { Json }
-import ./matching { Candidate, Facts, Matcher }
+import ./conditions { Value }
+import ./matching { Candidate, Facts, Matcher, Subject }
 import ./paths { Part, Pattern }
 
 // Whenever `back` matches, so does `front`, which goes first. Every path has a segment, even "/".

@@ -1,4 +1,4 @@
-import ./matching { Subject }
+import ./conditions { Condition }
 import ./paths
 
 const patterns: List<Text> = [
@@ -10,18 +10,24 @@ const paths_to_try: List<Text> = [
   "/", "/a", "/b", "/z", "//", "/a/", "/a/a", "/a/z", "/z/a", "/z/z", "/a/a/a", "/a/z/z", "/z/z/z",
 ]
 
-fn condition_sets() -> List<Map<Subject, Text>> {
-  var sets = List<Map<Subject, Text>>()
+fn value_sets() -> List<Map<Subject, Value>> {
+  var sets = List<Map<Subject, Value>>()
   for method in ["", "GET", "PUT"] {
     for state in ["", "paid"] {
-      var set = Map<Subject, Text>()
-      if method != "" { set[:method] = method }
-      if state != "" { set[:scenario("shop")] = state }
+      var set = Map<Subject, Value>()
+      if method != "" { set[:method] = Value { text: method } }
+      if state != "" { set[:scenario("shop")] = Value { text: state } }
       sets.push(set)
     }
   }
 
   sets
+}
+
+fn condition_sets() -> List<Map<Subject, Condition>> {
+  value_sets().map(
+    values => Map.of_pairs(values.map((subject, value) => (copy subject, Condition.exactly(value))))
+  )
 }
 
 fn every_matcher() -> List<Frozen<Matcher>> {
@@ -37,7 +43,7 @@ fn every_matcher() -> List<Frozen<Matcher>> {
 // There's a call here that tells any two different matchers apart.
 fn every_call() -> List<Facts> {
   paths_to_try.flat_map(path => {
-    condition_sets().map(values => Facts { segments: paths.segments_of(path), values })
+    value_sets().map(values => Facts { segments: paths.segments_of(path), values })
   })
 }
 

@@ -983,3 +983,41 @@ test "an author who puts a query in a path is told where it goes" {
     expect reply.text_at("message").contains("in `query`")
   })
 }
+
+// The program wrote this when every condition was an exact value. It has README.md's example, and a
+// second stub with a value of each kind.
+const old_data = embed "old_data/"
+const old_key = "90c2ece1a8e6e0e61407f5295154a672"
+
+test "stubs, scenarios and journals that an older program stored work as they did" {
+  paths = old_data.map(file => "data/{file.0}")
+  files = List.filled_by(paths.size, at => (paths[at][..], old_data[at].1[..]))
+  scenarios.run(main, settings: [helpers.token_setting], files: files, () => {
+    bo = new_tester("bo").with_header("x-tag", `"red"`)
+    kinds = `{"text":"a\"é\n\\","digits":"1","number":1,"flag":true,"nothing":null}`
+    expect bo.call("POST", "/kinds", kinds).header("x-mock-stub") == "2"
+    expect bo.call("POST", "/kinds", kinds.replace(`"1"`, "1").replace("true", `"true"`))
+        .json_at("closest.0.failed")
+      == `[{"condition":"body","name":"digits","wanted":"\"1\"","got":"1"},`
+        + `{"condition":"body","name":"flag","wanted":"true","got":"\"true\""}]`
+    twin = author().post("/stubs", author().get("/stubs/2").json_at("definition"))
+    expect twin.int_at("warnings.0.hidden_by") == 2
+    for id in [2, 3] { _ = author().delete("/stubs/{id}") }
+
+    ann = TestTester { id: "", key: old_key, client: anonymous() }
+    expect ann.journal_lines() == ["1 POST /orders/7/pay 1", "2 POST /orders/7/pay null"]
+    payment = `{"card": {"kind": "visa"}, "cents": 250}`
+    again = ann.call("POST", "/orders/7/pay", payment)
+    expect again.status() == 404
+    expect again.body
+      == `{"error":"no_match","message":"no stub matches POST /orders/7/pay","closest":[`
+        + `{"stub":1,"path":"/orders/:id/pay","failed":[`
+        + `{"condition":"scenario","name":"order","wanted":"start","got":"paid"}]}]}`
+
+    kill()
+    start([])
+    expect ann.reset().status() == 204
+    paid = ann.call("POST", "/orders/7/pay", payment)
+    expect paid.status() == 201 and paid.body == `{"order":"7","paid":250}`
+  })
+}

@@ -1,29 +1,68 @@
 // Which stub answers a call.
+import json
+import server/store
+import ./conditions { Condition, Value }
 import ./paths { Pattern }
 
 // What a condition is about. A header's name is in lower case, and a body field's is its path.
 // A scenario's value is the state that it's in for the tester who is calling.
 pub type Subject = method | header(Text) | field(Text) | scenario(Text) | query(Text)
 
-// The calls that a stub is for: those that fit its path, and give each subject the value listed.
-pub data Matcher { path: Pattern, conditions: Map<Subject, Text> }
+// A body's values are written as JSON, and the others as they are.
+pub fn Subject.spell(self, value: Value) -> Text {
+  if self is :field(_) { value.json() } else { value.text }
+}
+
+// The calls that a stub is for: those that fit its path, and meet each subject's condition.
+pub data Matcher { path: Pattern, conditions: Map<Subject, Condition> }
+
+pub Matcher is store.Row {
+  version = 2
+  fn upgrade(take old: MatcherV1) -> Matcher {
+    var conditions = Map<Subject, Condition>()
+    for subject, spelled in old.conditions {
+      conditions[subject] = :exactly(value_spelled(subject, spelled))
+    }
+
+    Matcher { path: old.path, conditions }
+  }
+}
+
+// Each condition was once an exact value, and was stored as `Subject.spell` writes it.
+data MatcherV1 { path: Pattern, conditions: Map<Subject, Text> }
+pub MatcherV1 is store.Row
+
+fn value_spelled(subject: Subject, spelled: Str) -> Value {
+  if subject is not :field(_) { return Value { text: spelled } }
+  text = json.try_decode<Text>(spelled) else return Value { text: spelled, is_string: false }
+  Value { text }
+}
 
 // What's known of one call. A subject that the call lacks isn't listed.
-pub data Facts { segments: List<Text>, values: Map<Subject, Text> }
+pub data Facts { segments: List<Text>, values: Map<Subject, Value> }
+
+pub spec fn Facts.satisfies(self, subject: Subject, wanted: Condition) -> Bool {
+  wanted.holds_for(@values.get(subject))
+}
+
+pub fn Facts.meets(self, subject: Subject, wanted: Condition) -> Bool {
+  claim result == @satisfies(subject, wanted)
+
+  wanted.allows(@values.get(subject))
+}
 
 // Ids only go up, so of two stubs the one with the lower id is the older.
 pub data Candidate { id: Int, matcher: Frozen<Matcher> }
 
 pub spec fn Matcher.is_for(self, facts: Facts) -> Bool {
   @path.describes(facts.segments)
-    and every subject, wanted in @conditions { facts.values.get(subject) == wanted }
+    and every subject, wanted in @conditions { facts.satisfies(subject, wanted) }
 }
 
 pub fn Matcher.matches(self, facts: Facts) -> Bool {
   claim result == @is_for(facts)
 
-  @path.fits(facts.segments)
-    and @conditions.all((subject, wanted) => facts.values.get(subject) == wanted)
+  @path.fits(facts.segments) and @conditions.all((subject, wanted) => facts.meets(subject, wanted))
 }
 
 // The higher of two ranks is the more specific. Its parts are compared in order.

@@ -1,13 +1,16 @@
-fn stub(id: Int, path: Str, conditions: [(Subject, Text)] = []) -> Candidate {
-  Candidate {
-    id,
-    matcher: Frozen.of(Matcher { path: paths.parse(path), conditions: Map.of_pairs(conditions) }),
-  }
+import ./call
+
+fn stub(id: Int, path: Str, exact: [(Subject, Text)] = []) -> Candidate {
+  conditions = Map.of(exact, ((subject, text)) => (copy subject, Condition.exactly(Value { text })))
+  Candidate { id, matcher: Frozen.of(Matcher { path: paths.parse(path), conditions }) }
 }
 
 // Returns the id of the stub that answers a GET of /users/me from the Paris office.
 fn winner(stubs: [Candidate]) -> Int? {
-  values = Map<Subject, Text>.of_pairs([(:method, "GET"), (:header("x-office"), "paris")])
+  values = Map<Subject, Value>.of_pairs([
+    (:method, Value { text: "GET" }),
+    (:header("x-office"), Value { text: "paris" }),
+  ])
   stubs[try choose(stubs, Facts { segments: ["users", "me"], values })].id
 }
 
@@ -42,4 +45,16 @@ test "a tie goes to the oldest, wherever it is in the list" {
   older = stub(1, "/:kind/me", [(:header("x-office"), "paris")])
   newer = stub(2, "/users/:id", [(:method, "GET")])
   expect winner([older, newer]) == 1 and winner([newer, older]) == 1
+}
+
+test "an exact value that was stored as text is the same value now" (
+  sample: json.Sample,
+  text: Text,
+) {
+  for tree in [sample.tree(), :text(text)] {
+    value = call.comparable(tree)
+    spelled = if value.is_string { tree.json() } else { value.text }
+    expect value_spelled(:field("a"), spelled) == value
+    expect value_spelled(:header("a"), spelled) == Value { text: spelled }
+  }
 }

@@ -44,7 +44,14 @@ fn telling_call(wide: Matcher, narrow: Matcher) -> Facts {
     )
   }
 
-  Facts { segments, values: narrow.conditions }
+  var values = Map<Subject, Value>()
+  for subject, wanted in narrow.conditions {
+    match wanted {
+      :exactly(value) => values[subject] = value
+    }
+  }
+
+  Facts { segments, values }
 }
 
 // Returns a word that isn't the literal which `pattern` may have at that position.

@@ -1,0 +1,27 @@
+// What a stub can ask of one value in a call.
+import json
+
+// Only a body has values that aren't strings. Their text is JSON, or says "a list" or "an object".
+pub data Value { text: Text, is_string: Bool = true }
+
+pub fn Value.json(self) -> Text {
+  if @is_string { json.quote(@text) } else { @text }
+}
+
+pub type Condition = exactly(Value)
+
+// README.md's conditions, word for word. `got` is none if the call lacks the value.
+pub spec fn Condition.holds_for(self, got: Value?) -> Bool {
+  match self {
+    :exactly(wanted) => got == wanted
+  }
+}
+
+pub fn Condition.allows(self, got: read Value?) -> Bool {
+  claim result == @holds_for(got)
+
+  value = got else return false
+  match self {
+    :exactly(wanted) => value == wanted
+  }
+}

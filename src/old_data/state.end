@@ -1,0 +1,2 @@
+
+2747998001 5743 17 2 4138
