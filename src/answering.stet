@@ -126,9 +126,12 @@ spec fn sent_value(subject: Subject, call: Call) -> Value? {
   }
 }
 
+spec fn is_unread(call: Call) -> Bool { call.body != "" and call.fields is none }
+
 spec fn is_met(matcher: Matcher, call: Call, state: State, tester: Str) -> Bool {
   matcher.path.describes(call.segments) and every subject, wanted in matcher.conditions {
     wanted.holds_for(value_for(subject, call, state, tester))
+      and not (subject is :field(_) and is_unread(call))
   }
 }
 
@@ -139,11 +142,13 @@ spec fn are_facts_of(
   state: State,
   tester: Str,
 ) -> Bool {
-  facts.segments == call.segments and every stub in stubs {
-    every subject, _ in stub.matcher.conditions {
-      facts.values.get(subject) == value_for(subject, call, state, tester)
+  facts.segments == call.segments
+    and facts.has_unread_body == is_unread(call)
+    and every stub in stubs {
+      every subject, _ in stub.matcher.conditions {
+        facts.values.get(subject) == value_for(subject, call, state, tester)
+      }
     }
-  }
 }
 
 // Looks up each subject that some stub asks about.
@@ -154,7 +159,11 @@ fn facts_of(state: State, tester: Str, call: Call, stubs: [Candidate]) -> Facts 
   // The store is read here, and not in a loop, so that privacy.stet can compare two runs.
   asked = asked_by(stubs, call)
   states = asked.scenarios.keys().map(name => (copy name, state.scenario(tester, name)))
-  Facts { segments: call.segments, values: with_scenarios(take asked.values, states) }
+  Facts {
+    segments: call.segments,
+    values: with_scenarios(take asked.values, states),
+    has_unread_body: call.has_unread_body(),
+  }
 }
 
 // The call's values that stubs ask about, and the names of the scenarios that they do.

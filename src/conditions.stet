@@ -8,20 +8,24 @@ pub fn Value.json(self) -> Text {
   if @is_string { json.quote(@text) } else { @text }
 }
 
-pub type Condition = exactly(Value)
+pub type Condition = exactly(Value) | present | absent
 
 // README.md's conditions, word for word. `got` is none if the call lacks the value.
 pub spec fn Condition.holds_for(self, got: Value?) -> Bool {
   match self {
     :exactly(wanted) => got == wanted
+    :present => got is not none
+    :absent => got is none
   }
 }
 
 pub fn Condition.allows(self, got: read Value?) -> Bool {
   claim result == @holds_for(got)
 
-  value = got else return false
+  value = got else return self is :absent
   match self {
     :exactly(wanted) => value == wanted
+    :present => true
+    :absent => false
   }
 }

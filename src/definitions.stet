@@ -19,7 +19,7 @@ pub data Definition is Json {
   method: Text?,
   path: PathText,
   query: Map<Text, json.Tree>?,
-  headers: Map<Text, Text> = Map(),
+  headers: Map<Text, json.Tree> = Map(),
   body: Map<Text, json.Tree> = Map(),
   scenario: Step?,
   reply: replies.Described = replies.Described { json: none, text: none },
@@ -93,11 +93,11 @@ spec fn Definition.asks(self, subject: Subject, wanted: Condition) -> Bool {
   match subject {
     :method => @method is some(method) and exact(method.upper_ascii()) == wanted
     :query(name) =>
-      @query is some(query) and query.get(name) is some(:text(value)) and exact(value) == wanted
+      @query is some(query) and query.get(name) is some(value) and means(value, wanted)
     :header(name) => any given, value in @headers {
-      given.lower_ascii() == name and exact(value) == wanted
+      given.lower_ascii() == name and means(value, wanted)
     }
-    :field(path) => @body.get(path) is some(value) and wanted == :exactly(call.comparable(value))
+    :field(path) => @body.get(path) is some(value) and means(value, wanted)
     :scenario(name) => @scenario is some(step)
       and step.name == name
       and step.from is some(from)
@@ -109,8 +109,10 @@ spec fn has_query(conditions: Map<Subject, Condition>, query: Map<Text, json.Tre
   every name, _ in query { conditions.has(:query(name)) }
 }
 
-spec fn has_headers(conditions: Map<Subject, Condition>, headers: Map<Text, Text>) -> Bool {
-  every name, value in headers { conditions.get(:header(name.lower_ascii())) == exact(value) }
+spec fn has_headers(conditions: Map<Subject, Condition>, headers: Map<Text, json.Tree>) -> Bool {
+  every name, value in headers {
+    conditions.get(:header(name.lower_ascii())) is some(wanted) and means(value, wanted)
+  }
 }
 
 spec fn has_fields(conditions: Map<Subject, Condition>, fields: Map<Text, json.Tree>) -> Bool {
@@ -147,8 +149,7 @@ fn Definition.add_query_conditions(self, edit conditions: Map<Subject, Condition
   for name, value in query {
     field = "query.{name}"
     if name.is_empty() { fail invalid(field, "needs a name") }
-    :text(text) = value else fail invalid(field, "must be a string")
-    conditions[:query(name)] = exact(text)
+    conditions[:query(name)] = read_condition(value, :query(name), field)
   }
 }
 
@@ -166,9 +167,9 @@ fn Definition.add_header_conditions(self, edit conditions: Map<Subject, Conditio
   for name, value in @headers {
     (field, subject) = ("headers.{name}", Subject.header(name.lower_ascii()))
     if not replies.is_header_name(name) { fail invalid(field, "isn't a header's name") }
-    if not replies.is_header_value(value) { fail invalid(field, "isn't a header's value") }
+    wanted = read_condition(value, subject, field)
     if conditions.has(subject) { fail invalid(field, "is listed twice") }
-    conditions[subject] = exact(value)
+    conditions[subject] = wanted
   }
 }
 
@@ -189,15 +190,60 @@ fn Definition.add_body_conditions(self, edit conditions: Map<Subject, Condition>
   for path, value in @body {
     field = "body.{path}"
     if not call.is_field_path(path) { fail invalid(field, "isn't a field's path") }
-    if value is :list(_) | :object(_) {
+    conditions[:field(path)] = read_condition(value, :field(path), field)
+  }
+}
+
+// Whether `wanted` is the condition that an author means by this JSON.
+spec fn means(written: json.Tree, wanted: Condition) -> Bool {
+  match wanted {
+    :exactly(value) => is_exact(written, value)
+    :present => only_member(written) is some(("present", :bool(true)))
+    :absent => only_member(written) is some(("present", :bool(false)))
+  }
+}
+
+spec fn is_exact(written: json.Tree, value: Value) -> Bool {
+  written is not :list(_) | :object(_) and call.comparable(written) == value
+}
+
+fn only_member(tree: json.Tree) -> (Str, read json.Tree)? {
+  :object(members) = tree else return none
+  if members.names.size == 1 { (members.names[0], members.values[0]) } else { none }
+}
+
+// `field` is what a refusal blames.
+fn read_condition(written: json.Tree, subject: Subject, field: Str) -> Condition {
+  claim if succeeds { means(written, result) }
+
+  match only_member(written) {
+    some(("present", :bool(true))) => :present
+    some(("present", :bool(false))) => :absent
+    else => :exactly(read_value(written, subject, field))
+  }
+}
+
+const other_conditions = "present (true or false)"
+
+fn read_value(written: json.Tree, subject: Subject, field: Str) -> Value {
+  claim if succeeds { is_exact(written, result) }
+
+  if subject is :field(_) {
+    if written is :list(_) | :object(_) {
       fail invalid(
         field,
-        "can't be a list or an object, so name the fields inside it, as in user.name",
+        "can't be a list or an object, unless it has just {other_conditions}, so name the fields inside it, as in user.name",
       )
     }
-
-    conditions[:field(path)] = :exactly(call.comparable(value))
+  } else {
+    :text(text) = written
+      else fail invalid(field, "must be a string, or an object that has just {other_conditions}")
+    if subject is :header(_) and not replies.is_header_value(text) {
+      fail invalid(field, "isn't a header's value")
+    }
   }
+
+  call.comparable(written)
 }
 
 fn size_of(conditions: Map<Subject, Condition>) -> Int {
@@ -214,5 +260,6 @@ fn size_of(conditions: Map<Subject, Condition>) -> Int {
 fn size_of_values(subject: Subject, wanted: Condition) -> Int {
   match wanted {
     :exactly(value) => subject.spell(value).size
+    :present | :absent => 0
   }
 }

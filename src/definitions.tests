@@ -74,3 +74,27 @@ test "a query's condition needs a name, and its exact value is a string" {
   expect refused_field(`"query":{"a":` + each("2", "true", "null", `["a"]`) + "}") == "query.a"
   expect refused_field(`"query":{"a":"","A":" \n"}`) is none
 }
+
+// Returns whether this condition is accepted. If it isn't, its own name has to be blamed.
+fn accepts(kind: Str, condition: Str) -> Bool {
+  field = refused_field("\"{kind}\":\{\"a\":{condition}}") else return true
+  expect field == "{kind}.a"
+  false
+}
+
+test "a condition that's an object has just one member, which says its kind" {
+  kind = each("query", "headers", "body")
+  for condition in [`{"present":true}`[..], `{"present":false}`] { expect accepts(kind, condition) }
+  for condition in [
+    `{}`[..],
+    `{"present":"yes"}`,
+    `{"present":null}`,
+    `{"Present":true}`,
+    `{"present":true,"b":1}`,
+    `[{"present":true}]`,
+  ] {
+    expect not accepts(kind, condition)
+  }
+
+  expect accepts(kind, each("1", "true", "null")) == (kind == "body")
+}

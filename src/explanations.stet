@@ -226,6 +226,8 @@ fn failure(
 fn describe(subject: Subject, wanted: Condition) -> Text {
   match wanted {
     :exactly(value) => subject.spell(value)
+    :present => `{"present":true}`
+    :absent => `{"present":false}`
   }
 }
 

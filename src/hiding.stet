@@ -2,7 +2,7 @@
 part proofs/hiding
 
 import json { Json }
-import ./conditions { Value }
+import ./conditions { Condition, Value }
 import ./matching { Candidate, Facts, Matcher, Subject }
 import ./paths { Part, Pattern }
 
@@ -15,14 +15,16 @@ spec fn is_hidden_by(back: Candidate, front: Candidate) -> Bool {
   }
 }
 
-// Returns whether `wide` matches every call that `narrow` does.
-fn covers(wide: Matcher, narrow: Matcher) -> Bool {
-  wide.path.covers(narrow.path)
-    and wide.conditions.all((subject, wanted) => narrow.conditions.get(subject) == wanted)
+// Returns whether the two are for the very same calls.
+fn are_twins(a: Matcher, b: Matcher) -> Bool {
+  a.conditions.size == b.conditions.size
+    and a.path.covers(b.path)
+    and a.conditions.all((subject, wanted) => b.conditions.get(subject) == wanted)
+    and b.path.covers(a.path)
 }
 
 fn hides(front: Candidate, back: Candidate) -> Bool {
-  front.beats(back) and covers(front.matcher, back.matcher)
+  front.id < back.id and are_twins(front.matcher, back.matcher)
 }
 
 pub data Warning is Json { stub: Int, hidden_by: Int, message: Text }

@@ -1,4 +1,4 @@
-import ./conditions { Condition }
+import ./definitions { Definition }
 import ./paths
 
 const patterns: List<Text> = [
@@ -47,8 +47,7 @@ fn every_call() -> List<Facts> {
   })
 }
 
-test "of any two stubs, one is warned about just if it never answers" {
-  (matchers, calls) = (every_matcher(), every_call())
+fn check_warnings(matchers: [Frozen<Matcher>], calls: [Facts]) {
   for older in matchers {
     for newer in matchers {
       stubs = [Candidate { id: 0, matcher: older }, Candidate { id: 1, matcher: newer }]
@@ -60,8 +59,7 @@ test "of any two stubs, one is warned about just if it never answers" {
   }
 }
 
-test "a stub for just some of another's calls always goes before it" {
-  (matchers, calls) = (every_matcher(), every_call())
+fn check_order(matchers: [Frozen<Matcher>], calls: [Facts]) {
   for wide in matchers {
     for narrow in matchers {
       is_within = calls.all(facts => wide.matches(facts) or not narrow.matches(facts))
@@ -70,4 +68,56 @@ test "a stub for just some of another's calls always goes before it" {
       }
     }
   }
+}
+
+test "of any two stubs, one is warned about just if it never answers" {
+  check_warnings(every_matcher(), every_call())
+}
+
+test "a stub for just some of another's calls always goes before it" {
+  check_order(every_matcher(), every_call())
+}
+
+const written_conditions: List<Text> = [`"a"`, `"ab"`, `{"present":true}`, `{"present":false}`]
+
+// Returns an object for each way to give `name` one of these values, or to leave it out.
+fn objects_with(name: Str, values: [Text]) -> List<Text> {
+  [`{}`] + values.map(value => "\{\"{name}\":{value}}")
+}
+
+// Each has any kind of condition, or none, on a query's name and on a body's field.
+fn matchers_of_every_kind() -> List<Frozen<Matcher>> {
+  var matchers = List<Frozen<Matcher>>()
+  for query in objects_with("q", written_conditions) {
+    for body in objects_with("f", written_conditions + ["1"]) {
+      text = "\{\"path\":\"/\",\"query\":{query},\"body\":{body}}"
+      matchers.push(Frozen.of(json.decode<Definition>(text).check().matcher))
+    }
+  }
+
+  matchers
+}
+
+// There's a call here that tells any two of those apart, unless they're for the same calls.
+fn calls_of_every_kind() -> List<Facts> {
+  strings = ["a", "ab", "abc", "ac", "b", "z"].map(text => some(Value { text }))
+  var calls: List<Facts> = [Facts { segments: [""], values: Map(), has_unread_body: true }]
+  for param in strings + [none] {
+    for field in strings + [none, Value { text: "1", is_string: false }] {
+      var values = Map<Subject, Value>()
+      if param is some(value) { values[:query("q")] = value }
+      if field is some(value) { values[:field("f")] = value }
+      calls.push(Facts { segments: [""], values })
+    }
+  }
+
+  calls
+}
+
+test "whatever its conditions, a stub is warned about just if it never answers" {
+  check_warnings(matchers_of_every_kind(), calls_of_every_kind())
+}
+
+test "whatever its conditions, a stub for just some of another's calls goes before it" {
+  check_order(matchers_of_every_kind(), calls_of_every_kind())
 }

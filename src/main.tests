@@ -1021,3 +1021,53 @@ test "stubs, scenarios and journals that an older program stored work as they di
     expect paid.status() == 201 and paid.body == `{"order":"7","paid":250}`
   })
 }
+
+fn TestTester.stub_for(self, path: Str) -> Text { @get(path).header("x-mock-stub") }
+
+test "a name is present even if its value is empty, null, a list or an object" {
+  with_server(() => {
+    ann = new_tester("ann")
+    for (kind, name) in [("query", "a"), ("headers", "X-B"), ("body", "a")] {
+      for is_present in [true, false] {
+        _ = define("\{\"path\":\"/{kind}\",\"{kind}\":\{\"{name}\":\{\"present\":{is_present}}}}")
+      }
+    }
+
+    for query in ["a", "a=", "b&a=1"] { expect ann.stub_for("/query?{query}") == "1" }
+    for query in ["", "?", "?A=1&b=a"] { expect ann.stub_for("/query{query}") == "2" }
+
+    sends_empty = TestTester { ..ann, client: scenarios.TestClient { headers: [("x-b", " ")] } }
+    expect sends_empty.stub_for("/headers") == "3" and ann.stub_for("/headers") == "4"
+
+    for value in [`""`[..], "null", "false", "[]", `{}`] {
+      expect ann.call("POST", "/body", "\{\"a\":{value}}").header("x-mock-stub") == "5"
+    }
+
+    for body in [""[..], `{}`, "5", `{"b":{"a":1}}`] {
+      expect ann.call("POST", "/body", body).header("x-mock-stub") == "6"
+    }
+  })
+}
+
+test "a header that can't be seen is lacking, but a body that can't be read fails every condition" {
+  with_server(() => {
+    page = Sender.other_site.acting_for(new_tester("ann")).with_header("cookie", "a=b")
+    _ = define(
+      `{"path":"/a","headers":{"cookie":{"present":false}},"body":{"a":{"present":false}}}`
+    )
+    _ = define(`{"path":"/a","query":{"a":{"present":true}},"headers":{"cookie":{"present":true}}}`)
+    expect page.stub_for("/a?a") == "1"
+
+    unread = page.call("POST", "/a", "\{")
+    expect unread.int_at("closest.0.failed.size") == 1
+    expect unread.text_at("closest.0.failed.0.wanted") == `{"present":false}`
+    expect unread.json_at("closest.0.failed.0.got") == "null"
+    expect unread.text_at("closest.0.failed.0.note").starts_with("The body couldn't be read")
+    expect unread.json_at("closest.1.failed.0")
+      == `{"condition":"query","name":"a","wanted":"{\"present\":true}","got":null}`
+    expect unread.text_at("closest.1.failed.1.note").contains("can't see this header")
+
+    expect page.call("POST", "/a", `{"a":[]}`).json_at("closest.0.failed")
+      == `[{"condition":"body","name":"a","wanted":"{\"present\":false}","got":"a list"}]`
+  })
+}

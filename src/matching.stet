@@ -39,16 +39,18 @@ fn value_spelled(subject: Subject, spelled: Str) -> Value {
 }
 
 // What's known of one call. A subject that the call lacks isn't listed.
-pub data Facts { segments: List<Text>, values: Map<Subject, Value> }
+pub data Facts { segments: List<Text>, values: Map<Subject, Value>, has_unread_body: Bool = false }
 
+// A body that couldn't be read may have any fields, so it isn't taken to lack one.
 pub spec fn Facts.satisfies(self, subject: Subject, wanted: Condition) -> Bool {
+  if subject is :field(_) and @has_unread_body { return false }
   wanted.holds_for(@values.get(subject))
 }
 
 pub fn Facts.meets(self, subject: Subject, wanted: Condition) -> Bool {
   claim result == @satisfies(subject, wanted)
 
-  wanted.allows(@values.get(subject))
+  not (@has_unread_body and subject is :field(_)) and wanted.allows(@values.get(subject))
 }
 
 // Ids only go up, so of two stubs the one with the lower id is the older.
@@ -66,9 +68,10 @@ pub fn Matcher.matches(self, facts: Facts) -> Bool {
 }
 
 // The higher of two ranks is the more specific. Its parts are compared in order.
-pub fn Matcher.rank(self) -> (Int, Int, Bool, Int) {
+pub fn Matcher.rank(self) -> (Int, Int, Bool, Int, Int) {
   literals = @path.parts.count(part => part is :literal(_))
-  (literals, @path.parts.size, not @path.is_open, @conditions.size)
+  exact = @conditions.count((_, wanted) => wanted is :exactly(_))
+  (literals, @path.parts.size, not @path.is_open, @conditions.size, exact)
 }
 
 // README.md's order of specificity, word for word.
@@ -78,7 +81,10 @@ pub spec fn is_more_specific(a: Matcher, b: Matcher) -> Bool {
   if a_literals != b_literals { return a_literals > b_literals }
   if a.path.parts.size != b.path.parts.size { return a.path.parts.size > b.path.parts.size }
   if a.path.is_open != b.path.is_open { return b.path.is_open }
-  a.conditions.size > b.conditions.size
+  if a.conditions.size != b.conditions.size { return a.conditions.size > b.conditions.size }
+
+  (a_all, b_all) = (a.conditions.values(), b.conditions.values())
+  a_all.count(wanted => wanted is :exactly(_)) > b_all.count(wanted => wanted is :exactly(_))
 }
 
 pub spec fn goes_before(a: Candidate, b: Candidate) -> Bool {

@@ -9,6 +9,20 @@ spec fn is_found_rightly(front: Candidate, back: Candidate) -> Bool {
   }
 }
 
+// Returns whether `wide` matches every call that `narrow` does.
+fn covers(wide: Matcher, narrow: Matcher) -> Bool {
+  wide.path.covers(narrow.path) and wide.conditions.all((subject, wanted) => {
+    narrow.conditions.get(subject) is some(own) and implies(own, wanted)
+  })
+}
+
+fn implies(narrow: Condition, wide: Condition) -> Bool {
+  match narrow {
+    :exactly(value) => wide.allows(value)
+    :present | :absent => wide == narrow
+  }
+}
+
 proof fn finds_rightly(front: Candidate, back: Candidate) {
   claim is_found_rightly(front, back)
 
@@ -48,6 +62,8 @@ fn telling_call(wide: Matcher, narrow: Matcher) -> Facts {
   for subject, wanted in narrow.conditions {
     match wanted {
       :exactly(value) => values[subject] = value
+      :present => values[subject] = Value { text: "" }
+      :absent => {}
     }
   }
 
