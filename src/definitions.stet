@@ -2,7 +2,7 @@
 import error
 import json { Json }
 import ./call
-import ./conditions { Condition, Value }
+import ./conditions { Condition, Prefix, Value }
 import ./matching { Matcher, Subject }
 import ./paths { BadPattern }
 import ./replies { Reply, invalid }
@@ -198,6 +198,8 @@ fn Definition.add_body_conditions(self, edit conditions: Map<Subject, Condition>
 spec fn means(written: json.Tree, wanted: Condition) -> Bool {
   match wanted {
     :exactly(value) => is_exact(written, value)
+    :starts_with(start) =>
+      only_member(written) is some(("starts_with", :text(text))) and text == start
     :present => only_member(written) is some(("present", :bool(true)))
     :absent => only_member(written) is some(("present", :bool(false)))
   }
@@ -219,11 +221,21 @@ fn read_condition(written: json.Tree, subject: Subject, field: Str) -> Condition
   match only_member(written) {
     some(("present", :bool(true))) => :present
     some(("present", :bool(false))) => :absent
+    some(("starts_with", :text(text))) => :starts_with(read_prefix(text, subject, field))
     else => :exactly(read_value(written, subject, field))
   }
 }
 
-const other_conditions = "present (true or false)"
+fn read_prefix(text: Str, subject: Subject, field: Str) -> Prefix {
+  // A header's value can't end in a space, but it can go on after one.
+  if subject is :header(_) and not replies.is_header_value("{text}a") {
+    fail invalid(field, "isn't the start of a header's value")
+  }
+
+  Prefix.of(text) else fail invalid(field, "can't have an empty starts_with")
+}
+
+const other_conditions = "present (true or false) or starts_with (a string)"
 
 fn read_value(written: json.Tree, subject: Subject, field: Str) -> Value {
   claim if succeeds { is_exact(written, result) }
@@ -260,6 +272,7 @@ fn size_of(conditions: Map<Subject, Condition>) -> Int {
 fn size_of_values(subject: Subject, wanted: Condition) -> Int {
   match wanted {
     :exactly(value) => subject.spell(value).size
+    :starts_with(start) => start.size
     :present | :absent => 0
   }
 }

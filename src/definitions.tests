@@ -98,3 +98,13 @@ test "a condition that's an object has just one member, which says its kind" {
 
   expect accepts(kind, each("1", "true", "null")) == (kind == "body")
 }
+
+test "a prefix is a string that isn't empty, and a header's has to be one that a header can have" {
+  kind = each("query", "headers", "body")
+  for start in [`""`[..], "1", "null", `["a"]`] {
+    expect not accepts(kind, "\{\"starts_with\":{start}}")
+  }
+
+  expect accepts(kind, `{"starts_with":"Bearer "}`)
+  expect accepts(kind, each(`{"starts_with":" a"}`, `{"starts_with":"a\n"}`)) == (kind != "headers")
+}

@@ -78,7 +78,14 @@ test "a stub for just some of another's calls always goes before it" {
   check_order(every_matcher(), every_call())
 }
 
-const written_conditions: List<Text> = [`"a"`, `"ab"`, `{"present":true}`, `{"present":false}`]
+const written_conditions: List<Text> = [
+  `"a"`,
+  `"ab"`,
+  `{"present":true}`,
+  `{"present":false}`,
+  `{"starts_with":"a"}`,
+  `{"starts_with":"ab"}`,
+]
 
 // Returns an object for each way to give `name` one of these values, or to leave it out.
 fn objects_with(name: Str, values: [Text]) -> List<Text> {

@@ -1071,3 +1071,23 @@ test "a header that can't be seen is lacking, but a body that can't be read fail
       == `[{"condition":"body","name":"a","wanted":"{\"present\":false}","got":"a list"}]`
   })
 }
+
+test "of prefixes that match, the one with the most bytes of its own answers" {
+  with_server(() => {
+    ann = new_tester("ann")
+    _ = define(`{"path":"/a","body":{"a":{"present":true}}}`)
+    _ = define(`{"path":"/a","body":{"a":{"starts_with":"\"\n"}}}`)
+    _ = define(`{"path":"/a","body":{"b":{"starts_with":"€"}}}`)
+    _ = define(`{"path":"/a","body":{"a":"\"\n"}}`)
+    for (body, stub) in [
+      (`{"a":"\""}`, "1"),
+      (`{"a":"\u0022\n."}`, "2"),
+      (`{"a":"\"\n.","b":"€5"}`, "3"),
+      (`{"a":"\"\n","b":"€5"}`, "4"),
+    ] {
+      expect ann.call("POST", "/a", body).header("x-mock-stub") == stub
+    }
+
+    expect ann.get("/a").text_at("closest.1.failed.0.wanted") == `{"starts_with":"\"\n"}`
+  })
+}

@@ -68,10 +68,38 @@ pub fn Matcher.matches(self, facts: Facts) -> Bool {
 }
 
 // The higher of two ranks is the more specific. Its parts are compared in order.
-pub fn Matcher.rank(self) -> (Int, Int, Bool, Int, Int) {
-  literals = @path.parts.count(part => part is :literal(_))
-  exact = @conditions.count((_, wanted) => wanted is :exactly(_))
-  (literals, @path.parts.size, not @path.is_open, @conditions.size, exact)
+pub data Rank {
+  literals: Int,
+  segments: Int,
+  is_closed: Bool,
+  conditions: Int,
+  exact_values: Int = 0,
+  prefixes: Int = 0,
+  prefix_bytes: Int = 0,
+}
+
+pub Rank is Ordered
+
+pub fn Matcher.rank(self) -> Rank {
+  var rank = Rank {
+    literals: @path.parts.count(part => part is :literal(_)),
+    segments: @path.parts.size,
+    is_closed: not @path.is_open,
+    conditions: @conditions.size,
+  }
+
+  for _, wanted in @conditions {
+    match wanted {
+      :exactly(_) => rank.exact_values += 1
+      :starts_with(start) => {
+        rank.prefixes += 1
+        rank.prefix_bytes += start.size
+      }
+      :present | :absent => {}
+    }
+  }
+
+  rank
 }
 
 // README.md's order of specificity, word for word.
@@ -82,9 +110,21 @@ pub spec fn is_more_specific(a: Matcher, b: Matcher) -> Bool {
   if a.path.parts.size != b.path.parts.size { return a.path.parts.size > b.path.parts.size }
   if a.path.is_open != b.path.is_open { return b.path.is_open }
   if a.conditions.size != b.conditions.size { return a.conditions.size > b.conditions.size }
+  if a.exact_values() != b.exact_values() { return a.exact_values() > b.exact_values() }
+  if a.prefixes() != b.prefixes() { return a.prefixes() > b.prefixes() }
+  a.prefix_bytes() > b.prefix_bytes()
+}
 
-  (a_all, b_all) = (a.conditions.values(), b.conditions.values())
-  a_all.count(wanted => wanted is :exactly(_)) > b_all.count(wanted => wanted is :exactly(_))
+pub spec fn Matcher.exact_values(self) -> Int {
+  @conditions.values().count(wanted => wanted is :exactly(_))
+}
+
+pub spec fn Matcher.prefixes(self) -> Int {
+  @conditions.values().count(wanted => wanted is :starts_with(_))
+}
+
+pub spec fn Matcher.prefix_bytes(self) -> Int {
+  @conditions.values().sum(wanted => if wanted is :starts_with(start) { start.size } else { 0 })
 }
 
 pub spec fn goes_before(a: Candidate, b: Candidate) -> Bool {

@@ -19,6 +19,8 @@ fn covers(wide: Matcher, narrow: Matcher) -> Bool {
 fn implies(narrow: Condition, wide: Condition) -> Bool {
   match narrow {
     :exactly(value) => wide.allows(value)
+    :starts_with(text) =>
+      wide is :present or (wide is :starts_with(start) and text.starts_with(start))
     :present | :absent => wide == narrow
   }
 }
@@ -62,6 +64,7 @@ fn telling_call(wide: Matcher, narrow: Matcher) -> Facts {
   for subject, wanted in narrow.conditions {
     match wanted {
       :exactly(value) => values[subject] = value
+      :starts_with(start) => values[subject] = Value { text: start }
       :present => values[subject] = Value { text: "" }
       :absent => {}
     }
