@@ -2,7 +2,7 @@
 import error
 import json { Json }
 import ./call
-import ./conditions { Condition, Prefix, Value }
+import ./conditions { one_of, Condition, Prefix, Value }
 import ./matching { Matcher, Subject }
 import ./paths { BadPattern }
 import ./replies { Reply, invalid }
@@ -29,6 +29,7 @@ pub data Checked { matcher: Matcher, move: Move?, reply: Reply }
 
 pub const methods: List<Text> = ["GET", "HEAD", "POST", "PUT", "PATCH", "DELETE", "OPTIONS"]
 const max_conditions = 32  // on each of the query, the headers and the body
+const max_choices = 32
 
 // for all of those together, since every call is compared with them
 const max_condition_bytes = 8192
@@ -196,17 +197,13 @@ fn Definition.add_body_conditions(self, edit conditions: Map<Subject, Condition>
 
 // Whether `wanted` is the condition that an author means by this JSON.
 spec fn means(written: json.Tree, wanted: Condition) -> Bool {
-  match wanted {
-    :exactly(value) => is_exact(written, value)
-    :starts_with(start) =>
-      only_member(written) is some(("starts_with", :text(text))) and text == start
-    :present => only_member(written) is some(("present", :bool(true)))
-    :absent => only_member(written) is some(("present", :bool(false)))
+  match only_member(written) {
+    some(("present", :bool(true))) => wanted is :present
+    some(("present", :bool(false))) => wanted is :absent
+    some(("starts_with", :text(text))) => wanted is :starts_with(start) and start == text
+    some(("one_of", :list(items))) => wanted.is_one_of(items.map(call.comparable))
+    else => written is not :list(_) | :object(_) and wanted == :exactly(call.comparable(written))
   }
-}
-
-spec fn is_exact(written: json.Tree, value: Value) -> Bool {
-  written is not :list(_) | :object(_) and call.comparable(written) == value
 }
 
 fn only_member(tree: json.Tree) -> (Str, read json.Tree)? {
@@ -218,12 +215,34 @@ fn only_member(tree: json.Tree) -> (Str, read json.Tree)? {
 fn read_condition(written: json.Tree, subject: Subject, field: Str) -> Condition {
   claim if succeeds { means(written, result) }
 
+  if written is not :list(_) | :object(_) { return :exactly(read_value(written, subject, field)) }
   match only_member(written) {
     some(("present", :bool(true))) => :present
     some(("present", :bool(false))) => :absent
     some(("starts_with", :text(text))) => :starts_with(read_prefix(text, subject, field))
-    else => :exactly(read_value(written, subject, field))
+    some(("one_of", :list(items))) => one_of(read_choices(items, subject, field))
+    _ if subject is :field(_) => fail invalid(
+      field,
+      "must be {any_condition}, so to match a list or an object, name the fields inside it, as in user.name",
+    )
+    else => fail invalid(field, "must be {any_condition}")
   }
+}
+
+const any_condition = "an exact value, or have just one of present (true or false), starts_with (a string) and one_of (a list)"
+
+fn read_choices(items: [json.Tree], subject: Subject, field: Str) -> List<Value> {
+  claim if succeeds { result.size >= 1 and result == items.map(call.comparable) }
+
+  if items.is_empty() or items.size > max_choices {
+    fail invalid(field, "must have 1 to {max_choices} values in one_of")
+  }
+
+  if items.any(item => item is :list(_) | :object(_)) {
+    fail invalid(field, "can't have a list or an object in one_of")
+  }
+
+  items.map(item => read_value(item, subject, field))
 }
 
 fn read_prefix(text: Str, subject: Subject, field: Str) -> Prefix {
@@ -235,27 +254,17 @@ fn read_prefix(text: Str, subject: Subject, field: Str) -> Prefix {
   Prefix.of(text) else fail invalid(field, "can't have an empty starts_with")
 }
 
-const other_conditions = "present (true or false) or starts_with (a string)"
-
 fn read_value(written: json.Tree, subject: Subject, field: Str) -> Value {
-  claim if succeeds { is_exact(written, result) }
+  claim if succeeds { result == call.comparable(written) }
 
-  if subject is :field(_) {
-    if written is :list(_) | :object(_) {
-      fail invalid(
-        field,
-        "can't be a list or an object, unless it has just {other_conditions}, so name the fields inside it, as in user.name",
-      )
-    }
-  } else {
-    :text(text) = written
-      else fail invalid(field, "must be a string, or an object that has just {other_conditions}")
-    if subject is :header(_) and not replies.is_header_value(text) {
-      fail invalid(field, "isn't a header's value")
-    }
+  value = call.comparable(written)
+  if subject is :field(_) { return value }
+  if not value.is_string { fail invalid(field, "can only ask for strings") }
+  if subject is :header(_) and not replies.is_header_value(value.text) {
+    fail invalid(field, "isn't a header's value")
   }
 
-  call.comparable(written)
+  value
 }
 
 fn size_of(conditions: Map<Subject, Condition>) -> Int {
@@ -272,6 +281,7 @@ fn size_of(conditions: Map<Subject, Condition>) -> Int {
 fn size_of_values(subject: Subject, wanted: Condition) -> Int {
   match wanted {
     :exactly(value) => subject.spell(value).size
+    :one_of(choices) => choices.listed.sum(value => subject.spell(value).size)
     :starts_with(start) => start.size
     :present | :absent => 0
   }

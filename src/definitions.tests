@@ -108,3 +108,34 @@ test "a prefix is a string that isn't empty, and a header's has to be one that a
   expect accepts(kind, `{"starts_with":"Bearer "}`)
   expect accepts(kind, each(`{"starts_with":" a"}`, `{"starts_with":"a\n"}`)) == (kind != "headers")
 }
+
+fn one_of_json(values: [Text]) -> Text { "\{\"one_of\":[{values.join(",")}]}" }
+
+test "a one_of has 1 to 32 values, each of which could be an exact one" {
+  kind = each("query", "headers", "body")
+  for count in [0, 1, 32, 33] {
+    expect accepts(kind, one_of_json(List.filled_by(Size(count), i => "\"{i}\"")))
+      == (count is 1 | 32)
+  }
+
+  expect not accepts(kind, `{"one_of":"a"}`)
+  expect not accepts(kind, one_of_json(List.filled(33, `"a"`)))
+  for value in ["1"[..], "null", `""`, `" b"`, "[]", `{}`] {
+    expect accepts(kind, one_of_json([`"a"`, value])) == accepts(kind, value)
+  }
+
+  expect not accepts(kind, one_of_json([`"a"`, `{"present":true}`]))
+}
+
+test "every kind of condition counts toward the limit in bytes" {
+  (condition, bytes) = each(
+    (`{"present":false}`, 0),
+    (`{"starts_with":"é\""}`, 3),
+    (`{"one_of":["ab",1.0,"ab"]}`, 9),
+    (`{"one_of":["ab","ab"]}`, 4),
+  )
+  filler = "b".repeat(Size(8192 - "a".size - "f".size - bytes))
+  start = "\{\"path\":\"/\",\"body\":\{\"f\":{condition}},\"query\":\{\"a\":\"{filler}"
+  expect checked(start + `"}}`).matcher.conditions.size == 2
+  expect checked(start + `b"}}`) fails error.Error { status: 400, .. }
+}

@@ -226,6 +226,7 @@ fn failure(
 fn describe(subject: Subject, wanted: Condition) -> Text {
   match wanted {
     :exactly(value) => subject.spell(value)
+    :one_of(choices) => "\{\"one_of\":[{choices.listed.map(value => value.json()).join(",")}]}"
     :starts_with(start) => json.object().put("starts_with", start).finish()
     :present => `{"present":true}`
     :absent => `{"present":false}`

@@ -19,7 +19,9 @@ spec fn is_hidden_by(back: Candidate, front: Candidate) -> Bool {
 fn are_twins(a: Matcher, b: Matcher) -> Bool {
   a.conditions.size == b.conditions.size
     and a.path.covers(b.path)
-    and a.conditions.all((subject, wanted) => b.conditions.get(subject) == wanted)
+    and a.conditions.all(
+      (subject, wanted) => b.conditions.get(subject) is some(other) and wanted.is_same_as(other)
+    )
     and b.path.covers(a.path)
 }
 

@@ -85,6 +85,11 @@ const written_conditions: List<Text> = [
   `{"present":false}`,
   `{"starts_with":"a"}`,
   `{"starts_with":"ab"}`,
+  `{"one_of":["a","a"]}`,
+  `{"one_of":["a","ab"]}`,
+  `{"one_of":["ab","a","ab","a"]}`,
+  `{"one_of":["ab","abc"]}`,
+  `{"one_of":["a","ab","b"]}`,
 ]
 
 // Returns an object for each way to give `name` one of these values, or to leave it out.
@@ -96,7 +101,10 @@ fn objects_with(name: Str, values: [Text]) -> List<Text> {
 fn matchers_of_every_kind() -> List<Frozen<Matcher>> {
   var matchers = List<Frozen<Matcher>>()
   for query in objects_with("q", written_conditions) {
-    for body in objects_with("f", written_conditions + ["1"]) {
+    for body in objects_with(
+      "f",
+      written_conditions + ["1", `{"one_of":[1,1.0]}`, `{"one_of":[1,"a"]}`],
+    ) {
       text = "\{\"path\":\"/\",\"query\":{query},\"body\":{body}}"
       matchers.push(Frozen.of(json.decode<Definition>(text).check().matcher))
     }
@@ -107,7 +115,7 @@ fn matchers_of_every_kind() -> List<Frozen<Matcher>> {
 
 // There's a call here that tells any two of those apart, unless they're for the same calls.
 fn calls_of_every_kind() -> List<Facts> {
-  strings = ["a", "ab", "abc", "ac", "b", "z"].map(text => some(Value { text }))
+  strings = ["a", "ab", "abc", "abd", "ac", "b", "z"].map(text => some(Value { text }))
   var calls: List<Facts> = [Facts { segments: [""], values: Map(), has_unread_body: true }]
   for param in strings + [none] {
     for field in strings + [none, Value { text: "1", is_string: false }] {

@@ -1091,3 +1091,15 @@ test "of prefixes that match, the one with the most bytes of its own answers" {
     expect ann.get("/a").text_at("closest.1.failed.0.wanted") == `{"starts_with":"\"\n"}`
   })
 }
+
+test "a miss shows a one_of as it was written, unless it has just one distinct value" {
+  with_server(() => {
+    _ = define("""
+      \{"path":"/a", "query":\{"a":\{"one_of":["b", "a", "b"]}, "b":\{"one_of":["c", "c"]}},
+      "body":\{"a":\{"one_of":["1", 1.0, null]}, "b":\{"one_of":["c"]}}}
+      """)
+    miss = new_tester("ann").get("/a")
+    expect [0, 1, 2, 3].map(at => miss.text_at("closest.0.failed.{at}.wanted"))
+      == [`{"one_of":["b","a","b"]}`, "c", `{"one_of":["1",1,null]}`, `"c"`]
+  })
+}

@@ -74,7 +74,9 @@ pub data Rank {
   is_closed: Bool,
   conditions: Int,
   exact_values: Int = 0,
+  one_ofs: Int = 0,
   prefixes: Int = 0,
+  minus_choices: Int = 0,  // since fewer go first
   prefix_bytes: Int = 0,
 }
 
@@ -91,6 +93,10 @@ pub fn Matcher.rank(self) -> Rank {
   for _, wanted in @conditions {
     match wanted {
       :exactly(_) => rank.exact_values += 1
+      :one_of(choices) => {
+        rank.one_ofs += 1
+        rank.minus_choices -= choices.distinct.size
+      }
       :starts_with(start) => {
         rank.prefixes += 1
         rank.prefix_bytes += start.size
@@ -111,7 +117,9 @@ pub spec fn is_more_specific(a: Matcher, b: Matcher) -> Bool {
   if a.path.is_open != b.path.is_open { return b.path.is_open }
   if a.conditions.size != b.conditions.size { return a.conditions.size > b.conditions.size }
   if a.exact_values() != b.exact_values() { return a.exact_values() > b.exact_values() }
+  if a.one_ofs() != b.one_ofs() { return a.one_ofs() > b.one_ofs() }
   if a.prefixes() != b.prefixes() { return a.prefixes() > b.prefixes() }
+  if a.choices() != b.choices() { return a.choices() < b.choices() }
   a.prefix_bytes() > b.prefix_bytes()
 }
 
@@ -119,8 +127,16 @@ pub spec fn Matcher.exact_values(self) -> Int {
   @conditions.values().count(wanted => wanted is :exactly(_))
 }
 
+pub spec fn Matcher.one_ofs(self) -> Int {
+  @conditions.values().count(wanted => wanted is :one_of(_))
+}
+
 pub spec fn Matcher.prefixes(self) -> Int {
   @conditions.values().count(wanted => wanted is :starts_with(_))
+}
+
+pub spec fn Matcher.choices(self) -> Int {
+  @conditions.values().sum(wanted => if wanted is :one_of(own) { own.distinct.size } else { 0 })
 }
 
 pub spec fn Matcher.prefix_bytes(self) -> Int {

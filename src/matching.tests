@@ -1,4 +1,5 @@
 import ./call
+import ./definitions { Definition }
 
 fn stub(id: Int, path: Str, exact: [(Subject, Text)] = []) -> Candidate {
   conditions = Map.of(exact, ((subject, text)) => (copy subject, Condition.exactly(Value { text })))
@@ -57,4 +58,34 @@ test "an exact value that was stored as text is the same value now" (
     expect value_spelled(:field("a"), spelled) == value
     expect value_spelled(:header("a"), spelled) == Value { text: spelled }
   }
+}
+
+test "each step in the order of conditions outweighs all that come after it" {
+  loosest_first = [
+    `"a":{"present":true},"c":{"present":false}`[..],
+    `"a":{"starts_with":"a"},"b":{"present":true}`,
+    `"a":{"starts_with":"abcd"},"b":{"present":true}`,
+    `"a":{"starts_with":"a"},"b":{"starts_with":"a"}`,
+    `"a":{"one_of":["abcd","x"]},"b":{"present":true}`,
+    `"a":{"one_of":["abcd","x","y","z"]},"b":{"starts_with":"abcd"}`,
+    `"a":{"one_of":["abcd","x","y","x","y"]},"b":{"starts_with":"a"}`,
+    `"a":{"one_of":["abcd","x","y","z"]},"b":{"one_of":["abcd","x"]}`,
+    `"a":{"one_of":["abcd","x"]},"b":{"one_of":["abcd","x","y"]}`,
+    `"a":"abcd","b":{"present":true}`,
+    `"a":{"one_of":["abcd"]},"b":"abcd"`,
+    `"a":{"present":true},"b":{"present":true},"c":{"present":false}`,
+  ]
+
+  stubs = List.filled_by(loosest_first.size, id => {
+    text = `{"path":"/","query":{` + loosest_first[id] + "}}"
+    Candidate { id, matcher: Frozen.of(json.decode<Definition>(text).check().matcher) }
+  })
+
+  sent = Value { text: "abcd" }
+  facts = Facts {
+    segments: [""],
+    values: Map<Subject, Value>.of_pairs([(:query("a"), sent), (:query("b"), sent)]),
+  }
+
+  for count in 1..=stubs.size { expect choose(stubs[..count], facts) == count - 1 }
 }

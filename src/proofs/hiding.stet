@@ -19,6 +19,7 @@ fn covers(wide: Matcher, narrow: Matcher) -> Bool {
 fn implies(narrow: Condition, wide: Condition) -> Bool {
   match narrow {
     :exactly(value) => wide.allows(value)
+    :one_of(choices) => choices.distinct.all(value => wide.allows(value))
     :starts_with(text) =>
       wide is :present or (wide is :starts_with(start) and text.starts_with(start))
     :present | :absent => wide == narrow
@@ -65,6 +66,7 @@ fn telling_call(wide: Matcher, narrow: Matcher) -> Facts {
     match wanted {
       :exactly(value) => values[subject] = value
       :starts_with(start) => values[subject] = Value { text: start }
+      :one_of(choices) => values[subject] = choices.distinct[0]
       :present => values[subject] = Value { text: "" }
       :absent => {}
     }
