@@ -22,11 +22,43 @@ table Target | path: Str {
 }
 
 type Verb = post | put
-type Color = red | blue
+type Color = red | blue | black
 type Phase = start | paid
 type Who = ann | bo
 
-pub data Rule { route: Route, verb: Verb?, header: Color?, field: Color?, from: Phase?, to: Phase? }
+type Kind = exact | one_of | starts_with | present
+
+// `allowed` has the colors that meet each condition, and "null" if a call can lack the value.
+table Want  | kind: Kind   | json: Str                           | allowed: Str     | prefix_bytes: Int {
+  red       | :exact       | `"red"`                             | "red"            | 0
+  blue      | :exact       | `"blue"`                            | "blue"           | 0
+  only_red  | :exact       | `{"one_of":["red","red"]}`          | "red"            | 0
+  two       | :one_of      | `{"one_of":["red","blue"]}`         | "red blue"       | 0
+  same_two  | :one_of      | `{"one_of":["blue","red","blue"]}`  | "red blue"       | 0
+  other_two | :one_of      | `{"one_of":["blue","black"]}`       | "blue black"     | 0
+  three     | :one_of      | `{"one_of":["red","blue","black"]}` | "red blue black" | 0
+  b         | :starts_with | `{"starts_with":"b"}`               | "blue black"     | 1
+  blu       | :starts_with | `{"starts_with":"blu"}`             | "blue"           | 3
+  present   | :present     | `{"present":true}`                  | "red blue black" | 0
+  absent    | :present     | `{"present":false}`                 | "null"           | 0
+}
+
+fn Want.allows(self, color: Color?) -> Bool { @allowed.words().has(color?.name else "null") }
+
+fn Want.shown(self, in_body: Bool = false) -> Text {
+  if @kind is not :exact { return @json }
+  if in_body { json.quote(@allowed) } else { @allowed }
+}
+
+pub data Rule {
+  route: Route,
+  verb: Verb?,
+  param: Want?,
+  header: Want?,
+  field: Want?,
+  from: Phase?,
+  to: Phase?,
+}
 
 // The server can't see the header of a call that's from another site, or read a body that's cut
 // short.
@@ -34,6 +66,7 @@ pub data Ask {
   who: Who,
   verb: Verb,
   target: Target,
+  param: Color?,
   header: Color?,
   field: Color?,
   is_foreign: Bool,
@@ -49,7 +82,7 @@ pub fn Ask.sent_by(self, tester: TestTester) -> Reply {
     .with_header("x-color", @header?.name else "")
     .call(
       @verb.name.upper_ascii(),
-      @target.path,
+      @target.path + (@param.map(color => "?color={color.name}") else ""),
       if @is_cut_short { body.trim_suffix("}") } else { body },
     )
 }
@@ -57,12 +90,14 @@ pub fn Ask.sent_by(self, tester: TestTester) -> Reply {
 pub fn Rule.json(self) -> Text {
   var object = json.object().put("path", @route.pattern)
   if @verb is some(verb) { object = object.put("method", verb.name) }
-  if @header is some(color) {
-    object = object.object("headers", json.object().put("x-color", color.name))
-  }
-
-  if @field is some(color) {
-    object = object.object("body", json.object().put("hat.color", color.name))
+  for (part, name, given) in [
+    ("query", "color", @param),
+    ("headers", "x-color", @header),
+    ("body", "hat.color", @field),
+  ] {
+    if given is some(want) {
+      object = object.object(part, json.object().put(name, json.parse(want.json).tree()))
+    }
   }
 
   if @from is not none or @to is not none {
@@ -77,7 +112,7 @@ pub fn Rule.json(self) -> Text {
 }
 
 // Each reply is its own rule's, so that a stale or a swapped one shows.
-fn Rule.status(self) -> Int { 210 + @score() }
+fn Rule.status(self) -> Int { 210 + 10 * @route.specificity + @score()[1] }
 
 fn Rule.text(self, path: Str) -> Text { "{self} got {path}" }
 
@@ -92,19 +127,24 @@ fn Rule.failed(self, ask: Ask, phase: Phase) -> List<Text> {
     failed.push("method {verb.name.upper_ascii()} {ask.verb.name.upper_ascii()}")
   }
 
-  if @header is some(color) and (ask.is_foreign or ask.header != color) {
-    got = if ask.is_foreign { "null with a note" } else { ask.header?.name else "null" }
-    failed.push("header x-color {color.name} {got}")
+  if @param is some(want) and not want.allows(ask.param) {
+    failed.push("query color {want.shown()} {ask.param?.name else "null"}")
   }
 
-  if @field is some(color) and (ask.is_cut_short or ask.field != color) {
+  if @header is some(want) and not want.allows(if ask.is_foreign { none } else { ask.header }) {
+    got = if ask.is_foreign { "null with a note" } else { ask.header?.name else "null" }
+    failed.push("header x-color {want.shown()} {got}")
+  }
+
+  is_unread = ask.is_cut_short and ask.field is not none
+  if @field is some(want) and (is_unread or not want.allows(ask.field)) {
     got = match ask.field {
       none => "null"
       some(_) if ask.is_cut_short => "null with a note"
       some(sent) => json.quote(sent.name)
     }
 
-    failed.push("body hat.color {json.quote(color.name)} {got}")
+    failed.push("body hat.color {want.shown(in_body: true)} {got}")
   }
 
   if @from is some(from) and from != phase {
@@ -122,9 +162,19 @@ fn told(failure: json.Node) -> Text {
   "{failure.at("condition").text()}{name} {failure.at("wanted").text()} {got}{note}"
 }
 
-fn Rule.score(self) -> Int {
-  given = [@verb is not none, @header is not none, @field is not none, @from is not none]
-  10 * @route.specificity + given.count(is_given => is_given)
+fn Rule.score(self) -> List<Int> {
+  wants = [@param, @header, @field].filter_map(want => want)
+  others = [@verb is not none, @from is not none].count(is_given => is_given)
+  one_ofs = wants.filter(want => want.kind is :one_of)
+  [
+    @route.specificity,
+    others + wants.size,
+    others + wants.count(want => want.kind is :exact),
+    one_ofs.size,
+    wants.count(want => want.kind is :starts_with),
+    -one_ofs.sum(want => want.allowed.words().count()),
+    wants.sum(want => want.prefix_bytes),
+  ]
 }
 
 type Model {
@@ -150,7 +200,8 @@ fn Model.ask(edit self, tester: TestTester, ask: Ask) {
   var best: Int? = none
   for id, rule in @rules {
     if not rule.failed(ask, @phases[who]).is_empty() { continue }
-    if rule.score() > (best.map(earlier => @rules[earlier].score()) else -1) { best = id }
+    if best is some(earlier) and rule.score() <= @rules[earlier].score() { continue }
+    best = id
   }
 
   reply = ask.sent_by(tester)
@@ -174,8 +225,26 @@ fn Model.ask(edit self, tester: TestTester, ask: Ask) {
   }
 }
 
+fn Want.respelled(self) -> Want {
+  match self {
+    :red => :only_red
+    :two => :same_two
+    else => self
+  }
+}
+
+// Returns a rule for the same calls, with its conditions written another way if they can be.
+fn Rule.respelled(self) -> Rule {
+  Rule {
+    ..self,
+    param: @param?.respelled(),
+    header: @header?.respelled(),
+    field: @field?.respelled(),
+  }
+}
+
 fn Rule.is_twin_of(self, other: Rule) -> Bool {
-  Rule { ..self, to: none } == Rule { ..other, to: none }
+  Rule { ..@respelled(), to: none } == Rule { ..other.respelled(), to: none }
 }
 
 // Returns each of a stub's warnings as the stub that's hidden, and the one that hides it.
@@ -207,7 +276,7 @@ fn Model.take_step(edit self, testers: [TestTester], step: Step) {
       expect helpers.define(rule.json()) == @last_id
     }
     :repeat(n) => if @rules.get(Int(n) % (@last_id + 1)) is some(rule) {
-      @take_step(testers, :define(rule))
+      @take_step(testers, :define(rule.respelled()))
     }
     :replace(n, rule) => {
       id = Int(n) % (@last_id + 1)
