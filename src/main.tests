@@ -1103,3 +1103,202 @@ test "a miss shows a one_of as it was written, unless it has just one distinct v
       == [`{"one_of":["b","a","b"]}`, "c", `{"one_of":["1",1,null]}`, `"c"`]
   })
 }
+
+fn stub_json(path: Str, part: Str, name: Str, condition: Str) -> Text {
+  "\{\"path\":\"{path}\",\"{part}\":\{\"{name}\":{condition}}}"
+}
+
+fn paged(condition: Str) -> Text { stub_json("/items", "query", "page", condition) }
+
+// These are stubs 1 to 15, of a front end that pages, searches and signs in.
+fn front_end_api() -> List<Text> {
+  pages = [`{"present":true}`[..], `{"one_of":["2","3","4"]}`, `{"one_of":["2","3"]}`, `"2"`]
+  words = [`{"starts_with":"new"}`[..], `{"starts_with":"new y"}`, `{"one_of":["c++","new york"]}`]
+  tokens = [`{"starts_with":"Bearer "}`[..], `{"present":false}`]
+  emails = [
+    `{"present":false}`[..],
+    `{"present":true}`,
+    `{"starts_with":"a"}`,
+    `{"one_of":[1,false]}`,
+  ]
+
+  var stubs: List<Text> = [`{"path":"/items"}`]
+  stubs.append(pages.map(paged))
+  stubs.append(words.map(condition => stub_json("/search", "query", "q", condition)))
+  stubs.push(`{"path":"/search","query":{"q":{"present":true},"f[lang]":{"present":true}}}`)
+  stubs.append(tokens.map(condition => stub_json("/me", "headers", "Authorization", condition)))
+  stubs.append(emails.map(condition => stub_json("/signup", "body", "email", condition)))
+  stubs
+}
+
+fn with_front_end_api(scene: fn(TestTester)) {
+  with_server(() => {
+    for stub in front_end_api() { _ = define(stub) }
+    scene(new_tester("ann"))
+  })
+}
+
+fn check_paging(tester: TestTester) {
+  for (query, stub) in [
+    ("", "1"),
+    ("?Page=2", "1"),
+    ("?page=9", "2"),
+    ("?page", "2"),
+    ("?page=4", "3"),
+    ("?page=3", "4"),
+    ("?x=1&page=%32&page=3", "5"),
+  ] {
+    expect tester.stub_for("/items{query}") == stub
+  }
+}
+
+fn closest_in(miss: scenarios.Reply) -> List<Int> {
+  expect miss.status() == 404
+  json.parse(miss.body).at("closest").items().map(each => each.at("stub").int())
+}
+
+test "a page is answered by the narrowest stub that allows it" { with_front_end_api(check_paging) }
+
+test "a search is answered by the narrowest stub that allows it, or is told what it failed" {
+  with_front_end_api(ann => {
+    for (query, stub) in [
+      ("q=new", "6"),
+      ("q=new+year", "7"),
+      ("q=new%20york", "8"),
+      ("q=c%2B%2B", "8"),
+      ("q=new+york&f%5Blang%5D=", "9"),
+    ] {
+      expect ann.stub_for("/search?{query}") == stub
+    }
+
+    miss = ann.get("/search?q=New")
+    expect closest_in(miss) == [6, 7, 8, 9, 1]
+    expect miss.json_at("closest.0.failed")
+      == `[{"condition":"query","name":"q","wanted":"{\"starts_with\":\"new\"}","got":"New"}]`
+    expect miss.json_at("closest.3.failed")
+      == `[{"condition":"query","name":"f[lang]","wanted":"{\"present\":true}","got":null}]`
+  })
+}
+
+test "a stub can ask for any bearer token, or for none" {
+  with_front_end_api(ann => {
+    page = Sender.other_site.acting_for(ann)
+    expect ann.with_header("authorization", "Bearer abc").stub_for("/me") == "10"
+    expect ann.stub_for("/me") == "11" and page.stub_for("/me") == "11"
+    expect page.with_header("authorization", "Basic abc").stub_for("/me") == "11"
+
+    miss = ann.with_header("authorization", "Basic abc").get("/me")
+    expect closest_in(miss)[..2] == [10, 11]
+    for at, wanted in [`{"starts_with":"Bearer "}`[..], `{"present":false}`] {
+      expect miss.json_at("closest.{at}.failed")
+        == `[{"condition":"header","name":"authorization","wanted":`
+          + json.quote(wanted)
+          + `,"got":"Basic abc"}]`
+    }
+  })
+}
+
+test "a stub can ask for a missing email, or for some kind of one" {
+  with_front_end_api(ann => {
+    for (body, stub) in [
+      (`{}`, "12"),
+      ("", "12"),
+      (`{"email":null}`, "13"),
+      (`{"email":["a"]}`, "13"),
+      (`{"email":"1"}`, "13"),
+      (`{"email":"ann"}`, "14"),
+      (`{"email":1.0}`, "15"),
+    ] {
+      expect ann.call("POST", "/signup", body).header("x-mock-stub") == stub
+    }
+
+    expect ann.post("/signup", forms.url_encoded_type, "email=ann").header("x-mock-stub") == "14"
+
+    miss = ann.call("POST", "/signup", `{"email":"ann",}`)
+    expect closest_in(miss)[..4] == [12, 13, 14, 15]
+    for at in 0..4 {
+      expect miss.int_at("closest.{at}.failed.size") == 1
+      expect miss.json_at("closest.{at}.failed.0.got") == "null"
+      expect miss.text_at("closest.{at}.failed.0.note").starts_with("The body couldn't be read")
+    }
+  })
+}
+
+// Returns each warning as the stub that has it, the one that's hidden and the one that hides it.
+fn all_warnings() -> List<(Int, Int, Int)> {
+  var found = List<(Int, Int, Int)>()
+  for stub in json.parse(author().get("/stubs").body).at("stubs").items() {
+    for each in stub.at("warnings").items() {
+      found.push((stub.at("id").int(), each.at("stub").int(), each.at("hidden_by").int()))
+    }
+  }
+
+  found
+}
+
+const more_pages: List<Text> = [
+  `{"one_of":["3","2","3"]}`,
+  `{"one_of":["2","2"]}`,
+  `{"one_of":["3","5"]}`,
+]
+
+test "a stub is hidden by one for the same calls, however their conditions are written" {
+  with_front_end_api(ann => {
+    expect all_warnings().is_empty()
+    for condition in more_pages { _ = define(paged(condition)) }
+    expect all_warnings() == [(4, 16, 4), (5, 17, 5), (16, 16, 4), (17, 17, 5)]
+    expect ann.stub_for("/items?page=3") == "4" and ann.stub_for("/items?page=5") == "18"
+  })
+}
+
+// Returns the message.
+fn refusal_of(definition: Str, field: Str) -> Text {
+  reply = author().post("/stubs", definition)
+  expect reply.status() == 400
+  expect reply.text_at("error") == "bad_stub" and reply.text_at("field") == field
+  reply.text_at("message")
+}
+
+test "any other condition is refused, with its name" {
+  with_front_end_api(_ => {
+    for condition in [
+      "2"[..],
+      `{}`,
+      `{"present":"yes"}`,
+      `{"present":true,"starts_with":"a"}`,
+      `{"starts_with":""}`,
+      `{"one_of":[]}`,
+      `{"one_of":[2]}`,
+      `{"regex":"a"}`,
+    ] {
+      _ = refusal_of(paged(condition), "query.page")
+    }
+
+    nested = stub_json("/a", "body", "user", `{"name":"ann"}`)
+    expect refusal_of(nested, "body.user").contains("user.name")
+    _ = refusal_of(stub_json("/a", "headers", "X-A", "2"), "headers.X-A")
+
+    names = List.filled_by(33, i => "\"{i}\":\"a\"").join(",")
+    _ = refusal_of(`{"path":"/a","query":{` + names + "}}", "query")
+    expect author().get("/stubs").int_at("stubs.size") == 15
+  })
+}
+
+test "after a restart, conditions are shown as they were written, and match as they did" {
+  with_front_end_api(ann => {
+    added = more_pages.map(condition => paged(condition))
+    for stub in added { _ = define(stub) }
+    kill()
+    start([])
+
+    for at, stub in front_end_api() + added {
+      shown = author().get("/stubs/{at + 1}")
+      for name, value in json.decode<Map<Text, json.Tree>>(stub) {
+        expect shown.json_at("definition.{name}") == value.json()
+      }
+    }
+
+    check_paging(ann)
+    expect all_warnings().size == 4
+  })
+}
