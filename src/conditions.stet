@@ -49,7 +49,7 @@ pub spec fn Condition.holds_for(self, got: Value?) -> Bool {
   }
 }
 
-pub fn Condition.allows(self, got: read Value?) -> Bool {
+pub inline fn Condition.allows(self, got: read Value?) -> Bool {
   claim result == @holds_for(got)
 
   value = got else return self is :absent

@@ -64,7 +64,8 @@ fn check_order(matchers: [Frozen<Matcher>], calls: [Facts]) {
     for narrow in matchers {
       is_within = calls.all(facts => wide.matches(facts) or not narrow.matches(facts))
       if is_within and calls.any(facts => wide.matches(facts) and not narrow.matches(facts)) {
-        expect Candidate { id: 2, matcher: narrow }.beats(Candidate { id: 1, matcher: wide })
+        expect Candidate { id: 2, matcher: narrow }.standing()
+          > Candidate { id: 1, matcher: wide }.standing()
       }
     }
   }

@@ -148,13 +148,8 @@ pub spec fn goes_before(a: Candidate, b: Candidate) -> Bool {
     or (not is_more_specific(b.matcher, a.matcher) and a.id < b.id)
 }
 
-// Returns whether this stub answers, and not `other`, when both match.
-pub fn Candidate.beats(self, other: Candidate) -> Bool {
-  claim result == goes_before(self, other)
-
-  (own, others) = (@matcher.rank(), other.matcher.rank())
-  own > others or (own == others and @id < other.id)
-}
+// Of the stubs that match a call, the one with the highest standing answers.
+pub fn Candidate.standing(self) -> (Rank, Int) { (@matcher.rank(), -@id) }
 
 // Returns the position of the stub that answers.
 pub fn choose(stubs: [Candidate], facts: Facts) -> Int? {
@@ -165,12 +160,13 @@ pub fn choose(stubs: [Candidate], facts: Facts) -> Int? {
     }
   }
 
-  var best: Int? = none
+  var best: (Int, (Rank, Int))? = none
   for at, stub in stubs {
     if not stub.matcher.matches(facts) { continue }
-    if best is some(earlier) and not stub.beats(stubs[earlier]) { continue }
-    best = at
+    standing = stub.standing()
+    if best is some((_, highest)) and standing <= highest { continue }
+    best = (at, standing)
   }
 
-  best
+  best?.0
 }
