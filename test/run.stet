@@ -37,7 +37,8 @@ fn send_body(api: web.Client, method: Str, path: Url, sent: web.Body, status: In
   json.parse(response.body)
 }
 
-// This has the longest path, and as many conditions as there may be, with nearly as many bytes.
+// This has the longest path, and as many headers and fields as there may be, with nearly as many
+// bytes.
 fn heaviest_stub(number: Int) -> Text {
   var headers = json.object(), fields = json.object()
   for i in 0..32 {
@@ -50,6 +51,46 @@ fn heaviest_stub(number: Int) -> Text {
     .object("headers", headers)
     .object("body", fields)
     .finish()
+}
+
+// Returns an object that has this member for each of 32 names.
+fn for_each_name(member: Str) -> Text {
+  "\{{List.filled_by(32, i => "\"n{i}\":{member}").join(",")}}"
+}
+
+// This has the most conditions, each with the most values. Only its first sets it apart.
+fn stub_of_choices(number: Int) -> Text {
+  numbers = List.filled_by(32, i => "{i}")
+  of_numbers = for_each_name("\{\"one_of\":[{numbers.join(",")}]}")
+  of_strings = for_each_name("\{\"one_of\":{json.encode(numbers)}}")
+  query = of_strings.replace(`"n0":{"one_of":["0"`, "\"n0\":\{\"one_of\":[\"-{number}\"")
+  "\{\"path\":\"/choices\",\"query\":{query},\"headers\":{of_strings},\"body\":{of_numbers}}"
+}
+
+// Replaces every stub with one of those, and makes a call that they all match, and one that none
+// do.
+fn check_choices(api: web.Client, key: Str) {
+  for id in 1..=max_stubs {
+    _ = send(api, "PUT", "/stubs/{id}", stub_of_choices(id), 200)
+  }
+
+  _ = send(api, "GET", "/stubs?limit=200", "", 200)
+
+  var path: Url = "/mock/{key}/choices?n0=9"
+  for i in 1..32 { path = "{path}&n{i}=9" }
+  names = List.filled_by(32, i => "n{i}")
+  headers = names.map(name => (name[..], "9"[..]))
+  :response(hit) = api.send(path, web.Request {
+    method: "POST",
+    headers,
+    body: :json(for_each_name("9")),
+  }) else panic("no reply came")
+
+  check(hit.header("x-mock-stub") == "1", "the oldest of the stubs that match answers")
+
+  miss =
+    send(api, "POST", "/mock/{key}/choices", for_each_name(json.quote("a".repeat(62_000))), 404)
+  check(miss.at("closest").item(4).at("failed").items().count() == 96, "each failure is shown")
 }
 
 // Sends GETs on several connections, and closes those without reading the replies.
@@ -119,5 +160,7 @@ fn main() {
   journal = send(api, "GET", "/tester/{key}/journal?limit=1000", "", 200)
   listed = journal.at("calls").list(f: call => call.at("number").int())
   check(listed == List.filled_by(824, i => i + 1), "each call is in the journal once")
+
+  check_choices(api, key)
   check(exec.stop(server, :term, 10s) is :exited(0), "the server stops cleanly")
 }
