@@ -1,4 +1,6 @@
 // What a stub can ask of one value in a call.
+part proofs/conditions
+
 import json
 
 // Only a body has values that aren't strings. Their text is JSON, or says "a list" or "an object".
@@ -9,17 +11,23 @@ pub fn Value.json(self) -> Text {
   if @is_string { json.quote(@text) } else { @text }
 }
 
-pub type Prefix = Text where it.size > 0
+pub const max_choices = 32
+
+// for all of a stub's names and values together, since every call is compared with them
+pub const max_bytes = 8192
+
+pub type Prefix = Text where 1 <= it.size <= max_bytes
 
 // `listed` is as the author wrote it, for a miss to show. Nothing else depends on order or repeats.
 pub data Choices { distinct: List<Value>, listed: List<Value> }
-  where distinct.size >= 2 and every at in 1..distinct.size { distinct[at - 1] < distinct[at] }
+  where 2 <= distinct.size <= max_choices
+    and every at in 1..distinct.size { distinct[at - 1] < distinct[at] }
 
 pub type Condition = exactly(Value) | one_of(Choices) | starts_with(Prefix) | present | absent
 
 // With just one distinct value, this is that exact value.
 pub fn one_of(take listed: List<Value>) -> Condition {
-  require listed.size >= 1
+  require 1 <= listed.size <= max_choices
 
   claim result.is_one_of(listed)
 
@@ -64,6 +72,9 @@ pub inline fn Condition.allows(self, got: read Value?) -> Bool {
 
 // Returns whether the two allow the very same values, however they were written.
 pub fn Condition.is_same_as(self, other: Condition) -> Bool {
+  claim result == (@implies(other) and other.implies(self))
+
+  proof implied_both_ways(self, other)
   if self is :one_of(own) and other is :one_of(others) { return own.distinct == others.distinct }
   self == other
 }

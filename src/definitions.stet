@@ -2,7 +2,7 @@
 import error
 import json { Json }
 import ./call
-import ./conditions { one_of, Condition, Prefix, Value }
+import ./conditions { max_bytes, max_choices, one_of, Condition, Prefix, Value }
 import ./matching { Matcher, Subject }
 import ./paths { BadPattern }
 import ./replies { Reply, invalid }
@@ -29,10 +29,6 @@ pub data Checked { matcher: Matcher, move: Move?, reply: Reply }
 
 pub const methods: List<Text> = ["GET", "HEAD", "POST", "PUT", "PATCH", "DELETE", "OPTIONS"]
 const max_conditions = 32  // on each of the query, the headers and the body
-const max_choices = 32
-
-// for all of those together, since every call is compared with them
-const max_condition_bytes = 8192
 
 pub fn Definition.check(self) -> Checked {
   // The stub has each condition that its author gave, and no other.
@@ -49,6 +45,7 @@ pub fn Definition.check(self) -> Checked {
       }
   }
 
+  claim if succeeds { result.matcher.is_valid() }
   claim if succeeds {
     if @scenario is some(step) and step.to is some(to) {
       result.move == Move { scenario: step.name, to }
@@ -70,9 +67,9 @@ pub fn Definition.check(self) -> Checked {
   @add_query_conditions(edit conditions)
   @add_header_conditions(edit conditions)
   @add_body_conditions(edit conditions)
-  if size_of(conditions) > max_condition_bytes {
+  if size_of(conditions) > max_bytes {
     fail error.bad_request(
-      "query, headers and body can have at most {max_condition_bytes} bytes together",
+      "query, headers and body can have at most {max_bytes} bytes together",
       code: "bad_stub",
     )
   }
@@ -133,6 +130,7 @@ fn describe(problem: BadPattern) -> error.Sentence {
 }
 
 fn Definition.add_query_conditions(self, edit conditions: Map<Subject, Condition>) {
+  claim conditions.size <= (old conditions).size + max_conditions
   claim if succeeds {
     (if @query is some(given) { has_query(conditions, given) }) and every subject: Subject {
       conditions.get(subject) == (old conditions).get(subject)
@@ -155,6 +153,7 @@ fn Definition.add_query_conditions(self, edit conditions: Map<Subject, Condition
 }
 
 fn Definition.add_header_conditions(self, edit conditions: Map<Subject, Condition>) {
+  claim conditions.size <= (old conditions).size + max_conditions
   claim if succeeds {
     has_headers(conditions, @headers) and every subject: Subject {
       conditions.get(subject) == (old conditions).get(subject)
@@ -175,6 +174,7 @@ fn Definition.add_header_conditions(self, edit conditions: Map<Subject, Conditio
 }
 
 fn Definition.add_body_conditions(self, edit conditions: Map<Subject, Condition>) {
+  claim conditions.size <= (old conditions).size + max_conditions
   claim if succeeds {
     has_fields(conditions, @body) and every subject: Subject {
       conditions.get(subject) == (old conditions).get(subject)
@@ -232,7 +232,7 @@ fn read_condition(written: json.Tree, subject: Subject, field: Str) -> Condition
 const any_condition = "an exact value, or have just one of present (true or false), starts_with (a string) and one_of (a list)"
 
 fn read_choices(items: [json.Tree], subject: Subject, field: Str) -> List<Value> {
-  claim if succeeds { result.size >= 1 and result == items.map(call.comparable) }
+  claim if succeeds { result == items.map(call.comparable) }
 
   if items.is_empty() or items.size > max_choices {
     fail invalid(field, "must have 1 to {max_choices} values in one_of")
@@ -251,7 +251,7 @@ fn read_prefix(text: Str, subject: Subject, field: Str) -> Prefix {
     fail invalid(field, "isn't the start of a header's value")
   }
 
-  Prefix.of(text) else fail invalid(field, "can't have an empty starts_with")
+  Prefix.of(text) else fail invalid(field, "must have 1 to {max_bytes} bytes in starts_with")
 }
 
 fn read_value(written: json.Tree, subject: Subject, field: Str) -> Value {

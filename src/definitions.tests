@@ -106,6 +106,7 @@ test "a prefix is a string that isn't empty, and a header's has to be one that a
   }
 
   expect accepts(kind, `{"starts_with":"Bearer "}`)
+  expect not accepts(kind, `{"starts_with":"` + "a".repeat(8193) + `"}`)
   expect accepts(kind, each(`{"starts_with":" a"}`, `{"starts_with":"a\n"}`)) == (kind != "headers")
 }
 

@@ -224,6 +224,8 @@ fn failure(
 }
 
 fn describe(subject: Subject, wanted: Condition) -> Text {
+  claim if wanted is :exactly(value) { result == subject.spell(value) }
+
   match wanted {
     :exactly(value) => subject.spell(value)
     :one_of(choices) => "\{\"one_of\":[{choices.listed.map(value => value.json()).join(",")}]}"

@@ -2,9 +2,7 @@
 part proofs/hiding
 
 import json { Json }
-import ./conditions { Condition, Value }
-import ./matching { Candidate, Facts, Matcher, Subject }
-import ./paths { Part, Pattern }
+import ./matching { covers, Candidate, Facts, Matcher }
 
 // Whenever `back` matches, so does `front`, which goes first. Every path has a segment, even "/".
 spec fn is_hidden_by(back: Candidate, front: Candidate) -> Bool {
@@ -48,13 +46,13 @@ pub fn warnings_about(stub: Candidate, stubs: [Candidate]) -> List<Warning> {
   }
 
   // None is missed.
-  claim if stub.matcher.path.is_valid() and any front in stubs { is_hidden_by(stub, front) } {
+  claim if stub.matcher.is_valid() and any front in stubs { is_hidden_by(stub, front) } {
     result.size == 1 and result[0].stub == stub.id
   }
 
   claim if every front in stubs { not is_hidden_by(stub, front) } {
     every back in stubs {
-      if back.matcher.path.is_valid() and is_hidden_by(back, stub) {
+      if back.matcher.is_valid() and is_hidden_by(back, stub) {
         any told in result { told.stub == back.id }
       }
     }
@@ -76,15 +74,25 @@ pub proof fn hidden_stub_never_answers(stubs: [Candidate], front: Size, back: Si
   require front < stubs.size, back < stubs.size, hides(stubs[front], stubs[back])
 
   claim matching.choose(stubs, facts) != back
+
+  finds_rightly(stubs[front], stubs[back])
+  twins_cover_each_other(stubs[front].matcher, stubs[back].matcher)
+  matching.covered_call(stubs[front].matcher, stubs[back].matcher, facts)
+  matching.wider_is_less_specific(stubs[front].matcher, stubs[back].matcher)
+  matching.wider_is_less_specific(stubs[back].matcher, stubs[front].matcher)
 }
 
 // So a stub for just some of another's calls is never hidden by it.
 pub proof fn only_an_older_twin_hides(front: Candidate, back: Candidate) {
-  require back.matcher.path.is_valid(), is_hidden_by(back, front)
+  require back.matcher.is_valid(), is_hidden_by(back, front)
 
   claim front.id < back.id
   claim every facts: Facts { front.matcher.is_for(facts) == back.matcher.is_for(facts) }
 
   finds_rightly(front, back)
-  wider_is_less_specific(front.matcher, back.matcher)
+  twins_cover_each_other(front.matcher, back.matcher)
+  prove every facts: Facts { front.matcher.is_for(facts) == back.matcher.is_for(facts) } by {
+    matching.covered_call(front.matcher, back.matcher, facts)
+    matching.covered_call(back.matcher, front.matcher, facts)
+  }
 }

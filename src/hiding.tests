@@ -1,4 +1,6 @@
+import ./conditions { Condition, Value }
 import ./definitions { Definition }
+import ./matching { Subject }
 import ./paths
 
 const patterns: List<Text> = [

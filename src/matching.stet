@@ -1,8 +1,10 @@
 // Which stub answers a call.
+part proofs/matching
+
 import json
 import server/store
 import ./conditions { Condition, Value }
-import ./paths { Pattern }
+import ./paths { Part, Pattern }
 
 // What a condition is about. A header's name is in lower case, and a body field's is its path.
 // A scenario's value is the state that it's in for the tester who is calling.
@@ -10,11 +12,18 @@ pub type Subject = method | header(Text) | field(Text) | scenario(Text) | query(
 
 // A body's values are written as JSON, and the others as they are.
 pub fn Subject.spell(self, value: Value) -> Text {
+  claim result
+    == if self is :field(_) and value.is_string { json.quote(value.text) } else { value.text }
+
   if self is :field(_) { value.json() } else { value.text }
 }
 
 // The calls that a stub is for: those that fit its path, and meet each subject's condition.
 pub data Matcher { path: Pattern, conditions: Map<Subject, Condition> }
+
+// What's true of every stub that's accepted. It can ask about its method and its scenario, and
+// about 32 names in each of the query, the headers and the body.
+pub spec fn Matcher.is_valid(self) -> Bool { @path.is_valid() and @conditions.size <= 2 + 3 * 32 }
 
 pub Matcher is store.Row {
   version = 2
@@ -83,6 +92,8 @@ pub data Rank {
 pub Rank is Ordered
 
 pub fn Matcher.rank(self) -> Rank {
+  claim result.is_of(self)
+
   var rank = Rank {
     literals: @path.parts.count(part => part is :literal(_)),
     segments: @path.parts.size,
@@ -116,31 +127,28 @@ pub spec fn is_more_specific(a: Matcher, b: Matcher) -> Bool {
   if a.path.parts.size != b.path.parts.size { return a.path.parts.size > b.path.parts.size }
   if a.path.is_open != b.path.is_open { return b.path.is_open }
   if a.conditions.size != b.conditions.size { return a.conditions.size > b.conditions.size }
-  if a.exact_values() != b.exact_values() { return a.exact_values() > b.exact_values() }
-  if a.one_ofs() != b.one_ofs() { return a.one_ofs() > b.one_ofs() }
-  if a.prefixes() != b.prefixes() { return a.prefixes() > b.prefixes() }
-  if a.choices() != b.choices() { return a.choices() < b.choices() }
-  a.prefix_bytes() > b.prefix_bytes()
+  is_stricter(a.conditions.values(), b.conditions.values())
 }
 
-pub spec fn Matcher.exact_values(self) -> Int {
-  @conditions.values().count(wanted => wanted is :exactly(_))
+// Steps 5 to 9 of that order.
+pub spec fn is_stricter(a: [Condition], b: [Condition]) -> Bool {
+  if exact_values(a) != exact_values(b) { return exact_values(a) > exact_values(b) }
+  if one_ofs(a) != one_ofs(b) { return one_ofs(a) > one_ofs(b) }
+  if prefixes(a) != prefixes(b) { return prefixes(a) > prefixes(b) }
+  if choice_count(a) != choice_count(b) { return choice_count(a) < choice_count(b) }
+  prefix_bytes(a) > prefix_bytes(b)
 }
 
-pub spec fn Matcher.one_ofs(self) -> Int {
-  @conditions.values().count(wanted => wanted is :one_of(_))
+spec fn exact_values(all: [Condition]) -> Int { all.count(wanted => wanted is :exactly(_)) }
+spec fn one_ofs(all: [Condition]) -> Int { all.count(wanted => wanted is :one_of(_)) }
+spec fn prefixes(all: [Condition]) -> Int { all.count(wanted => wanted is :starts_with(_)) }
+
+spec fn choice_count(all: [Condition]) -> Int {
+  all.sum(wanted => if wanted is :one_of(choices) { choices.distinct.size } else { 0 })
 }
 
-pub spec fn Matcher.prefixes(self) -> Int {
-  @conditions.values().count(wanted => wanted is :starts_with(_))
-}
-
-pub spec fn Matcher.choices(self) -> Int {
-  @conditions.values().sum(wanted => if wanted is :one_of(own) { own.distinct.size } else { 0 })
-}
-
-pub spec fn Matcher.prefix_bytes(self) -> Int {
-  @conditions.values().sum(wanted => if wanted is :starts_with(start) { start.size } else { 0 })
+spec fn prefix_bytes(all: [Condition]) -> Int {
+  all.sum(wanted => if wanted is :starts_with(start) { start.size } else { 0 })
 }
 
 pub spec fn goes_before(a: Candidate, b: Candidate) -> Bool {
@@ -162,6 +170,18 @@ pub fn choose(stubs: [Candidate], facts: Facts) -> Int? {
 
   var best: (Int, (Rank, Int))? = none
   for at, stub in stubs {
+    invariant if best is some((first, highest)) {
+      0 <= first < at
+        and stubs[first].matcher.is_for(facts)
+        and highest.0.is_of(stubs[first].matcher)
+        and highest.1 == -stubs[first].id
+        and every other in stubs[..at] {
+          if other.matcher.is_for(facts) { not goes_before(other, stubs[first]) }
+        }
+    } else {
+      every other in stubs[..at] { not other.matcher.is_for(facts) }
+    }
+
     if not stub.matcher.matches(facts) { continue }
     standing = stub.standing()
     if best is some((_, highest)) and standing <= highest { continue }
@@ -169,4 +189,23 @@ pub fn choose(stubs: [Candidate], facts: Facts) -> Int? {
   }
 
   best?.0
+}
+
+// A stub for just some of another's calls goes first, whichever is older.
+pub proof fn narrower_goes_first(narrow: Candidate, wide: Candidate, extra: Facts) {
+  require narrow.matcher.is_valid(), is_within(narrow.matcher, wide.matcher)
+  require wide.matcher.is_for(extra), not narrow.matcher.is_for(extra)
+
+  claim goes_before(narrow, wide) and not goes_before(wide, narrow)
+
+  covers_just_if_within(wide.matcher, narrow.matcher)
+  wider_is_less_specific(wide.matcher, narrow.matcher)
+  if covers(narrow.matcher, wide.matcher) { covered_call(narrow.matcher, wide.matcher, extra) }
+}
+
+// Whenever `narrow` matches, so does `wide`. Every path has a segment, even "/".
+pub spec fn is_within(narrow: Matcher, wide: Matcher) -> Bool {
+  every facts: Facts {
+    if facts.segments.size >= 1 and narrow.is_for(facts) { wide.is_for(facts) }
+  }
 }
