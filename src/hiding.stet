@@ -75,10 +75,8 @@ pub proof fn hidden_stub_never_answers(stubs: [Candidate], front: Size, back: Si
 
   claim matching.choose(stubs, facts) != back
 
-  finds_rightly(stubs[front], stubs[back])
   twins_cover_each_other(stubs[front].matcher, stubs[back].matcher)
   matching.covered_call(stubs[front].matcher, stubs[back].matcher, facts)
-  matching.wider_is_less_specific(stubs[front].matcher, stubs[back].matcher)
   matching.wider_is_less_specific(stubs[back].matcher, stubs[front].matcher)
 }
 
@@ -91,8 +89,4 @@ pub proof fn only_an_older_twin_hides(front: Candidate, back: Candidate) {
 
   finds_rightly(front, back)
   twins_cover_each_other(front.matcher, back.matcher)
-  prove every facts: Facts { front.matcher.is_for(facts) == back.matcher.is_for(facts) } by {
-    matching.covered_call(front.matcher, back.matcher, facts)
-    matching.covered_call(back.matcher, front.matcher, facts)
-  }
 }

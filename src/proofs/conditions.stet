@@ -12,10 +12,6 @@ pub spec fn Condition.implies(self, wide: Condition) -> Bool {
   }
 }
 
-pub proof fn implied_holds(narrow: Condition, wide: Condition, got: Value?) {
-  claim if narrow.implies(wide) and narrow.holds_for(got) { wide.holds_for(got) }
-}
-
 // Returns what meets `narrow`, and only meets `wide` if `narrow` implies it.
 pub fn telling_value(wide: Condition, narrow: Condition) -> Value? {
   claim never panics
@@ -82,12 +78,8 @@ pub proof fn looser_of_a_kind(wide: Condition, narrow: Condition) {
       or (few.distinct.size == many.distinct.size and wide.implies(narrow))
   }
 
-  if narrow is :one_of(few) {
-    prove few.distinct[0] != few.distinct[1]
-    if wide is :one_of(many) {
-      prove few.distinct.strictly_sorted((a, b) => a < b)
-      pigeonhole(few.distinct, value => value, many.distinct)
-    }
+  if narrow is :one_of(few) and wide is :one_of(many) {
+    pigeonhole(few.distinct, value => value, many.distinct)
   }
 }
 
@@ -99,11 +91,7 @@ proof fn implied_both_ways(a: Condition, b: Condition) {
       a == b
     }
 
-  if a.implies(b) and b.implies(a) {
-    looser_of_a_kind(a, b)
-    looser_of_a_kind(b, a)
-    if a is :one_of(own) and b is :one_of(others) {
-      same_members_sorted(own.distinct, others.distinct, (x, y) => x < y)
-    }
+  if a.implies(b) and b.implies(a) and a is :one_of(own) and b is :one_of(others) {
+    same_members_sorted(own.distinct, others.distinct, (x, y) => x < y)
   }
 }

@@ -37,18 +37,6 @@ pub proof fn covers_just_if_within(wide: Matcher, narrow: Matcher) {
 
 pub proof fn covered_call(wide: Matcher, narrow: Matcher, facts: Facts) {
   claim if covers(wide, narrow) and narrow.is_for(facts) { wide.is_for(facts) }
-
-  prove every subject, wanted in wide.conditions {
-    if narrow.conditions.get(subject) is some(own)
-        and own.implies(wanted)
-        and facts.satisfies(subject, own) {
-      facts.satisfies(subject, wanted)
-    }
-  } by {
-    if narrow.conditions.get(subject) is some(own) {
-      conditions.implied_holds(own, wanted, facts.values.get(subject))
-    }
-  }
 }
 
 // Returns a call that `narrow` matches, and that `wide` only matches if it covers `narrow`.
@@ -162,7 +150,6 @@ proof fn has_looser_conditions(wide: Map<Subject, Condition>, narrow: Map<Subjec
   // These are `narrow`'s conditions, in `wide`'s order.
   lined_up = wide.keys().map(subject => narrow.get(subject) else :absent)
   same_items_once(wide.keys(), narrow.keys())
-  permutation_map(wide.keys(), narrow.keys(), subject => narrow.get(subject) else :absent)
   prove identical(narrow.keys().map(subject => narrow.get(subject) else :absent), narrow.values())
   order_is_ignored(lined_up, narrow.values())
   looser_one_by_one(wide.values(), lined_up)
@@ -173,19 +160,6 @@ proof fn same_items_once(a: [Subject], b: [Subject]) {
   require every subject in a { b.has(subject) }, every subject in b { a.has(subject) }
 
   claim is_permutation(a, b)
-
-  prove every subject in a + b { a.count_of(subject) == b.count_of(subject) } by {
-    counted_once(a, subject)
-    counted_once(b, subject)
-  }
-}
-
-proof fn counted_once(subjects: [Subject], subject: Subject) {
-  require subjects.all_distinct(each => each)
-
-  claim subjects.count_of(subject) == if subjects.has(subject) { 1 } else { 0 }
-
-  if subjects.size > 0 { counted_once(subjects[1..], subject) }
 }
 
 proof fn order_is_ignored(a: [Condition], b: [Condition]) {
