@@ -90,3 +90,14 @@ pub proof fn only_an_older_twin_hides(front: Candidate, back: Candidate) {
   finds_rightly(front, back)
   twins_cover_each_other(front.matcher, back.matcher)
 }
+
+// And an older stub for the very same calls always does, however their conditions are written.
+pub proof fn an_older_twin_hides(front: Candidate, back: Candidate) {
+  require front.id < back.id, front.matcher.is_valid()
+  require every facts: Facts { front.matcher.is_for(facts) == back.matcher.is_for(facts) }
+
+  claim is_hidden_by(back, front)
+
+  matching.covers_just_if_within(back.matcher, front.matcher)
+  matching.wider_is_less_specific(back.matcher, front.matcher)
+}

@@ -159,6 +159,10 @@ pub spec fn goes_before(a: Candidate, b: Candidate) -> Bool {
 // Of the stubs that match a call, the one with the highest standing answers.
 pub fn Candidate.standing(self) -> (Rank, Int) { (@matcher.rank(), -@id) }
 
+pub proof fn higher_standing_goes_first(a: Candidate, b: Candidate) {
+  claim (a.standing() > b.standing()) == goes_before(a, b)
+}
+
 // Returns the position of the stub that answers.
 pub fn choose(stubs: [Candidate], facts: Facts) -> Int? {
   claim (result is none) == every stub in stubs { not stub.matcher.is_for(facts) }
