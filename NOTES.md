@@ -26,8 +26,8 @@
 In rules 4, 5 and 13, conditions on different names are unrelated, even `card` and `card.kind`.
 
 ## Other rules
-- "Most specific" goes by the path first, and then by the number of other conditions. README.md has
-  the exact order.
+- "Most specific" goes by the path first, then by the number of other conditions, and then by how
+  strict they are. README.md has the exact order.
 - A stub is "plainly" hidden if one other stub answers all of its calls. There's no warning if it
   takes several, such as one for each method, or if the stub asks for a state that's never reached, as
   with a misspelled `from`. Nor is there for a stub behind one whose scenario nothing moves.
