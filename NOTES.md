@@ -1,8 +1,7 @@
 # Notes
 
 ## Open questions about the spec
-1. **Do a `one_of`'s repeats count toward the limits?** They're taken to, both for its 32 values and
-   for the 8 KB, since a miss shows them. If all of its values are the same, their bytes count once.
+None.
 
 ## Rules that must always hold
 1. If any stub matches my call, the most specific one answers it, and of equals the oldest.
@@ -64,6 +63,8 @@ In rules 4, 5 and 13, conditions on different names are unrelated, even `card` a
   text can't begin with a space.
 - Toward the 8 KB, a body's exact values count as JSON text, and other values and `starts_with` texts as
   their own bytes. With `present`, just the name counts.
+- A `one_of`'s repeats count toward its 32 values and toward the 8 KB. But if all of its values are the
+  same, their bytes count once.
 - A miss lists a stub's failures in the order path, method, query, headers, body and scenario.
 - A `one_of`'s `wanted` keeps its order and repeats, but spells 1.0 as 1, as an exact value's does. With
   just one distinct value, its `wanted` is that value's.
