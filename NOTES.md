@@ -1,7 +1,10 @@
 # Notes
 
 ## Open questions about the spec
-None.
+1. **What are the warnings for a stub that's off?** The ticket has it shown as now, but rule 5 outranks
+   that: a newer stub for the same calls does answer, so it can't be called hidden. So a stub that's off
+   hides none, not even another that's off. It's still warned of if an older one that's on hides it,
+   since turning it on wouldn't make it answer.
 
 ## Rules that must always hold
 1. If any stub matches my call, the most specific one answers it, and of equals the oldest.
@@ -10,8 +13,8 @@ None.
 3. Each of my calls is in my journal exactly once, in order, with the stub that answered it or none.
 4. When nothing matches, I'm shown the closest stubs, with just the conditions that I failed, of every
    kind.
-5. A stub that I'm told is hidden can never answer. I'm warned that it's hidden just if an older one is
-   for the very same calls.
+5. A stub that I'm told is hidden can never answer. I'm warned that it's hidden just if an older one
+   that's on is for the very same calls.
 6. Only an author can change stubs, and only someone with my key can see my journal or scenarios.
 7. A request below my base URL is a call, unless README.md says that its kind is refused.
 8. An explanation never tells me, without a note, that I left out a header that I sent.
@@ -21,8 +24,11 @@ None.
 11. A failed body condition has a note just if my body wasn't empty and couldn't be read.
 12. I'm shown every scenario that a stub names or that I have away from `start`, and no other.
 13. If both match my call, a stub for just some of another's calls goes first, whichever is older.
+14. A stub that's off never answers my call or moves my scenario.
+15. A stub that I turn back on has the place in the order that it had before.
 
-In rules 4, 5 and 13, conditions on different names are unrelated, even `card` and `card.kind`.
+In rules 4, 5 and 13, conditions on different names are unrelated, even `card` and `card.kind`. A stub
+is "for" the calls that it would match if it were on. In rule 4, being on counts as a condition.
 
 ## Other rules
 - "Most specific" goes by the path first, then by the number of other conditions, and then by how
@@ -65,10 +71,13 @@ In rules 4, 5 and 13, conditions on different names are unrelated, even `card` a
   their own bytes. With `present`, just the name counts.
 - A `one_of`'s repeats count toward its 32 values and toward the 8 KB. But if all of its values are the
   same, their bytes count once.
-- A miss lists a stub's failures in the order path, method, query, headers, body and scenario.
+- A miss lists a stub's failures in the order path, method, query, headers, body, scenario and
+  `enabled`.
 - A `one_of`'s `wanted` keeps its order and repeats, but spells 1.0 as 1, as an exact value's does. With
   just one distinct value, its `wanted` is that value's.
-- A stub's `definition` has a `query` only if its author gave one.
+- A stub's `definition` has a `query` or an `enabled` only if its author gave one.
+- An `enabled` that isn't `true` or `false` gets `bad_stub`, even if it's null. A stub that's replaced
+  with no `enabled` is on, even if it was off.
 - The nearest path is the one that costs least to turn into the call's: 1 for a typo or an empty
   `:name`, 2 to add or drop a segment, and 3 for another word. It's a typo if, whatever their case,
   two words differ in no more than one run of two bytes, and have something else in common. Segments
@@ -93,5 +102,6 @@ In rules 4, 5 and 13, conditions on different names are unrelated, even `card` a
   reply, and one with a large reply may get 503 while memory is short. It may still be journaled.
 - A journal has each call's time, method, path and query, but not its headers or body. It has no size
   limit, and is kept until its tester is removed. Resets aren't calls, so they aren't in it.
-- Changing or removing a stub leaves testers' scenarios and journals as they are.
+- Changing or removing a stub, or turning it off or on, leaves testers' scenarios and journals as they
+  are.
 - Testers' names needn't be unique. A lost key can't be shown again, so add another tester.
