@@ -1,9 +1,9 @@
 // What a tester's requests do to the stored data.
 import ./call { Call, comparable }
 import ./conditions { Value }
-import ./matching { Candidate, Facts, Matcher, Subject }
+import ./matching { Candidate, Facts, Subject }
 import ./replies { Reply }
-import ./state { Entry, State }
+import ./state { Entry, State, Stub }
 
 pub data Outcome {
   number: Int,             // the call's place in the journal
@@ -36,8 +36,7 @@ pub fn take_call(edit state: State, tester: Str, call: Call, now: Moment) -> Out
   // It's answered if any stored stub matches, and no other that matches should have gone first.
   claim if succeeds {
     every id: Int {
-      if (old state).stubs.row(id) is some(other)
-          and is_met(other.matcher, call, old state, tester) {
+      if (old state).stubs.row(id) is some(other) and is_met(other, call, old state, tester) {
         result.stub is some(chosen)
           and (old state).stubs.row(chosen) is some(winner)
           and not matching.goes_before(
@@ -49,8 +48,7 @@ pub fn take_call(edit state: State, tester: Str, call: Call, now: Moment) -> Out
   }
 
   claim if succeeds and result.stub is some(chosen) {
-    (old state).stubs.row(chosen) is some(winner)
-      and is_met(winner.matcher, call, old state, tester)
+    (old state).stubs.row(chosen) is some(winner) and is_met(winner, call, old state, tester)
   }
 
   claim if succeeds {
@@ -83,7 +81,9 @@ pub fn take_call(edit state: State, tester: Str, call: Call, now: Moment) -> Out
     result.stubs.size == (old state).stubs.entries().size
       and result.stubs.all_distinct(stub => stub.id)
       and every at, (id, stub) in (old state).stubs.entries() {
-        result.stubs[at].id == id and identical(result.stubs[at].matcher, stub.matcher)
+        result.stubs[at].id == id
+          and result.stubs[at].is_enabled == stub.is_enabled
+          and identical(result.stubs[at].matcher, stub.matcher)
       }
   }
 
@@ -128,11 +128,13 @@ spec fn sent_value(subject: Subject, call: Call) -> Value? {
 
 spec fn is_unread(call: Call) -> Bool { call.body != "" and call.fields is none }
 
-spec fn is_met(matcher: Matcher, call: Call, state: State, tester: Str) -> Bool {
-  matcher.path.describes(call.segments) and every subject, wanted in matcher.conditions {
-    wanted.holds_for(value_for(subject, call, state, tester))
-      and not (subject is :field(_) and is_unread(call))
-  }
+spec fn is_met(stub: Stub, call: Call, state: State, tester: Str) -> Bool {
+  stub.is_enabled
+    and stub.matcher.path.describes(call.segments)
+    and every subject, wanted in stub.matcher.conditions {
+      wanted.holds_for(value_for(subject, call, state, tester))
+        and not (subject is :field(_) and is_unread(call))
+    }
 }
 
 spec fn are_facts_of(

@@ -22,10 +22,11 @@ pub data Definition is Json {
   headers: Map<Text, json.Tree> = Map(),
   body: Map<Text, json.Tree> = Map(),
   scenario: Step?,
+  enabled: json.Tree?,  // This isn't a `Bool?`, which would take null to mean on.
   reply: replies.Described = replies.Described { json: none, text: none },
 }
 
-pub data Checked { matcher: Matcher, move: Move?, reply: Reply }
+pub data Checked { matcher: Matcher, move: Move?, reply: Reply, is_enabled: Bool }
 
 pub const methods: List<Text> = ["GET", "HEAD", "POST", "PUT", "PATCH", "DELETE", "OPTIONS"]
 const max_conditions = 32  // on each of the query, the headers and the body
@@ -53,6 +54,8 @@ pub fn Definition.check(self) -> Checked {
       result.move is none
     }
   }
+
+  claim if succeeds { result.is_enabled == (@enabled is not some(:bool(false))) }
 
   path = paths.parse(@path) catch e { fail invalid("path", describe(e)) }
   var conditions = Map<Subject, Condition>()
@@ -82,7 +85,15 @@ pub fn Definition.check(self) -> Checked {
   }
 
   reply = @reply.check(path)
-  Checked { matcher: Matcher { path, conditions }, move, reply }
+  Checked { matcher: Matcher { path, conditions }, move, reply, is_enabled: @is_enabled() }
+}
+
+fn Definition.is_enabled(self) -> Bool {
+  match @enabled {
+    none => true
+    some(:bool(given)) => given
+    some(_) => fail invalid("enabled", "must be true or false")
+  }
 }
 
 fn exact(text: Str) -> Condition { :exactly(Value { text }) }

@@ -1302,3 +1302,72 @@ test "after a restart, conditions are shown as they were written, and match as t
     expect all_warnings().size == 4
   })
 }
+
+fn replace_stub(id: Int, definition: Str) {
+  expect author().put("/stubs/{id}", definition).status() == 200
+}
+
+fn with_enabled(definition: Str, enabled: Bool) -> Text {
+  "{definition.trim_suffix("}")},\"enabled\":{enabled}}"
+}
+
+const any_cart = `{"path":"/cart/:id","reply":{"text":"ok"}}`
+const broken_cart = `{"path":"/cart/7","reply":{"status":500}}`
+
+// These are stubs 1 and 2, and the second is off.
+fn define_carts() {
+  _ = define(any_cart)
+  _ = define(with_enabled(broken_cart, false))
+}
+
+test "a stub that's off is listed, but the next best answers" {
+  with_server(() => {
+    define_carts()
+    reply = new_tester("ann").get("/cart/7")
+    expect reply.status() == 200 and reply.body == "ok" and reply.header("x-mock-stub") == "1"
+
+    listed = author().get("/stubs")
+    expect listed.int_at("stubs.size") == 2
+    expect listed.json_at("stubs.1.definition.enabled") == "false"
+    expect not listed.json_at("stubs.0.definition").contains("enabled")
+  })
+}
+
+test "a stub is turned on and off by replacing it, and keeps its id" {
+  with_server(() => {
+    ann = new_tester("ann")
+    define_carts()
+    expect ann.get("/cart/7").status() == 200
+    replace_stub(2, with_enabled(broken_cart, true))
+    expect author().get("/stubs/2").json_at("definition.enabled") == "true"
+    expect ann.get("/cart/7").status() == 500
+    replace_stub(2, with_enabled(broken_cart, false))
+    expect ann.get("/cart/7").status() == 200
+    expect ann.journal_lines() == ["1 GET /cart/7 1", "2 GET /cart/7 2", "3 GET /cart/7 1"]
+  })
+}
+
+test "a stub that's turned back on wins the ties that it did before" {
+  with_server(() => {
+    ann = new_tester("ann")
+    define_carts()
+    _ = define(`{"path":"/:kind/new","enabled":true}`)
+    expect ann.stub_for("/cart/new") == "1"
+    replace_stub(1, with_enabled(any_cart, false))
+    expect ann.stub_for("/cart/new") == "3"
+    replace_stub(1, any_cart)
+    expect ann.stub_for("/cart/new") == "1"
+  })
+}
+
+test "enabled is true or false, and a stub that's off is checked like any other" {
+  with_server(() => {
+    define_carts()
+    for value in [`"no"`[..], "0", `"false"`, "null", "[]", `{}`] {
+      _ = refusal_of(`{"path":"/x","enabled":` + value + "}", "enabled")
+    }
+
+    _ = refusal_of(`{"path":"x","enabled":false}`, "path")
+    expect author().get("/stubs").int_at("stubs.size") == 2
+  })
+}

@@ -63,7 +63,7 @@ pub fn Facts.meets(self, subject: Subject, wanted: Condition) -> Bool {
 }
 
 // Ids only go up, so of two stubs the one with the lower id is the older.
-pub data Candidate { id: Int, matcher: Frozen<Matcher> }
+pub data Candidate { id: Int, matcher: Frozen<Matcher>, is_enabled: Bool = true }
 
 pub spec fn Matcher.is_for(self, facts: Facts) -> Bool {
   @path.describes(facts.segments)
@@ -74,6 +74,11 @@ pub fn Matcher.matches(self, facts: Facts) -> Bool {
   claim result == @is_for(facts)
 
   @path.fits(facts.segments) and @conditions.all((subject, wanted) => facts.meets(subject, wanted))
+}
+
+// A stub that's off matches no call, not even one that it's for.
+pub spec fn Candidate.can_answer(self, facts: Facts) -> Bool {
+  @is_enabled and @matcher.is_for(facts)
 }
 
 // The higher of two ranks is the more specific. Its parts are compared in order.
@@ -165,10 +170,10 @@ pub proof fn higher_standing_goes_first(a: Candidate, b: Candidate) {
 
 // Returns the position of the stub that answers.
 pub fn choose(stubs: [Candidate], facts: Facts) -> Int? {
-  claim (result is none) == every stub in stubs { not stub.matcher.is_for(facts) }
+  claim (result is none) == every stub in stubs { not stub.can_answer(facts) }
   claim if result is some(at) {
-    0 <= at < stubs.size and stubs[at].matcher.is_for(facts) and every other in stubs {
-      if other.matcher.is_for(facts) { not goes_before(other, stubs[at]) }
+    0 <= at < stubs.size and stubs[at].can_answer(facts) and every other in stubs {
+      if other.can_answer(facts) { not goes_before(other, stubs[at]) }
     }
   }
 
@@ -176,17 +181,17 @@ pub fn choose(stubs: [Candidate], facts: Facts) -> Int? {
   for at, stub in stubs {
     invariant if best is some((first, highest)) {
       0 <= first < at
-        and stubs[first].matcher.is_for(facts)
+        and stubs[first].can_answer(facts)
         and highest.0.is_of(stubs[first].matcher)
         and highest.1 == -stubs[first].id
         and every other in stubs[..at] {
-          if other.matcher.is_for(facts) { not goes_before(other, stubs[first]) }
+          if other.can_answer(facts) { not goes_before(other, stubs[first]) }
         }
     } else {
-      every other in stubs[..at] { not other.matcher.is_for(facts) }
+      every other in stubs[..at] { not other.can_answer(facts) }
     }
 
-    if not stub.matcher.matches(facts) { continue }
+    if not (stub.is_enabled and stub.matcher.matches(facts)) { continue }
     standing = stub.standing()
     if best is some((_, highest)) and standing <= highest { continue }
     best = (at, standing)

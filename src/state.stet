@@ -20,7 +20,7 @@ pub data Move { scenario: Text, to: Text }
 
 // Every call looks at every stub, so this row is kept small, and its matcher is shared and not
 // copied.
-pub data Stub { matcher: Frozen<Matcher>, move: Move? }
+pub data Stub { matcher: Frozen<Matcher>, move: Move?, is_enabled: Bool = true }
 
 // The rest of a stub, which may be large. `definition` is the JSON that authors are shown.
 pub data Content { definition: Text, reply: Reply }
@@ -54,7 +54,9 @@ pub fn State.scenario(self, tester: Str, name: Str) -> Text {
 }
 
 pub fn State.candidates(self) -> List<Candidate> {
-  @stubs.all().to_list().map(((id, stub)) => Candidate { id, matcher: stub.matcher })
+  @stubs.all()
+    .to_list()
+    .map(((id, stub)) => Candidate { id, matcher: stub.matcher, is_enabled: stub.is_enabled })
 }
 
 pub fn State.reply_of(self, id: Int) -> Reply {

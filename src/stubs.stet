@@ -56,7 +56,11 @@ fn rows_for(definition: Definition) -> (Stub, Content) {
   }
 
   (
-    Stub { matcher: Frozen.of(checked.matcher), move: checked.move },
+    Stub {
+      matcher: Frozen.of(checked.matcher),
+      move: checked.move,
+      is_enabled: checked.is_enabled,
+    },
     Content { definition: text, reply: checked.reply },
   )
 }
