@@ -40,10 +40,15 @@ spec fn is_closer(a: Candidate, b: Candidate, facts: Facts) -> Bool {
     distance_between(a.matcher.path, facts.segments),
     distance_between(b.matcher.path, facts.segments),
   )
-  (a_failures, b_failures) = (unmet(a.matcher, facts).size, unmet(b.matcher, facts).size)
+  (a_failures, b_failures) = (failure_count(a, facts), failure_count(b, facts))
   if a_distance != b_distance { return a_distance < b_distance }
   if a_failures != b_failures { return a_failures < b_failures }
   a.id < b.id
+}
+
+// The path isn't counted, and being off is.
+spec fn failure_count(stub: Candidate, facts: Facts) -> Int {
+  unmet(stub.matcher, facts).size + if stub.is_enabled { 0 } else { 1 }
 }
 
 fn closest(stubs: [Candidate], facts: Facts) -> List<Candidate> {
@@ -66,7 +71,8 @@ fn closest(stubs: [Candidate], facts: Facts) -> List<Candidate> {
 
   var scored = stubs.map(stub => {
     distance = distance_between(stub.matcher.path, facts.segments)
-    ((distance, failed_subjects(stub.matcher, facts).size, stub.id), copy stub)
+    failures = failed_subjects(stub.matcher, facts).size + if stub.is_enabled { 0 } else { 1 }
+    ((distance, failures, stub.id), copy stub)
   })
 
   scored.sort_by(each => each.0)
@@ -86,7 +92,7 @@ fn failed_subjects(matcher: Matcher, facts: Facts) -> List<Subject> {
 
 fn miss(stub: Candidate, call: Call, facts: Facts, is_unseen: IsUnseen) -> Miss {
   // A stub is never listed without a reason.
-  claim result.failed.is_empty() == stub.matcher.is_for(facts)
+  claim result.failed.is_empty() == stub.can_answer(facts)
   claim is_miss_of(result, stub, call, facts, is_unseen)
 
   pattern = stub.matcher.path
@@ -116,10 +122,15 @@ fn miss(stub: Candidate, call: Call, facts: Facts, is_unseen: IsUnseen) -> Miss 
     failed.push(failure(subject, wanted, facts.values.get(subject), call, is_unseen))
   }
 
+  if not stub.is_enabled {
+    failed.push(Failure { condition: "enabled", name: none, wanted: "true", got: "false" })
+  }
+
   Miss { stub: stub.id, path: pattern.text, failed }
 }
 
-// A miss lists the path if it doesn't fit, then each condition that isn't met, and nothing else.
+// A miss lists the path if it doesn't fit, then each condition that isn't met, then that the stub
+// is off if it is, and nothing else.
 spec fn is_miss_of(
   shown: Miss,
   stub: Candidate,
@@ -131,7 +142,10 @@ spec fn is_miss_of(
   first = if pattern.describes(facts.segments) { 0 } else { 1 }
   shown.stub == stub.id
     and shown.path == pattern.text
-    and shown.failed.size == first + subjects.size
+    and shown.failed.size == first + failure_count(stub, facts)
+    and (stub.is_enabled
+      or shown.failed.last()
+        == Failure { condition: "enabled", name: none, wanted: "true", got: "false" })
     and (first == 0
       or shown.failed[0]
         == Failure { condition: "path", name: none, wanted: pattern.text, got: call.path })

@@ -1371,3 +1371,57 @@ test "enabled is true or false, and a stub that's off is checked like any other"
     expect author().get("/stubs").int_at("stubs.size") == 2
   })
 }
+
+const paying =
+  `{"method":"POST","path":"/pay","scenario":{"name":"order","from":"start","to":"paid"}}`
+
+// These are stubs 1 to 4, of which 2 and 4 are off.
+fn define_checkout() {
+  define_carts()
+  _ = define(`{"path":"/:kind/new","enabled":true}`)
+  _ = define(with_enabled(paying, false))
+}
+
+// Returns the conditions that each of the closest stubs failed, as in "path enabled".
+fn conditions_in(miss: scenarios.Reply) -> List<Text> {
+  json.parse(miss.body).at("closest").items().map(stub => {
+    stub.at("failed").items().map(failure => failure.at("condition").text()).join(" ")
+  })
+}
+
+test "a call that's only for a stub that's off is told so, and moves no scenario" {
+  with_server(() => {
+    ann = new_tester("ann")
+    define_checkout()
+    miss = ann.call("POST", "/pay")
+    expect closest_in(miss)[0] == 4
+    expect miss.json_at("closest.0.failed")
+      == `[{"condition":"enabled","wanted":"true","got":"false"}]`
+    expect ann.journal_lines() == ["1 POST /pay null"] and ann.scenarios() == `{"order":"start"}`
+  })
+}
+
+test "being off is a stub's last failure, and counts as one in finding the closest" {
+  with_server(() => {
+    define_checkout()
+    _ = define(`{"method":"PUT","path":"/pay"}`)
+    miss = new_tester("ann").get("/pay")
+    expect closest_in(miss) == [5, 4, 1, 3, 2]
+    expect conditions_in(miss) == ["method", "method enabled", "path", "path", "path enabled"]
+  })
+}
+
+test "a scenario stays where it was moved when its stub is turned off" {
+  with_server(() => {
+    ann = new_tester("ann")
+    define_checkout()
+    _ = define(`{"method":"PUT","path":"/pay"}`)
+    replace_stub(4, with_enabled(paying, true))
+    expect ann.call("POST", "/pay").header("x-mock-stub") == "4"
+    replace_stub(4, with_enabled(paying, false))
+    expect ann.scenarios() == `{"order":"paid"}`
+
+    miss = ann.call("POST", "/pay")
+    expect closest_in(miss)[..2] == [5, 4] and conditions_in(miss)[1] == "scenario enabled"
+  })
+}
