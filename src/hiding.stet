@@ -4,11 +4,12 @@ part proofs/hiding
 import json { Json }
 import ./matching { covers, Candidate, Facts, Matcher }
 
-// Whenever `back` matches, so does `front`, which goes first. Every path has a segment, even "/".
+// `front` matches every call that `back` is for, and goes first. So `back` wouldn't answer even if
+// it were on. Every path has a segment, even "/".
 spec fn is_hidden_by(back: Candidate, front: Candidate) -> Bool {
   every facts: Facts {
     if facts.segments.size >= 1 and back.matcher.is_for(facts) {
-      front.matcher.is_for(facts) and matching.goes_before(front, back)
+      front.can_answer(facts) and matching.goes_before(front, back)
     }
   }
 }
@@ -24,7 +25,7 @@ fn are_twins(a: Matcher, b: Matcher) -> Bool {
 }
 
 fn hides(front: Candidate, back: Candidate) -> Bool {
-  front.id < back.id and are_twins(front.matcher, back.matcher)
+  front.is_enabled and front.id < back.id and are_twins(front.matcher, back.matcher)
 }
 
 pub data Warning is Json { stub: Int, hidden_by: Int, message: Text }
@@ -84,16 +85,17 @@ pub proof fn hidden_stub_never_answers(stubs: [Candidate], front: Size, back: Si
 pub proof fn only_an_older_twin_hides(front: Candidate, back: Candidate) {
   require back.matcher.is_valid(), is_hidden_by(back, front)
 
-  claim front.id < back.id
+  claim front.is_enabled and front.id < back.id
   claim every facts: Facts { front.matcher.is_for(facts) == back.matcher.is_for(facts) }
 
   finds_rightly(front, back)
   twins_cover_each_other(front.matcher, back.matcher)
 }
 
-// And an older stub for the very same calls always does, however their conditions are written.
+// And an older stub for the very same calls always does if it's on, however their conditions are
+// written.
 pub proof fn an_older_twin_hides(front: Candidate, back: Candidate) {
-  require front.id < back.id, front.matcher.is_valid()
+  require front.is_enabled, front.id < back.id, front.matcher.is_valid()
   require every facts: Facts { front.matcher.is_for(facts) == back.matcher.is_for(facts) }
 
   claim is_hidden_by(back, front)

@@ -77,6 +77,26 @@ test "of any two stubs, one is warned about just if it never answers" {
   check_warnings(every_matcher(), every_call())
 }
 
+test "a stub that's off hides none, and is warned about just if it wouldn't answer once it's on" {
+  (matchers, calls) = (every_matcher(), every_call())
+  (older_is_on, newer_is_on) = each((false, true), (true, false), (false, false))
+  for older in matchers {
+    for newer in matchers {
+      stubs = [
+        Candidate { id: 0, matcher: older, is_enabled: older_is_on },
+        Candidate { id: 1, matcher: newer, is_enabled: newer_is_on },
+      ]
+
+      for at, stub in stubs {
+        var once_on = copy stubs
+        once_on[at].is_enabled = true
+        is_warned = warnings_about(stub, stubs).any(warning => warning.stub == at)
+        expect is_warned == calls.all(facts => matching.choose(once_on, facts) != at)
+      }
+    }
+  }
+}
+
 test "a stub for just some of another's calls always goes before it" {
   check_order(every_matcher(), every_call())
 }

@@ -1425,3 +1425,17 @@ test "a scenario stays where it was moved when its stub is turned off" {
     expect closest_in(miss)[..2] == [5, 4] and conditions_in(miss)[1] == "scenario enabled"
   })
 }
+
+test "of stubs for the same calls, the oldest that's on hides those after it" {
+  with_server(() => {
+    ann = new_tester("ann")
+    for _ in 0..3 { _ = define(any_cart) }
+    replace_stub(1, with_enabled(any_cart, false))
+    expect ann.stub_for("/cart/7") == "2" and all_warnings() == [(2, 3, 2), (3, 3, 2)]
+    replace_stub(2, with_enabled(any_cart, false))
+    expect ann.stub_for("/cart/7") == "3" and all_warnings().is_empty()
+    replace_stub(1, any_cart)
+    expect ann.stub_for("/cart/7") == "1"
+    expect all_warnings() == [(1, 2, 1), (1, 3, 1), (2, 2, 1), (3, 3, 1)]
+  })
+}
