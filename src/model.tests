@@ -58,7 +58,10 @@ pub data Rule {
   field: Want?,
   from: Phase?,
   to: Phase?,
+  enabled: Bool?,
 }
+
+fn Rule.is_off(self) -> Bool { @enabled == false }
 
 // The server can't see the header of a call that's from another site, or read a body that's cut
 // short.
@@ -73,7 +76,14 @@ pub data Ask {
   is_cut_short: Bool,
 }
 
-pub type Step = define(Rule) | repeat(u8) | replace(u8, Rule) | remove(u8) | ask(Ask) | reset(Who)
+pub type Step =
+  | define(Rule)
+  | repeat(u8)
+  | replace(u8, Rule)
+  | switch(u8)
+  | remove(u8)
+  | ask(Ask)
+  | reset(Who)
 
 pub fn Ask.sent_by(self, tester: TestTester) -> Reply {
   body = @field.map(color => "\{\"hat\":\{\"color\":\"{color.name}\"}}") else ""
@@ -107,6 +117,7 @@ pub fn Rule.json(self) -> Text {
     object = object.object("scenario", step)
   }
 
+  if @enabled is some(enabled) { object = object.put("enabled", enabled) }
   object.object("reply", json.object().put("status", @status()).put("text", @text(`{{path}}`)))
     .finish()
 }
@@ -151,6 +162,7 @@ fn Rule.failed(self, ask: Ask, phase: Phase) -> List<Text> {
     failed.push("scenario order {from.name} {phase.name}")
   }
 
+  if @is_off() { failed.push("enabled true false") }
   failed
 }
 
@@ -244,13 +256,16 @@ fn Rule.respelled(self) -> Rule {
 }
 
 fn Rule.is_twin_of(self, other: Rule) -> Bool {
-  Rule { ..@respelled(), to: none } == Rule { ..other.respelled(), to: none }
+  Rule { ..@respelled(), to: none, enabled: none }
+    == Rule { ..other.respelled(), to: none, enabled: none }
 }
 
 // Returns each of a stub's warnings as the stub that's hidden, and the one that hides it.
 fn Model.warnings(self, id: Int) -> List<(Int, Int)> {
   twins = @rules.keys().filter(other => @rules[other].is_twin_of(@rules[id]))
-  if twins[0] == id { twins[1..].map(newer => (newer, id)) } else { [(id, twins[0])] }
+  front = twins.first_where(twin => not @rules[twin].is_off()) else return []
+  hidden = twins.filter(twin => twin > front)
+  hidden.filter(back => id == back or id == front).map(back => (back, front))
 }
 
 fn Model.check_warnings(self) {
@@ -283,6 +298,9 @@ fn Model.take_step(edit self, testers: [TestTester], step: Step) {
       expect author().put("/stubs/{id}", rule.json()).status()
         == if @rules.has(id) { 200 } else { 404 }
       if @rules.has(id) { @rules[id] = rule }
+    }
+    :switch(n) => if @rules.get(Int(n) % (@last_id + 1)) is some(rule) {
+      @take_step(testers, :replace(n, Rule { ..rule, enabled: rule.is_off() }))
     }
     :remove(n) => {
       id = Int(n) % (@last_id + 1)
