@@ -984,15 +984,20 @@ test "an author who puts a query in a path is told where it goes" {
   })
 }
 
+// Starts the server on files that an older program left in its data folder.
+fn with_old_data(data: [(Str, [u8])], scene: fn()) {
+  paths = data.map(file => "data/{file.0}")
+  files = List.filled_by(paths.size, at => (paths[at][..], data[at].1[..]))
+  scenarios.run(main, settings: [helpers.token_setting], files: files, scene)
+}
+
 // The program wrote this when every condition was an exact value. It has README.md's example, and a
 // second stub with a value of each kind.
-const old_data = embed "old_data/"
+const data_before_query = embed "old_data/before_query/"
 const old_key = "90c2ece1a8e6e0e61407f5295154a672"
 
 test "stubs, scenarios and journals that an older program stored work as they did" {
-  paths = old_data.map(file => "data/{file.0}")
-  files = List.filled_by(paths.size, at => (paths[at][..], old_data[at].1[..]))
-  scenarios.run(main, settings: [helpers.token_setting], files: files, () => {
+  with_old_data(data_before_query, () => {
     bo = new_tester("bo").with_header("x-tag", `"red"`)
     kinds = `{"text":"a\"é\n\\","digits":"1","number":1,"flag":true,"nothing":null}`
     expect bo.call("POST", "/kinds", kinds).header("x-mock-stub") == "2"
@@ -1437,5 +1442,32 @@ test "of stubs for the same calls, the oldest that's on hides those after it" {
     replace_stub(1, any_cart)
     expect ann.stub_for("/cart/7") == "1"
     expect all_warnings() == [(1, 2, 1), (1, 3, 1), (2, 2, 1), (3, 3, 1)]
+  })
+}
+
+test "a stub is still off after a restart" {
+  with_server(() => {
+    define_checkout()
+    kill()
+    start([])
+    for id in [2, 4] {
+      expect author().get("/stubs/{id}").json_at("definition.enabled") == "false"
+    }
+
+    expect new_tester("ann").stub_for("/cart/7") == "1"
+  })
+}
+
+// The program wrote this before a stub could be off. It has one stub, for pages 2 and 3.
+const data_before_enabled = embed "old_data/before_enabled/"
+
+test "a stub that an older program stored is on, and can be turned off" {
+  with_old_data(data_before_enabled, () => {
+    ann = new_tester("ann")
+    expect ann.stub_for("/items?page=2") == "1"
+    definition = author().get("/stubs/1").json_at("definition")
+    expect not definition.contains("enabled")
+    replace_stub(1, with_enabled(definition, false))
+    expect ann.get("/items?page=2").status() == 404
   })
 }

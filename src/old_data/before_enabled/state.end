@@ -1,0 +1,2 @@
+
+1776610185 5005 13 2 4502
