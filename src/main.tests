@@ -1471,3 +1471,26 @@ test "a stub that an older program stored is on, and can be turned off" {
     expect ann.get("/items?page=2").status() == 404
   })
 }
+
+test "a call that overlaps turning its stub off is either answered and moves, or is told it's off" {
+  with_server(() => {
+    both = [new_tester("ann"), new_tester("bo")]
+    _ = define(paying)
+    replies = simulate(only: [], () => tasks.map_index(3, i => {
+      if i == 2 { return author().put("/stubs/1", with_enabled(paying, false)) }
+      both[i].call("POST", "/pay")
+    }))
+
+    expect replies[2].status() == 200
+    for i, tester in both {
+      if replies[i].status() == 200 {
+        expect tester.journal_lines() == ["1 POST /pay 1"]
+          and tester.scenarios() == `{"order":"paid"}`
+      } else {
+        expect conditions_in(replies[i]) == ["enabled"]
+        expect tester.journal_lines() == ["1 POST /pay null"]
+        expect tester.scenarios() == `{"order":"start"}`
+      }
+    }
+  })
+}

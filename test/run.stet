@@ -67,15 +67,8 @@ fn stub_of_choices(number: Int) -> Text {
   "\{\"path\":\"/choices\",\"query\":{query},\"headers\":{of_strings},\"body\":{of_numbers}}"
 }
 
-// Replaces every stub with one of those, and makes a call that they all match, and one that none
-// do.
-fn check_choices(api: web.Client, key: Str) {
-  for id in 1..=max_stubs {
-    _ = send(api, "PUT", "/stubs/{id}", stub_of_choices(id), 200)
-  }
-
-  _ = send(api, "GET", "/stubs?limit=200", "", 200)
-
+// Makes a call that all of those match, and returns the stub that answers.
+fn stub_for_every_choice(api: web.Client, key: Str) -> Text {
   var path: Url = "/mock/{key}/choices?n0=9"
   for i in 1..32 { path = "{path}&n{i}=9" }
   names = List.filled_by(32, i => "n{i}")
@@ -86,11 +79,30 @@ fn check_choices(api: web.Client, key: Str) {
     body: :json(for_each_name("9")),
   }) else panic("no reply came")
 
-  check(hit.header("x-mock-stub") == "1", "the oldest of the stubs that match answers")
+  hit.header("x-mock-stub") else panic("a reply names its stub")
+}
+
+// Replaces every stub with one of those, and makes a call that they all match, and one that none
+// do.
+fn check_choices(api: web.Client, key: Str) {
+  for id in 1..=max_stubs {
+    _ = send(api, "PUT", "/stubs/{id}", stub_of_choices(id), 200)
+  }
+
+  _ = send(api, "GET", "/stubs?limit=200", "", 200)
+
+  check(stub_for_every_choice(api, key) == "1", "the oldest of the stubs that match answers")
 
   miss =
     send(api, "POST", "/mock/{key}/choices", for_each_name(json.quote("a".repeat(62_000))), 404)
   check(miss.at("closest").item(4).at("failed").items().count() == 96, "each failure is shown")
+}
+
+// Turns off the oldest of those stubs, which still counts toward the limit.
+fn check_turning_off(api: web.Client, key: Str) {
+  _ = send(api, "PUT", "/stubs/1", stub_of_choices(1).trim_suffix("}") + `,"enabled":false}`, 200)
+  _ = send(api, "POST", "/stubs", `{"path":"/","enabled":false}`, 409)
+  check(stub_for_every_choice(api, key) == "2", "the oldest of the stubs that are on answers")
 }
 
 // Sends GETs on several connections, and closes those without reading the replies.
@@ -162,5 +174,6 @@ fn main() {
   check(listed == List.filled_by(824, i => i + 1), "each call is in the journal once")
 
   check_choices(api, key)
+  check_turning_off(api, key)
   check(exec.stop(server, :term, 10s) is :exited(0), "the server stops cleanly")
 }
