@@ -76,6 +76,23 @@ pub fn take_call(edit state: State, tester: Str, call: Call, now: Moment) -> Out
     }
   }
 
+  // A stub that's off never answers, and a scenario only changes if one that's on moves it there.
+  claim if succeeds and result.stub is some(chosen) {
+    (old state).stubs.row(chosen)?.is_enabled == true
+  }
+
+  claim if succeeds {
+    every name: Text {
+      state.scenarios.row((tester, name)) == (old state).scenarios.row((tester, name))
+        or any (_, stub) in (old state).stubs.entries() {
+          stub.is_enabled
+            and stub.move is some(move)
+            and move.scenario == name
+            and state.scenarios.row((tester, name)) == move.to
+        }
+    }
+  }
+
   // An explanation is made from all of the stored stubs, and from the values that the choice was.
   claim if succeeds {
     result.stubs.size == (old state).stubs.entries().size

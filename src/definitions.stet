@@ -96,6 +96,41 @@ fn Definition.is_enabled(self) -> Bool {
   }
 }
 
+// Turning a stub off or on leaves its path and its conditions, which are what the order goes by.
+pub proof fn enabled_leaves_the_matcher(definition: Definition, enabled: json.Tree?) {
+  claim if definition.check() returns before
+      and Definition { ..definition, enabled }.check() returns after {
+    after.matcher == before.matcher
+  }
+
+  if definition.check() returns before
+      and Definition { ..definition, enabled }.check() returns after {
+    (was, now) = (before.matcher.conditions, after.matcher.conditions)
+    prove every written: json.Tree {
+      every a: Condition {
+        every b: Condition {
+          if means(written, a) and means(written, b) { a == b }
+        }
+      }
+    } by {
+      has_one_meaning(written, a, b)
+    }
+
+    prove every subject, wanted in was { now.get(subject) == wanted }
+    prove every subject, wanted in now { was.get(subject) == wanted }
+    pigeonhole(was.keys(), subject => subject, now.keys())
+    pigeonhole(now.keys(), subject => subject, was.keys())
+  }
+}
+
+proof fn has_one_meaning(written: json.Tree, a: Condition, b: Condition) {
+  claim if means(written, a) and means(written, b) { a == b }
+
+  if means(written, a) and means(written, b) and a is :one_of(own) and b is :one_of(others) {
+    same_members_sorted(own.distinct, others.distinct, (x, y) => x < y)
+  }
+}
+
 fn exact(text: Str) -> Condition { :exactly(Value { text }) }
 
 spec fn Definition.asks(self, subject: Subject, wanted: Condition) -> Bool {

@@ -168,6 +168,11 @@ pub proof fn higher_standing_goes_first(a: Candidate, b: Candidate) {
   claim (a.standing() > b.standing()) == goes_before(a, b)
 }
 
+pub proof fn being_on_doesnt_change_the_order(stub: Candidate, other: Candidate, is_enabled: Bool) {
+  claim goes_before(Candidate { ..stub, is_enabled }, other) == goes_before(stub, other)
+  claim goes_before(other, Candidate { ..stub, is_enabled }) == goes_before(other, stub)
+}
+
 // Returns the position of the stub that answers.
 pub fn choose(stubs: [Candidate], facts: Facts) -> Int? {
   claim (result is none) == every stub in stubs { not stub.can_answer(facts) }

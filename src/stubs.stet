@@ -50,6 +50,10 @@ fn show(_: SignedIn<Text>, request: Request, id: Int) -> StubView {
 }
 
 fn rows_for(definition: Definition) -> (Stub, Content) {
+  claim if succeeds {
+    result.0.is_enabled == (definition.enabled is not some(:bool(false)))
+  }
+
   checked = definition.check()
   text = json.encode_deep(definition) catch _ {
     fail replies.invalid("reply.json", "is nested too deeply")
