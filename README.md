@@ -17,8 +17,8 @@ them, each with their own scenario state and journal. A call that no stub matche
 | `BROWSER_HEADERS` | | More headers that a page on another origin may send, as in `x-tenant,x-role` |
 | `HOSTS` | | The names that it's called by, and those of pages behind a dev proxy, as in `app.test,mocks.test` |
 
-Data from before stubs had a `query` opens as it is. But an older program then refuses it, so keep a
-backup if you may go back.
+Data from before stubs had a `query` or an `enabled` opens as it is. But an older program may then
+refuse it, so keep a backup if you may go back.
 
 In another shell with the same `AUTHOR_TOKEN`, add a stub and a tester, and call the stub twice:
 
@@ -111,7 +111,8 @@ condition on it fails with `"got": null` and a `note`. The server won't start if
 
 ## Stubs
 
-Only `path` is required. A call matches if it meets every condition that's given.
+Only `path` is required. A call matches if the stub is on, and the call meets every condition that's
+given.
 
 | Field | |
 |-|-|
@@ -121,6 +122,7 @@ Only `path` is required. A call matches if it meets every condition that's given
 | `headers` | A condition on each header, whose name can be in any case |
 | `body` | A condition on each field of a JSON body or a form, by a path such as `items.0.name` |
 | `scenario` | Its `name`, the state it must be in (`from`), and the state it then moves `to`. Give either or both. Every scenario begins in `start` |
+| `enabled` | `true` or `false`. The stub is on unless it's `false` |
 | `reply` | A `status` (200 by default), `headers`, and a body as `json` or `text` |
 
 **Conditions.** In `query`, `headers` and `body`, each is just one of these:
@@ -153,9 +155,14 @@ every body condition, even `{"present":false}`.
 10. and then the oldest. A stub that's replaced keeps its age.
 
 So a stub for just some of another's calls always goes first, and a stub is hidden only by an older
-one for the very same calls, however their conditions are written. It's still saved, and both have
-`warnings` for as long as that lasts. For the order, the warnings and a miss, conditions on different
-names are unrelated, even `card` and `card.kind`.
+one that's on and is for the very same calls, however their conditions are written. It's still saved,
+and both have `warnings` for as long as that lasts. For the order, the warnings and a miss, conditions
+on different names are unrelated, even `card` and `card.kind`.
+
+**Turning a stub off.** Replace it with the same definition and `"enabled": false`. It then matches no
+call, and hides no other stub. It keeps its id and its age, and `enabled` doesn't count in the order, so
+it has the same place when it's turned back on. Meanwhile it's listed, counts toward the 2,000, and is
+warned of if it would be hidden once it's on. Testers are still shown its scenario.
 
 **Forms.** A form is `application/x-www-form-urlencoded` or `multipart/form-data`, in any case. Its
 fields are strings. A file's field is its file name, and a file input that was left empty is no field.
@@ -180,6 +187,8 @@ though `got` says just `a list` or `an object` for those. Where a condition isn'
 A failed query condition never has a note. A failed header has a `note` just if the server can't see it
 on that kind of call. A failed body field has one just if the body wasn't empty and couldn't be read as
 JSON or a form. Its `got` is then null. Compressed bodies aren't unpacked.
+A stub that's off can be listed too. Its last failure is then
+`{"condition":"enabled","wanted":"true","got":"false"}`, which counts as one failed condition.
 
 **Limits.** There can be 2,000 stubs and 100,000 testers, and a request's body can have 2 MB. A stub
 can have 32 path segments, 32 query names, 32 headers and 32 body fields, with 8 KB for all the names
@@ -192,13 +201,13 @@ panic, which fails just that request.
 
 | Proved | Where the proof stops, and tests take over |
 |-|-|
-| **Stubs.** A definition that's accepted gives just the conditions and the move that its author wrote. A new stub's id is higher than any before it | Which definitions are accepted, reading a path's pattern or a reply, finding the one member of a condition's object, that the routes store the result, and that an older program's stubs keep their meaning |
-| **Matching.** A call is answered just if a stored stub matches its own path, method, query, headers and fields, and its tester's scenarios. It's answered by the one that the order above puts first. In that order, a stub for just some of another's calls goes first, whichever is older | Finding the tester from the key, taking the base URL off, fetching the header lines, splitting and decoding the path and the query, and parsing the body, finding a field in it and spelling its value. "Just some" is for any values at all, as "always" is below |
+| **Stubs.** A definition that's accepted gives just the conditions and the move that its author wrote, and is off just if its `enabled` is `false`. A new stub's id is higher than any before it | Which definitions are accepted, reading a path's pattern or a reply, finding the one member of a condition's object, that the routes store the result, and that an older program's stubs keep their meaning |
+| **Matching.** A call is answered just if a stored stub that's on matches its own path, method, query, headers and fields, and its tester's scenarios. It's answered by the one that the order above puts first. In that order, a stub for just some of another's calls goes first, whichever is older. A stub that's off never answers or moves a scenario. Changing just its `enabled` leaves its path and conditions, and being on has no part in the order | That a stub which is replaced keeps its id, and so its age. Finding the tester from the key, taking the base URL off, fetching the header lines, splitting and decoding the path and the query, and parsing the body, finding a field in it and spelling its value. "Just some" is for any values at all, as "always" is below |
 | **Replies.** The response has that stub's status, headers and body, with the echoes filled in. The only headers that the app adds are its defaults, and the call's number and stub. It's 500 `reply_too_large` just if the reply would be over its limits | What each echo says, and how it's escaped. What the library does to a response, such as CORS |
 | **Scenarios.** A call moves no scenario but the caller's own, as the answering stub says. A reset clears just their own, and the states that they're shown are their own. They're shown each scenario that a stub names or that they have away from `start`, and no other | Writing that list as JSON |
 | **Journals.** A call that's replied to is taken in one change. That adds just one entry, at the end of the caller's journal, with its time, method, path, query, and the stub that was chosen or none. No route edits an entry, leaves a gap, or removes one while its tester exists. A page has just that tester's next entries, in order | Telling a call from a preflight. That each request reaches its handler once, and a change is saved once, when calls overlap, clients hang up, the server crashes or the disk fills. Reading the clock, and writing a page as JSON |
-| **No match.** The 404 lists the five closest stubs, or all if there are fewer, in order, by the distance in NOTES.md. Each has just the conditions that it failed, at least one, with the right `got`, and for an exact value the right `wanted`. A failure has a `note` just if it's for a missing header that's taken to be out of sight, or for a missing field of a body that isn't empty and wasn't read | Which two words are a typo apart, which headers are out of sight, which bodies can be read, writing any other `wanted`, and the wording of messages and notes |
-| **Warnings.** Every warning is true, and a stub that's warned of is never chosen while the other is there. If one stub always answers in place of another, the hidden one gets a warning, and so does the first unless it's hidden too. A stub does that just if it's older, and is for the very same calls | That the routes show those warnings. "Always" is for any values at all, even those that no real call or scenario could have |
+| **No match.** The 404 lists the five closest stubs, or all if there are fewer, in order, by the distance in NOTES.md. Each has just the conditions that it failed, at least one, with the right `got`, and for an exact value the right `wanted`. Being off counts as one, and comes last. A failure has a `note` just if it's for a missing header that's taken to be out of sight, or for a missing field of a body that isn't empty and wasn't read | Which two words are a typo apart, which headers are out of sight, which bodies can be read, writing any other `wanted`, and the wording of messages and notes |
+| **Warnings.** Every warning is true, and a stub that's warned of is never chosen while the other is there and on. If one stub always answers in place of another, or would once the other is turned on, the hidden one gets a warning, and so does the first unless it's hidden too. A stub does that just if it's on, is older, and is for the very same calls | That the routes show those warnings. "Always" is for any values at all, even those that no real call or scenario could have |
 | **Privacy.** Nothing that a tester's call, journal, scenarios or reset is answered with depends on another tester's calls, resets, scenarios or journal, and nor does a refusal for an unknown key. Erasing a removed tester's rows touches nobody else's | The proof is about the function that each of those four routes answers from, and not the rest of its handler. A test compares whole responses. Neither covers timing, or the refusals of a server that others have overloaded or filled |
 
 Checked on every change: only an author changes stubs, or adds or removes testers.
