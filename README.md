@@ -196,23 +196,36 @@ and values in those conditions.
 
 ## What's checked
 
-The proofs take the libraries' word for how the store's tables and HTTP work. They don't rule out a
-panic, which fails just that request.
+The rules in the table are proved, within these limits:
+- **Reading a request is only tested.** That's finding the tester from the key, taking the base URL
+  off, splitting and decoding the path and the query, fetching the headers, reading the body, finding a
+  field in it, and telling that two numbers are equal.
+- **So is the code around the proved functions.** That's whether the routes do anything more, the
+  wording of messages, notes and warnings, and what the library does to a response, such as CORS.
+- **The order and the warnings treat each name as unrelated to the rest,** and able to have any value.
+  So a stub that needs `card.kind` isn't seen as narrower than one that needs `card`, and can be hidden
+  by it with no warning.
+- The proofs take the libraries' word for how the store and HTTP work. They don't rule out a panic,
+  which fails just that request.
 
-| Proved | Where the proof stops, and tests take over |
-|-|-|
-| **Stubs.** A definition that's accepted gives just the conditions and the move that its author wrote, and is off just if its `enabled` is `false`. A new stub's id is higher than any before it | Which definitions are accepted, reading a path's pattern or a reply, finding the one member of a condition's object, that the routes store the result, and that an older program's stubs keep their meaning |
-| **Matching.** A call is answered just if a stored stub that's on matches its own path, method, query, headers and fields, and its tester's scenarios. It's answered by the one that the order above puts first. In that order, a stub for just some of another's calls goes first, whichever is older. A stub that's off never answers or moves a scenario. Changing just its `enabled` leaves its path and conditions, and being on has no part in the order | That a stub which is replaced keeps its id, and so its age. Finding the tester from the key, taking the base URL off, fetching the header lines, splitting and decoding the path and the query, and parsing the body, finding a field in it and spelling its value. "Just some" is for any values at all, as "always" is below |
-| **Replies.** The response has that stub's status, headers and body, with the echoes filled in. The only headers that the app adds are its defaults, and the call's number and stub. It's 500 `reply_too_large` just if the reply would be over its limits | What each echo says, and how it's escaped. What the library does to a response, such as CORS |
-| **Scenarios.** A call moves no scenario but the caller's own, as the answering stub says. A reset clears just their own, and the states that they're shown are their own. They're shown each scenario that a stub names or that they have away from `start`, and no other | Writing that list as JSON |
-| **Journals.** A call that's replied to is taken in one change. That adds just one entry, at the end of the caller's journal, with its time, method, path, query, and the stub that was chosen or none. No route edits an entry, leaves a gap, or removes one while its tester exists. A page has just that tester's next entries, in order | Telling a call from a preflight. That each request reaches its handler once, and a change is saved once, when calls overlap, clients hang up, the server crashes or the disk fills. Reading the clock, and writing a page as JSON |
-| **No match.** The 404 lists the five closest stubs, or all if there are fewer, in order, by the distance in NOTES.md. Each has just the conditions that it failed, at least one, with the right `got`, and for an exact value the right `wanted`. Being off counts as one, and comes last. A failure has a `note` just if it's for a missing header that's taken to be out of sight, or for a missing field of a body that isn't empty and wasn't read | Which two words are a typo apart, which headers are out of sight, which bodies can be read, writing any other `wanted`, and the wording of messages and notes |
-| **Warnings.** Every warning is true, and a stub that's warned of is never chosen while the other is there and on. If one stub always answers in place of another, or would once the other is turned on, the hidden one gets a warning, and so does the first unless it's hidden too. A stub does that just if it's on, is older, and is for the very same calls | That the routes show those warnings. "Always" is for any values at all, even those that no real call or scenario could have |
-| **Privacy.** Nothing that a tester's call, journal, scenarios or reset is answered with depends on another tester's calls, resets, scenarios or journal, and nor does a refusal for an unknown key. Erasing a removed tester's rows touches nobody else's | The proof is about the function that each of those four routes answers from, and not the rest of its handler. A test compares whole responses. Neither covers timing, or the refusals of a server that others have overloaded or filled |
+| | Proved | Only tested |
+|-|-|-|
+| **Stubs** | An accepted definition gives just the conditions and the scenario move that its author wrote. It's off just if its `enabled` is `false`. A new stub's id is higher than any before it | Which definitions are accepted. Reading a path's pattern, a reply, and the member of a condition such as `{"present":true}`. That the routes store the result. That an older program's stubs keep their meaning |
+| **Matching** | A call gets a stub's reply just if some stub that's on matches it, given its tester's scenarios. Of those, the first in the order above answers. A stub for just some of another's calls goes before it, whichever is older | |
+| **Turning off** | A stub that's stored as off never answers or moves a scenario. Changing just `enabled` changes neither its path, nor its conditions, nor how it ranks | That replacing a stub stores the change and keeps its id. So winning the same ties once it's back on is only tested |
+| **Replies** | The response has the status, headers and body that are stored for the stub, with the echoes filled in. The app adds only its default headers, `x-mock-call` and `x-mock-stub`. It's 500 `reply_too_large` instead just if the reply would be over its limits | What each echo says, and how it's escaped. The default `content-type` |
+| **Scenarios** | A call moves only its own tester's scenario, as the stub that answers says. A reset clears just that tester's. A tester is shown their own state in each scenario that a stub names or that they have away from `start`, and no other | Writing that list as JSON |
+| **Journals** | A call that gets a reply adds just one entry, at the end of its tester's journal, in the same change that moves their scenario. The entry has its method, path and query, and the stub that answered or none. No route edits an entry, leaves a gap, or removes one while its tester exists. A page has just that tester's next entries, in order | Telling a call from a preflight. That a call is handled and saved once when calls overlap, clients hang up, the server crashes or the disk fills. That an entry's time is right. Writing a page as JSON |
+| **No match** | The 404 lists the five closest stubs in order, or all if there are fewer. NOTES.md says how paths are compared. Each stub has at least one failure, and just those conditions that the call failed. Being off is one, and comes last. Each `got` is right, and so is an exact value's `wanted`. There's a `note` just for a missing header that the server can't see, or for a field of a body that isn't empty and couldn't be read | Which words are a typo apart. Which headers the server can't see. The `wanted` of a condition that isn't an exact value. The order of the method, query, header, body and scenario failures |
+| **Warnings** | One stub hides another just if it's on, is older, and is for the very same calls. A hidden stub never answers. Every warning names such a pair. A hidden stub always gets a warning, even if it's off. So does the stub that hides it, unless that's hidden too | That the routes show those warnings |
+| **Privacy** | What a tester is sent for a call, a reset, their journal or their scenarios doesn't depend on another tester's calls, resets, scenarios or journal. Nor does the refusal of an unknown key. Erasing a removed tester's journal and scenarios touches nobody else's | That the whole response is the same, whatever another tester does |
+
+Nothing checks whether other testers affect how long a reply takes. They can also overload or fill the
+server, so that it refuses calls.
 
 Checked on every change: only an author changes stubs, or adds or removes testers.
 
-Also only tested: who may use each route; that a form has the same fields in either encoding; that a
-stub can't have a dot segment; and CORS, which headers reach the stubs, and which requests are refused,
-though not in a real browser. The tests compare the server with a plain model, and run the largest
-inputs through the built program.
+Also only tested: who counts as an author, and who may use each route; that a form has the same fields
+in either encoding; that a stub can't have a dot segment; and CORS, which headers reach the stubs, and
+which requests are refused, though not in a real browser. The tests compare the server with a plain
+model, and run the largest inputs through the built program.
