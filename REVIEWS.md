@@ -59,3 +59,53 @@ README.md or NOTES.md names the first four. Each was seen.
    `"enabled":false`, the old reply returns. `If-Match` is ignored. Is it fine that the last one wins?
 6. **A stub that fills the 2 MB can't be turned off as it is.** One of 2,000,000 bytes is saved, but gets
    413 once `"enabled":false` is added.
+
+## 2027-01-07, at 60742af
+
+No new bug was found. The code is as it was for the review above, so its bug and gaps still stand. This
+one looked where that one didn't.
+
+**What was tried,** on the built program, with scripts and not in a real browser:
+- An upgrade from the program at 2a04dc9, with 400 random stubs. The old and the new gave the same
+  replies to 3,000 calls, and the same list of stubs and journal. The old one then refused the data.
+- Removing a tester amid 32 callers, with a kill just after. Removing one who had 2,000,000 calls, during
+  which another tester's slowest call took 40 ms. That other tester lost nothing in either.
+- Writes that fail, by a limit on file size. Just the calls that got 200 were journaled.
+- The data folder reached through a link, and replaced while in use, which got 503 and lost nothing. A
+  bit flipped in each file of a small store, after which the server refused to start or had every call.
+- Up to 400 callers at once with the largest calls, replies and stubs, and up to 300 with little memory.
+- Pipelined calls, which were journaled in order. Chunked bodies, HTTP/1.0, upgrades, ranges, redirects,
+  repeated cookies, odd echoes in headers, and odd file names in uploads.
+- Paging through 400 stubs and 3,000 testers, lists of 2 MB stubs, odd settings, and a changed token.
+
+### Gaps for the owner to decide
+
+Each was seen. NOTES.md names the first, and the last three in part.
+
+1. **A form's field with a dot in its name is taken to be missing.** A stub with
+   `"body":{"card.kind":"visa"}` misses `-d card.kind=visa`, and the miss says `"got":null` with no note.
+   A stub with `"card.kind":{"present":false}` answers that call, and moves its scenario. The author has
+   to write `"card\\.kind"`, which README.md doesn't say. A form has no nested fields, so should a plain
+   dot match there?
+2. **A redirect to another stub leaves the tester's base URL.** Take a 302 with `"location":"/home"`, and
+   a stub for `/home`. `curl -L` ends at 404 `no_route`, with no closest stubs, and the journal has just
+   the first call. A relative `home` works, but no placeholder gives the base URL. Should there be one?
+3. **A path written as `/users/{id}`, as in OpenAPI, is saved with no warning.** It's a literal, so
+   `/users/7` gets 404. Should its author be told to write `:id`?
+4. **A header's value that's sent as Latin-1 can't match.** A stub with `"headers":{"x-user":"José"}`
+   answers that value in UTF-8. But Python's `urllib` sends `é` as one byte, as `fetch` is specified to,
+   and gets 404 with U+FFFD in `got`. Should a header that isn't UTF-8 be read as Latin-1?
+5. **Under load, a call can fail and still be journaled.**
+   - With `STET_MEMORY=256M`, 60 callers sent 2 MB each to a stub that echoes it seven times. Of 60 POSTs,
+     55 got 500 `unsure`, and one of those was journaled. README.md gives just 503 or 507 for low
+     memory, and says that those aren't calls. NOTES.md's exception is only for GET, HEAD and OPTIONS.
+   - With 400 callers among nearly 2,000 of the heaviest stubs, 350 GETs got 504, and 15 of those were
+     journaled. So that doesn't take a stalled disk.
+
+   These are the library's replies, and they have no `x-mock-call`, so a tester has to read the journal
+   before sending such a call again. Should README.md say so?
+6. **A call that gets 500 `reply_too_large` still moves its scenario.** Echoing 1,400 `é`s in a header is
+   enough. The message doesn't say that the scenario moved. Should it?
+7. **Only the first of a repeated query name is seen.** A stub whose `tag` is `{"one_of":["a","b"]}`
+   answers `?tag=b&tag=z`, but not `?tag=z&tag=b`, and its echo has just `b`. Front ends often send a
+   multiple choice that way. Should a stub be able to ask about the rest?
