@@ -1,10 +1,7 @@
 # Notes
 
 ## Open questions about the spec
-1. **What are the warnings for a stub that's off?** The ticket has it shown as now, but rule 5 outranks
-   that: a newer stub for the same calls does answer, so it can't be called hidden. So a stub that's off
-   hides none, not even another that's off. It's still warned of if an older one that's on hides it,
-   since turning it on wouldn't make it answer.
+None.
 
 ## Rules that must always hold
 1. If any stub matches my call, the most specific one answers it, and of equals the oldest.
@@ -36,6 +33,9 @@ is "for" the calls that it would match if it were on. In rule 4, being on counts
 - A stub is "plainly" hidden if one other stub answers all of its calls. There's no warning if it
   takes several, such as one for each method, or if the stub asks for a state that's never reached, as
   with a misspelled `from`. Nor is there for a stub behind one whose scenario nothing moves.
+- A stub that's off hides none, not even another that's off, since a newer stub for the same calls can
+  answer. It's still warned of if an older one that's on hides it, since turning it on wouldn't make it
+  answer.
 - One server has one set of stubs, which all its authors share. They all use the token in AUTHOR_TOKEN.
 - An author adds a tester, who gets a secret base URL.
 - A call is any request below a tester's base URL, other than those that README.md lists under "What
