@@ -1494,3 +1494,57 @@ test "a call that overlaps turning its stub off is either answered and moves, or
     }
   })
 }
+
+fn TestTester.post_form(self, path: Str, body: Str) -> scenarios.Reply {
+  @post(path, forms.url_encoded_type, body)
+}
+
+// Returns the `got` of the one condition that this stub failed, and whether that has a note.
+fn got_by(miss: scenarios.Reply, stub: Int, name: Str) -> Text {
+  failed = "closest.0.failed"
+  expect closest_in(miss)[0] == stub
+  expect miss.int_at("{failed}.size") == 1 and miss.text_at("{failed}.0.name") == name
+  note = if miss.json_at("{failed}.0").contains(`"note":`) { " with a note" } else { "" }
+  miss.text_at("{failed}.0.got") + note
+}
+
+const refusing_signup = `{"path":"/signup","body":{"email":{"present":false}},"scenario":{"name":"signup","to":"refused"},"reply":{"status":422}}`
+
+test "JSON with a slip in it can't be read, even if it's labeled as a form" {
+  with_server(() => {
+    ann = new_tester("ann")
+    _ = define(refusing_signup)
+    for body in [
+      `{"email":"a@b.c","n":1,"n":2}`[..],
+      `{"email":"a@b.c",}`,
+      " \n\{\"email\":\"a@b.c\",}",
+      "[a]=1",
+      "[".repeat(101) + "]".repeat(101),
+    ] {
+      expect got_by(ann.post_form("/signup", body), 1, "email") == "null with a note"
+    }
+
+    expect ann.journal_lines() == List.filled_by(5, i => "{i + 1} POST /signup null")
+    expect ann.scenarios() == `{"signup":"start"}`
+  })
+}
+
+test "good JSON and real forms are read under a form's label, but no field is found in bad JSON" {
+  with_server(() => {
+    ann = new_tester("ann")
+    _ = define(refusing_signup)
+    expect got_by(ann.post_form("/signup", `{"email":"a@b.c"}`), 1, "email") == `"a@b.c"`
+    for body in [`{"n":1}`[..], `name={x}`, "%5Ba%5D=1"] {
+      expect ann.post_form("/signup", body).status() == 422
+    }
+
+    _ = define(`{"path":"/admin","body":{"role":"admin"}}`)
+    expect ann.post_form("/admin", "role=admin").status() == 200
+    miss = ann.post_form("/admin", `{"n":1,"n":2,"u":"/a?b=1&role=admin&c"}`)
+    expect got_by(miss, 2, "role") == "null with a note"
+
+    _ = define(`{"path":"/echo","reply":{"json":"{{body}}"}}`)
+    expect ann.post_form("/echo", `{"a":1,}`).body == `"{\"a\":1,}"`
+    expect ann.post_form("/echo", "card.kind=visa").body == `{"card.kind":"visa"}`
+  })
+}
