@@ -70,6 +70,12 @@ fn fields_of(body: [u8], headers: Map<Text, Text>) -> json.Tree? {
 }
 
 fn form_of(body: [u8], headers: Map<Text, Text>) -> Map<Text, Text>? {
+  // A body that begins as JSON does is never read as a URL-encoded form.
+  claim if result is not none and begins_with_bracket(body) {
+    headers.get("content-type") is some(label)
+      and label.cut(';').0.trim().lower_ascii() == "multipart/form-data"
+  }
+
   if is_compressed(body, headers.get("content-encoding") else "") { return none }
 
   content_type = headers.get("content-type") else ""
@@ -77,6 +83,12 @@ fn form_of(body: [u8], headers: Map<Text, Text>) -> Map<Text, Text>? {
     "application/x-www-form-urlencoded" => params_of(body.utf8_lossy())
     "multipart/form-data" => parts_of(body, content_type) catch _ { return none }
     else => none
+  }
+}
+
+spec fn begins_with_bracket(body: [u8]) -> Bool {
+  any at in 0..body.size {
+    body[at] is '{' | '[' and every blank in 0..at { body[blank] is ' ' | '\t' | '\r' | '\n' }
   }
 }
 

@@ -152,3 +152,52 @@ test "a body that isn't compressed is read, whatever its content encoding" {
     expect call.spelled(:field("user")) == `"ann"`
   }
 }
+
+table Blank       | text: Str {
+  space           | " "
+  tab             | "\t"
+  line_feed       | "\n"
+  carriage_return | "\r"
+}
+
+// What can go wrong with an object or a list. Each number is a place after its first byte.
+type Slip = cut_off(u8) | dropped(u8) | added(u8, u8) | repeated_name | too_deep
+
+fn Slip.made_in(self, text: [u8]) -> List<u8> {
+  match self {
+    :cut_off(n) => text[..1 + Int(n) % text.size]
+    :dropped(n) => {
+      at = 1 + Int(n) % text.size
+      concat([text[..at], text[min(at + 1, text.size)..]])
+    }
+    :added(n, byte) => {
+      at = 1 + Int(n) % text.size
+      concat([text[..at], [byte], text[at..]])
+    }
+    :repeated_name => concat([`{"n":1,"n":`, text, "}"])
+    :too_deep => concat(["[".repeat(100), text, "]".repeat(100)])
+  }
+}
+
+test "whatever is wrong with an object or a list, a form's label doesn't change how it's read" (
+  blanks: List<Blank>,
+  sample: json.Sample,
+  is_list: Bool,
+  slips: List<Slip>,
+) {
+  inner = sample.tree().json()
+  var text = (if is_list { "[{inner}]" } else { "\{\"a\":{inner}}" }).into_bytes()
+  for slip in slips { text = slip.made_in(text) }
+  body = concat([blanks.map(blank => blank.text).join(""), text])
+  expect posted(forms.url_encoded_type, body).fields?.json()
+    == posted("application/json", body).fields?.json()
+}
+
+test "a form can begin with any other byte, and have brackets after that" {
+  blanks = each("", " \t\r\n")
+  for byte in 0..256 {
+    call = posted(forms.url_encoded_type, concat([blanks, [u8(byte)], `{[&user=ann`]))
+    is_form = not " \t\r\n\{[".bytes.has(u8(byte))
+    expect call.spelled(:field("user")) == if is_form { some(`"ann"`) } else { none }
+  }
+}

@@ -2,6 +2,7 @@
 // with the real one. Each thing has only a few values, so that stubs often overlap.
 import json
 import server/scenarios { Reply }
+import ./forms
 import ./helpers { TestTester, author }
 
 // `distances` has NOTES.md's distance to each Target in turn, worked out by hand.
@@ -63,6 +64,9 @@ pub data Rule {
 
 fn Rule.is_off(self) -> Bool { @enabled == false }
 
+// How a body is written and labeled.
+type Encoding = json | json_labeled_as_form
+
 // The server can't see the header of a call that's from another site, or read a body that's cut
 // short.
 pub data Ask {
@@ -72,6 +76,7 @@ pub data Ask {
   param: Color?,
   header: Color?,
   field: Color?,
+  encoding: Encoding,
   is_foreign: Bool,
   is_cut_short: Bool,
 }
@@ -90,6 +95,7 @@ pub fn Ask.sent_by(self, tester: TestTester) -> Reply {
   tester
     .with_header("origin", if @is_foreign { "http://app.test" } else { "" })
     .with_header("x-color", @header?.name else "")
+    .with_header("content-type", if @encoding is :json { "" } else { forms.url_encoded_type })
     .call(
       @verb.name.upper_ascii(),
       @target.path + (@param.map(color => "?color={color.name}") else ""),
