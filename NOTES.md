@@ -23,6 +23,7 @@ None.
 13. If both match my call, a stub for just some of another's calls goes first, whichever is older.
 14. A stub that's off never answers my call or moves my scenario.
 15. A stub that I turn back on has the place in the order that it had before.
+16. A body that begins with `{` or `[` is never read as a URL-encoded form.
 
 In rules 4, 5 and 13, conditions on different names are unrelated, even `card` and `card.kind`. A stub
 is "for" the calls that it would match if it were on. In rule 4, being on counts as a condition.
@@ -49,8 +50,9 @@ is "for" the calls that it would match if it were on. In rule 4, being on counts
   header that's neither listed in README.md nor in `BROWSER_HEADERS`.
 - A body that's valid JSON has fields whatever its content type. One that repeats a name, or is nested
   over 100 deep, has none.
-- Any other body that's labeled as URL-encoded is read as a form, unless it's compressed. So bad JSON
-  that's sent by `curl -d`, which gives it that label, gets no note.
+- A body that isn't such JSON and is labeled as URL-encoded is read as a form, unless it's compressed,
+  or begins with `{` or `[` after any spaces, tabs or line ends. So bad JSON that begins in another way,
+  as with a byte-order mark, is a form.
 - A body is compressed if it begins as gzip does, or if it isn't UTF-8 and its `Content-Encoding` has
   br, compress, deflate, gzip or zstd.
 - A multipart form is malformed if parsers could read it differently, and README.md lists the kinds. So

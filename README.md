@@ -166,6 +166,11 @@ warned of if it would be hidden once it's on. Testers are still shown its scenar
 
 **Forms.** A form is `application/x-www-form-urlencoded` or `multipart/form-data`, in any case. Its
 fields are strings. A file's field is its file name, and a file input that was left empty is no field.
+
+A body that's labeled as URL-encoded, as `curl -d` labels any, isn't a form if it begins with `{` or `[`,
+after any spaces, tabs or line ends. It's JSON, or else it can't be read. A real form can begin with
+`%7B` or `%5B`.
+
 A multipart form has no fields if it's malformed, or has over 1,000 parts, or over 8 KB of headers in
 a part. It also counts as malformed if parsers could read it differently, as when:
 - a name is empty, isn't UTF-8, begins with `=?`, or has U+FFFD, a NUL or two backslashes in a row;

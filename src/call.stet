@@ -80,11 +80,16 @@ fn form_of(body: [u8], headers: Map<Text, Text>) -> Map<Text, Text>? {
 
   content_type = headers.get("content-type") else ""
   match content_type.cut(';').0.trim().lower_ascii() {
-    "application/x-www-form-urlencoded" => params_of(body.utf8_lossy())
+    "application/x-www-form-urlencoded" if not looks_like_json(body) => params_of(body.utf8_lossy())
     "multipart/form-data" => parts_of(body, content_type) catch _ { return none }
     else => none
   }
 }
+
+const blanks = ascii_set(" \t\r\n")
+
+// Any bytes parse as a URL-encoded form, so JSON with a slip in it would seem to have other fields.
+fn looks_like_json(body: [u8]) -> Bool { body.get(body.skip(0, blanks)) is some('{' | '[') }
 
 spec fn begins_with_bracket(body: [u8]) -> Bool {
   any at in 0..body.size {

@@ -249,7 +249,7 @@ fn describe(subject: Subject, wanted: Condition) -> Text {
   }
 }
 
-const unread_body_note = "The body couldn't be read: it has to be uncompressed, and either valid JSON that repeats no name and is at most 100 deep, a URL-encoded form, or a well-formed multipart form with at most 1,000 parts and 8 KB of headers in each."
+const unread_body_note = "The body couldn't be read: it has to be uncompressed, and either valid JSON that repeats no name and is at most 100 deep, a URL-encoded form that doesn't begin with \{ or [, or a well-formed multipart form with at most 1,000 parts and 8 KB of headers in each."
 
 fn note_about(header: Str) -> Text {
   by_proxy = "call through a dev proxy that removes Origin"

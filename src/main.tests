@@ -845,7 +845,7 @@ test "a miss says when the body couldn't be read" {
       expect reply.status() == 404 and reply.int_at("closest.0.stub") == 1
       expect reply.json_at("closest.0.failed")
         == `[{"condition":"body","name":"user","wanted":"\"ann\"","got":null,"note":"`
-          + "The body couldn't be read: it has to be uncompressed, and either valid JSON that repeats no name and is at most 100 deep, a URL-encoded form, or a well-formed multipart form with at most 1,000 parts and 8 KB of headers in each."
+          + "The body couldn't be read: it has to be uncompressed, and either valid JSON that repeats no name and is at most 100 deep, a URL-encoded form that doesn't begin with \{ or [, or a well-formed multipart form with at most 1,000 parts and 8 KB of headers in each."
           + `"}]`
     }
 
