@@ -1548,3 +1548,36 @@ test "good JSON and real forms are read under a form's label, but no field is fo
     expect ann.post_form("/echo", "card.kind=visa").body == `{"card.kind":"visa"}`
   })
 }
+
+test "a form's field is found by its whole name, and JSON's by its path" {
+  with_server(() => {
+    ann = new_tester("ann")
+    _ = define(`{"path":"/pay","body":{"card.kind":"visa"},"reply":{"text":"{{body.card.kind}}"}}`)
+    for reply in [
+      ann.post_form("/pay", "card.kind=visa"),
+      ann.post("/pay", multipart_type, multipart_body([forms.text("card.kind", "visa")])),
+      ann.post_form("/pay", `{"card":{"kind":"visa"}}`),
+    ] {
+      expect reply.status() == 200 and reply.body == "visa"
+    }
+
+    expect got_by(ann.post_form("/pay", "card.kind=amex"), 1, "card.kind") == `"amex"`
+    for body in [`{"card.kind":"visa"}`[..], "card[kind]=visa"] {
+      expect got_by(ann.post_form("/pay", body), 1, "card.kind") == "null"
+    }
+  })
+}
+
+test "a form's field with a dot in its name isn't missing, and isn't inside another" {
+  with_server(() => {
+    ann = new_tester("ann")
+    _ = define(`{"path":"/check","body":{"card.kind":{"present":false}}}`)
+    expect ann.post_form("/check", "card=visa").status() == 200
+    expect got_by(ann.post_form("/check", "card.kind=visa"), 1, "card.kind") == `"visa"`
+
+    _ = define(`{"path":"/flat","body":{"card\\.kind":"visa","card":{"present":false}}}`)
+    for body in ["card.kind=visa"[..], `{"card.kind":"visa"}`] {
+      expect ann.post_form("/flat", body).status() == 200
+    }
+  })
+}
