@@ -201,3 +201,38 @@ test "a form can begin with any other byte, and have brackets after that" {
     expect call.spelled(:field("user")) == if is_form { some(`"ann"`) } else { none }
   }
 }
+
+// A name has just a few kinds of piece, so that it's often the start of another, or the same.
+table NamePiece | text: Str {
+  letter        | "a"
+  digit         | "0"
+  dot           | "."
+  backslash     | `\`
+}
+
+data FieldName { start: List<NamePiece>, ends_in_dot: Bool }
+
+fn FieldName.text(self) -> Text {
+  // No path ends in a backslash, and no multipart name has two in a row.
+  pieces = @start.first_items(4).map(piece => piece.text).join("")
+  pieces.replace(`\\`, `\a`) + if @ends_in_dot { "." } else { "a" }
+}
+
+test "any form's field is found by its whole name, and by no other" (
+  sent: List<FieldName>,
+  unsent: List<FieldName>,
+) {
+  names = sent.map(name => name.text())
+  pairs = List.filled_by(names.size, at => "{names[at].percent_encode()}={at}")
+  parts = List.filled_by(names.size, at => forms.text(names[at], "{at}"))
+  for call in [posted(forms.url_encoded_type, pairs.join("&")), uploaded(parts)] {
+    for name in names + unsent.map(other => other.text()) {
+      value = names.find(name).map(at => "\"{at}\"")
+
+      // Every dot can be escaped, but only one that follows a backslash has to be.
+      for path in [name.replace(".", `\.`), name.replace(`\.`, `\\.`)] {
+        expect call.spelled(:field(path)) == value
+      }
+    }
+  }
+}

@@ -65,9 +65,14 @@ pub data Rule {
 fn Rule.is_off(self) -> Bool { @enabled == false }
 
 // How a body is written and labeled.
-type Encoding = json | json_labeled_as_form
+table Encoding         | label: Str {
+  json                 | "application/json"
+  json_labeled_as_form | forms.url_encoded_type
+  url_encoded          | forms.url_encoded_type
+  multipart            | forms.multipart_type
+}
 
-// The server can't see the header of a call that's from another site, or read a body that's cut
+// The server can't see the header of a call that's from another site, or read JSON that's cut
 // short.
 pub data Ask {
   who: Who,
@@ -90,17 +95,28 @@ pub type Step =
   | ask(Ask)
   | reset(Who)
 
+// A form is never cut short.
+fn Ask.is_unread(self) -> Bool {
+  @is_cut_short and @field is not none and @encoding is :json | :json_labeled_as_form
+}
+
+fn Ask.body(self) -> List<u8> {
+  color = @field?.name else return []
+  match @encoding {
+    :json | :json_labeled_as_form =>
+      concat([`{"hat":{"color":"`, color, if @is_cut_short { `"}` } else { `"}}` }])
+    :url_encoded => concat(["hat.color=", color])
+    :multipart => forms.multipart_body([forms.text("hat.color", color)])
+  }
+}
+
 pub fn Ask.sent_by(self, tester: TestTester) -> Reply {
-  body = @field.map(color => "\{\"hat\":\{\"color\":\"{color.name}\"}}") else ""
-  tester
+  query = @param.map(color => "?color={color.name}") else ""
+  tester.client
     .with_header("origin", if @is_foreign { "http://app.test" } else { "" })
     .with_header("x-color", @header?.name else "")
-    .with_header("content-type", if @encoding is :json { "" } else { forms.url_encoded_type })
-    .call(
-      @verb.name.upper_ascii(),
-      @target.path + (@param.map(color => "?color={color.name}") else ""),
-      if @is_cut_short { body.trim_suffix("}") } else { body },
-    )
+    .with_header("content-type", @encoding.label)
+    .call_with_bytes(@verb.name.upper_ascii(), "/mock/{tester.key}{@target.path}{query}", @body())
 }
 
 pub fn Rule.json(self) -> Text {
@@ -153,11 +169,10 @@ fn Rule.failed(self, ask: Ask, phase: Phase) -> List<Text> {
     failed.push("header x-color {want.shown()} {got}")
   }
 
-  is_unread = ask.is_cut_short and ask.field is not none
-  if @field is some(want) and (is_unread or not want.allows(ask.field)) {
+  if @field is some(want) and (ask.is_unread() or not want.allows(ask.field)) {
     got = match ask.field {
       none => "null"
-      some(_) if ask.is_cut_short => "null with a note"
+      some(_) if ask.is_unread() => "null with a note"
       some(sent) => json.quote(sent.name)
     }
 
