@@ -24,6 +24,7 @@ None.
 14. A stub that's off never answers my call or moves my scenario.
 15. A stub that I turn back on has the place in the order that it had before.
 16. A body that begins with `{` or `[` is never read as a URL-encoded form.
+17. A stub finds my form's field by its whole name, even if that has dots.
 
 In rules 4, 5 and 13, conditions on different names are unrelated, even `card` and `card.kind`. A stub
 is "for" the calls that it would match if it were on. In rule 4, being on counts as a condition.
@@ -64,7 +65,9 @@ is "for" the calls that it would match if it were on. In rule 4, being on counts
   name's control characters, other than tab, become U+FFFD. A part with `filename=""` that has bytes is
   a text field.
 - Numbers in a body are compared by value, so 1.0 equals 1, but "1" doesn't. A field that's null isn't
-  the same as one that's missing. In a field's path, `\.` is a dot inside a name.
+  the same as one that's missing.
+- In a field's path, `\.` is always a dot, so a form's field that's named `a\.b` has the path `a\\.b`. No
+  path finds a name that ends in a backslash.
 - A header that's sent twice counts as one, joined by ", ". Of a repeated query or form name, the first
   counts.
 - A header's condition is refused if no header could have its value, or begin with its text. So that

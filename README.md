@@ -120,7 +120,7 @@ given.
 | `method` | GET, HEAD, POST, PUT, PATCH, DELETE or OPTIONS |
 | `query` | A condition on each name in the query, which is read as echoes read it. The stub's names and values are plain text, and aren't decoded. Case counts, and order and other names don't |
 | `headers` | A condition on each header, whose name can be in any case |
-| `body` | A condition on each field of a JSON body or a form, by a path such as `items.0.name` |
+| `body` | A condition on each field, by its path. In JSON, that's one such as `items.0.name`. In a form, it's the field's whole name, dots and all. In either, `\.` is a dot inside a name, which a stub's JSON spells `"card\\.kind"` |
 | `scenario` | Its `name`, the state it must be in (`from`), and the state it then moves `to`. Give either or both. Every scenario begins in `start` |
 | `enabled` | `true` or `false`. The stub is on unless it's `false` |
 | `reply` | A `status` (200 by default), `headers`, and a body as `json` or `text` |
@@ -166,6 +166,8 @@ warned of if it would be hidden once it's on. Testers are still shown its scenar
 
 **Forms.** A form is `application/x-www-form-urlencoded` or `multipart/form-data`, in any case. Its
 fields are strings. A file's field is its file name, and a file input that was left empty is no field.
+A form has no nesting. So `card.kind=visa` has the field `card.kind`, which `card\.kind` finds too, and
+no field `card`. That goes for `{{body.FIELD}}` as well.
 
 A body that's labeled as URL-encoded, as `curl -d` labels any, isn't a form if it begins with `{` or `[`,
 after any spaces, tabs or line ends. It's JSON, or else it can't be read. A real form can begin with

@@ -16,7 +16,16 @@ pub data Call {
   params: Map<Text, Text>,   // the query, decoded
   headers: Map<Text, Text>,  // by name in lower case
   body: Text,
-  fields: json.Tree?,  // the body, if it's JSON or a form
+  fields: Fields?,  // the body, if it's JSON or a form
+}
+
+// JSON is nested. A form is flat, and is held as an object of strings.
+pub type Fields = nested(json.Tree) | flat(json.Tree)
+
+pub fn Fields.json(self) -> Text {
+  match self {
+    :nested(tree) | :flat(tree) => tree.json()
+  }
 }
 
 // A header that's sent on several lines counts as one, with its values joined by commas.
@@ -65,8 +74,9 @@ spec fn sent_as(name: Str, lines: [(Text, Text)]) -> [u8]? {
 }
 
 // JSON is recognized whatever its content type, since curl and fetch both mislabel it by default.
-fn fields_of(body: [u8], headers: Map<Text, Text>) -> json.Tree? {
-  json.parse(body).tree() catch _ { return form_fields(try form_of(body, headers)) }
+fn fields_of(body: [u8], headers: Map<Text, Text>) -> Fields? {
+  tree = json.parse(body).tree() catch _ { return :flat(form_fields(try form_of(body, headers))) }
+  :nested(tree)
 }
 
 fn form_of(body: [u8], headers: Map<Text, Text>) -> Map<Text, Text>? {
@@ -148,8 +158,14 @@ fn parts_of(body: [u8], content_type: Str) -> Map<Text, Text> {
 
 pub fn Call.has_unread_body(self) -> Bool { @fields is none and not @body.is_empty() }
 
-// Returns the body's field at a path such as "items.0.name". A dot inside a name is written `\.`.
-pub fn Call.field(self, path: Str) -> read json.Tree? { descend(try @fields, steps_of(path)) }
+// Returns JSON's field at a path such as "items.0.name", or the form's that has that whole name. In
+// either, `\.` is a dot inside a name.
+pub fn Call.field(self, path: Str) -> read json.Tree? {
+  match try @fields {
+    :nested(tree) => descend(tree, steps_of(path))
+    :flat(tree) => tree.get(path.replace(`\.`, "."))
+  }
+}
 
 fn steps_of(path: Str) -> List<Text> {
   var steps = List<Text>(), step = ""
