@@ -1581,3 +1581,26 @@ test "a form's field with a dot in its name isn't missing, and isn't inside anot
     }
   })
 }
+
+test "a stub whose path has a brace is refused, but a call can have one" {
+  with_server(() => {
+    ann = new_tester("ann")
+    _ = define(`{"path":"/admin","body":{"role":"admin"}}`)
+    before = author().get("/stubs").body
+    for reply in [
+      author().post("/stubs", `{"path":"/users/{id}"}`),
+      author().post("/stubs", `{"path":"/files/{name}.json"}`),
+      author().post("/stubs", `{"path":"/users/id}"}`),
+      author().put("/stubs/1", `{"path":"/users/{id}"}`),
+    ] {
+      expect reply.status() == 400
+      expect reply.text_at("error") == "bad_stub" and reply.text_at("field") == "path"
+      for advice in [":name", "%7B", "%7D"] { expect reply.text_at("message").contains(advice) }
+    }
+
+    expect author().get("/stubs").body == before
+    expect define(`{"path":"/users/%7Bid%7D"}`) == 2
+    expect ann.stub_for("/users/%7Bid%7D") == "2" and ann.stub_for(`/users/{id}`) == "2"
+    expect ann.get("/users/7").status() == 404
+  })
+}
