@@ -33,3 +33,27 @@ test "a badly escaped segment is searched for dots as it's written" {
   expect parse("/%zz;..") fails :dot_segment
   expect fits("/%zz%2F..", "/%25zz%252F..")
 }
+
+// These make up OpenAPI's parameters and URI templates, such as {id}.json, {*rest} and {?page}.
+table Mark | text: Str {
+  slash    | "/"
+  letter   | "a"
+  colon    | ":"
+  star     | "*"
+  question | "?"
+  open     | `{`
+  close    | `}`
+}
+
+test "a pattern only asks for a brace if its author escaped it" (drawn: List<Mark>) {
+  marks = drawn.first_items(8)
+  written = "/" + marks.map(mark => mark.text).join("")
+  escaped = written.replace(`{`, "%7B").replace(`}`, "%7d")
+  if escaped == written { return }
+  expect parse(written) fails _
+
+  // With no parameter, star or query, the escaped pattern is for just the path that was written.
+  if marks.any(mark => mark is :colon | :star | :question) { return }
+  expect fits(escaped, written) and fits(escaped, escaped)
+  expect not fits(escaped, written.replace(`{`, "a").replace(`}`, "a"))
+}
