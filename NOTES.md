@@ -91,6 +91,8 @@ is "for" the calls that it would match if it were on. In rule 4, being on counts
 - An explanation cuts a query name's, a header's or a field's `got` to 8 KB, and then ends it with "…".
 - A stored stub whose path has a `.` or `..` segment never answers, but can be shown, replaced and
   removed.
+- A stored stub whose path has a brace takes it as plain text, and can be shown and removed. What replaces
+  it is checked like any new stub, so it can't be turned off until its path is mended.
 - A stub for GET doesn't answer HEAD.
 - A call that repeats an `idempotency-key` is a new call.
 - A reply has `cache-control: no-store` and `content-security-policy: sandbox` unless its stub sets them.

@@ -116,7 +116,7 @@ given.
 
 | Field | |
 |-|-|
-| `path` | `:name` is any one segment that isn't empty, and a final `*` is any number of segments. Case and a final slash count. It can't have a query, which goes in `query`. Nor can it have a `.` or `..` segment, even one that's escaped or set off by `;` or `\`, since no call can |
+| `path` | `:name` is any one segment that isn't empty, and a final `*` is any number of segments. Case and a final slash count. It can't have a query, which goes in `query`. Nor can it have a `.` or `..` segment, even one that's escaped or set off by `;` or `\`, since no call can. Nor can it have `{` or `}`: write `:id` for OpenAPI's `{id}`, and `%7B` or `%7D` for a real brace, which a call can send either way |
 | `method` | GET, HEAD, POST, PUT, PATCH, DELETE or OPTIONS |
 | `query` | A condition on each name in the query, which is read as echoes read it. The stub's names and values are plain text, and aren't decoded. Case counts, and order and other names don't |
 | `headers` | A condition on each header, whose name can be in any case |

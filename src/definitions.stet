@@ -165,6 +165,8 @@ spec fn has_fields(conditions: Map<Subject, Condition>, fields: Map<Text, json.T
 
 fn describe(problem: BadPattern) -> error.Sentence {
   match problem {
+    :has_brace =>
+      "can't have \{ or }, so write :name for a parameter, and %7B or %7D for a real brace"
     :no_slash => "must begin with a slash"
     :has_query => "can't have a query or a fragment, so put the query's conditions in `query`"
     :inner_star => "can only have * as its whole last segment"

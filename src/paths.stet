@@ -8,6 +8,7 @@ pub type Part = literal(Text) | param(Text)
 pub data Pattern { text: Text, parts: List<Part>, is_open: Bool }
 
 pub type BadPattern =
+  | has_brace
   | no_slash
   | has_query
   | inner_star
@@ -38,6 +39,8 @@ fn has_dot_segment(literal: Str) -> Bool {
 pub fn parse(text: Str) -> Pattern {
   claim if succeeds { result.text == text and result.is_valid() }
 
+  // This comes first, since a brace explains the other faults of a template such as /a{?page}.
+  if text.has('{') or text.has('}') { fail BadPattern.has_brace }
   rest = text.strip_prefix("/") else fail BadPattern.no_slash
   if rest.has('?') or rest.has('#') { fail BadPattern.has_query }
 

@@ -50,7 +50,7 @@ test "a pattern only asks for a brace if its author escaped it" (drawn: List<Mar
   written = "/" + marks.map(mark => mark.text).join("")
   escaped = written.replace(`{`, "%7B").replace(`}`, "%7d")
   if escaped == written { return }
-  expect parse(written) fails _
+  expect parse(written) fails :has_brace
 
   // With no parameter, star or query, the escaped pattern is for just the path that was written.
   if marks.any(mark => mark is :colon | :star | :question) { return }
