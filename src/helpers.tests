@@ -42,6 +42,15 @@ pub fn TestTester.call(self, method: Str, path: Str, body: Str = "") -> Reply {
 
 pub fn TestTester.get(self, path: Str) -> Reply { @call("GET", path) }
 
+// Sends a header on one line for each value. A `TestClient` can only send values that are UTF-8.
+pub fn TestTester.get_with_lines(self, path: Str, name: Str, values: [List<u8>]) -> Reply {
+  var request = concat(["GET /mock/{@key}{path} HTTP/1.1\r\nhost: 127.0.0.1\r\n"])
+  for value in values { request.extend(concat([name, ": ", value, "\r\n"])) }
+  request.extend("connection: close\r\n\r\n")
+  var received = List<u8>()
+  scenarios.exchange(scenarios.port, request, timeout: 65_000, over: 0, edit received)
+}
+
 pub fn TestTester.post(self, path: Str, content_type: Str, body: [u8]) -> Reply {
   @client.with_header("content-type", content_type)
     .call_with_bytes("POST", "/mock/{@key}{path}", body)

@@ -1604,3 +1604,23 @@ test "a stub whose path has a brace is refused, but a call can have one" {
     expect ann.get("/users/7").status() == 404
   })
 }
+
+test "a header with an accent matches, whether it's sent as Latin-1 or UTF-8" {
+  with_server(() => {
+    ann = new_tester("ann")
+    _ = define(
+      `{"path":"/who","headers":{"x-user":"José"},"reply":{"text":"{{header.x-user}}","headers":{"x-seen":"{{header.x-user}}"}}}`
+    )
+
+    (latin1, utf8) = (concat(["Jos", [0xe9]]), concat(["Jos", [0xc3, 0xa9]]))
+    for value in [latin1, utf8] {
+      reply = ann.get_with_lines("/who", "x-user", [value])
+      expect reply.status() == 200 and reply.bytes() == utf8
+      expect reply.header("x-seen") == "Jos%C3%A9"
+    }
+
+    other = ann.get_with_lines("/who", "x-user", [concat(["Jos", [0xe8]])])
+    expect got_by(other, 1, "x-user") == "Josè"
+    expect got_by(ann.get_with_lines("/who", "x-user", [latin1, utf8]), 1, "x-user") == "José, José"
+  })
+}
