@@ -1624,3 +1624,53 @@ test "a header with an accent matches, whether it's sent as Latin-1 or UTF-8" {
     expect got_by(ann.get_with_lines("/who", "x-user", [latin1, utf8]), 1, "x-user") == "José, José"
   })
 }
+
+// One line of a header, which a sender wrote in UTF-8, or in Latin-1 with a byte for each
+// character.
+type HeaderLine = utf8(Text) | latin1(List<u8>)
+
+// Returns the line's bytes, and the text that they stand for.
+fn HeaderLine.sent_and_meant(self) -> (List<u8>, Text) {
+  match self {
+    :utf8(drawn) => {
+      text = "<{drawn.first_bytes(100).bytes.filter(c => c >= ' ' and c != 0x7f).utf8_lossy()}>"
+      (copy text.bytes, text)
+    }
+    :latin1(drawn) => {
+      bytes = concat(["<", drawn.first_items(100).filter(c => c >= ' ' and c != 0x7f), ">"])
+
+      // Latin-1 that's also valid UTF-8 can't be told from it.
+      text = bytes.utf8().map(same => copy same) else bytes.map(c => "{Char(c)}").join("")
+      (bytes, text)
+    }
+  }
+}
+
+test "each line of any header is matched, echoed and shown as the text that its sender meant" (
+  first: HeaderLine,
+  others: List<HeaderLine>,
+) {
+  lines = ([first] + others.first_items(3)).map(line => line.sent_and_meant())
+  (sent, meant) = (lines.map(line => copy line.0), lines.map(line => copy line.1).join(", "))
+  with_server(() => {
+    ann = new_tester("ann")
+    _ = define(
+      `{"path":"/a","headers":{"a":` + json.quote(meant) + `},"reply":{"text":"{{header.a}}"}}`
+    )
+    _ = define(`{"path":"/b","headers":{"a":"b"}}`)
+    reply = ann.get_with_lines("/a", "a", sent)
+    expect reply.status() == 200 and reply.bytes() == meant.bytes
+    expect got_by(ann.get_with_lines("/b", "a", sent), 2, "a") == meant
+  })
+}
+
+test "every byte above ASCII is its own character in a header that isn't UTF-8" {
+  with_server(() => {
+    ann = new_tester("ann")
+    _ = define(`{"path":"/a","reply":{"text":"{{header.a}}"}}`)
+    for byte in 0x80..=0xff {
+      reply = ann.get_with_lines("/a", "a", [concat([[u8(byte)], " é", [u8(byte)]])])
+      expect reply.body == "{Char(u8(byte))} Ã©{Char(u8(byte))}"
+    }
+  })
+}
