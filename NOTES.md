@@ -101,8 +101,9 @@ is "for" the calls that it would match if it were on. In rule 4, being on counts
   written. So `/50%%20off` misses the stub `/50% off`.
 - The names in a JSON reply are sent as they're written, even if they look like placeholders.
 - A call with no body has an empty one, so `"{{body}}"` gives `""` and not null.
-- Echoes are text, so bytes that aren't UTF-8 become U+FFFD. In a header, what isn't printable ASCII is
-  percent-encoded. In `text`, nothing is escaped.
+- Echoes are text, so a body's or a query's bytes that aren't UTF-8 become U+FFFD. In a header, what
+  isn't printable ASCII is percent-encoded as UTF-8, even if it was sent as Latin-1. In `text`, nothing
+  is escaped.
 - If echoes take a reply's body over 16 MiB, or a header over 8 KB, the call gets 500 `reply_too_large`.
   Its stub still counts as having answered, and its scenario moves.
 - A GET, HEAD or OPTIONS call that takes over 30 s, as on a stalled disk, gets 504 in place of its

@@ -73,7 +73,7 @@ from another site unless its `Origin` is its own `Host`, or a name in `HOSTS`.
 | A page on another origin | Just those below. **Way round:** send a bearer token, add your own header to `BROWSER_HEADERS`, or call through the page's dev proxy |
 
 From another site, the server sees only:
-- `authorization`, if it's one `Bearer` with a token after it;
+- `authorization`, if it's one `Bearer` with a token after it, in ASCII or UTF-8;
 - `access-control-request-method`, `cache-control`, `content-type`, `idempotency-key`, `if-match`,
   `if-none-match`, `last-event-id`, `stet-unattended`, `x-api-key`, `x-csrf-token`, `x-request-id`,
   `x-requested-with` and those in `BROWSER_HEADERS`. With `authorization`, these are the ones that a
@@ -99,7 +99,7 @@ condition on it fails with `"got": null` and a `note`. The server won't start if
 | A prefetch that isn't from another site: GET or HEAD with `Sec-Purpose`, or `Purpose: prefetch` | 403 | Use `fetch` |
 | A `Host` that's a name with a dot, and isn't in `HOSTS`. If `HOSTS` isn't set, some of these are taken, such as a script's with no port in its `Host` | 421. If `HOSTS` isn't set, a page's POST may get 403, and a script's with credentials 401 | Put the name in `HOSTS`, or have the proxy rewrite `Host` |
 | POST, PUT, PATCH or DELETE with a `stet-owner` header | 412 | |
-| A POST that a form could have sent, with `Origin` twice | 403 | |
+| A POST that a form could have sent, with `Origin` twice, or with one that isn't UTF-8 | 403 | |
 | A method that a stub can't have | 405, or 400 if the path has `//`, `%2F` or the like | |
 | A `.` or `..` segment in the path, even if it's escaped, or set off by `;` or `\` | 400 | |
 | An `Expect` other than `100-continue` | 417 | |
@@ -140,6 +140,10 @@ given.
 
 A header that the server can't see counts as lacking. A body that isn't empty and can't be read fails
 every body condition, even `{"present":false}`.
+
+A header's value that isn't UTF-8 is read as Latin-1, which is how browsers send `é`, in conditions,
+echoes and misses. One that's valid UTF-8 is always read as UTF-8, so `Ã©` that's sent as Latin-1 reads
+as `é`. Of a repeated header, each line is read on its own, and then they're joined by ", ".
 
 **Which stub answers.** Of those that match, it's the one with:
 1. the most literal segments in its path,

@@ -45,6 +45,7 @@ pub fn TestTester.get(self, path: Str) -> Reply { @call("GET", path) }
 // Sends a header on one line for each value. A `TestClient` can only send values that are UTF-8.
 pub fn TestTester.get_with_lines(self, path: Str, name: Str, values: [List<u8>]) -> Reply {
   var request = concat(["GET /mock/{@key}{path} HTTP/1.1\r\nhost: 127.0.0.1\r\n"])
+  for (other, value) in @client.headers { request.extend("{other}: {value}\r\n") }
   for value in values { request.extend(concat([name, ": ", value, "\r\n"])) }
   request.extend("connection: close\r\n\r\n")
   var received = List<u8>()

@@ -1674,3 +1674,14 @@ test "every byte above ASCII is its own character in a header that isn't UTF-8" 
     }
   })
 }
+
+test "another site's bearer token can't be seen if it's Latin-1, and the miss says so" {
+  with_server(() => {
+    ann = new_tester("ann")
+    _ = define(`{"path":"/me","headers":{"authorization":"Bearer é"}}`)
+    token = concat(["Bearer ", [0xe9]])
+    expect ann.get_with_lines("/me", "authorization", [token]).status() == 200
+    miss = Sender.other_site.acting_for(ann).get_with_lines("/me", "authorization", [token])
+    expect got_by(miss, 1, "authorization") == "null with a note"
+  })
+}

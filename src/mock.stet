@@ -158,7 +158,7 @@ fn serve(_: SignedIn<Text>, request: Request, key: Str, body: http.Body) -> Resp
   _ = database.state().tester(tester)  // Refuse a stranger before parsing their body.
 
   lines =
-    http.any_wire(request).headers.list().map(line => (copy line.name, line.value.utf8_lossy()))
+    http.any_wire(request).headers.list().map(line => (copy line.name, header_text(line.value)))
   target = below_base(request.target())
   call = request.compute(() => Frozen.of(Call(request.method, target, lines, body.bytes)))
 
@@ -168,6 +168,11 @@ fn serve(_: SignedIn<Text>, request: Request, key: Str, body: http.Body) -> Resp
     (state, tx) => answering.take_call(edit state, tester, call, tx.now),
   )
   send(reply_to(outcome, call, name => is_unseen(request, name)), outcome)
+}
+
+// Browsers send a header as Latin-1, and most scripts as UTF-8. Nothing says which it is.
+fn header_text(value: [u8]) -> Text {
+  if value.utf8() is some(text) { text } else { Text.from_latin1(value) }
 }
 
 fn reply_to(outcome: Outcome, call: Call, is_unseen: IsUnseen) -> Filled uses nothing {
