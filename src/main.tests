@@ -1685,3 +1685,14 @@ test "another site's bearer token can't be seen if it's Latin-1, and the miss sa
     expect got_by(miss, 1, "authorization") == "null with a note"
   })
 }
+
+test "a stub can't set http2-settings, which wouldn't be sent" {
+  with_server(() => {
+    for name in ["http2-settings", "HTTP2-Settings"] {
+      stub = `{"path":"/h","reply":{"headers":{"NAME":"x"}}}`.replace("NAME", name)
+      expect refusal_of(stub, "reply.headers.{name}").contains("is set by the server")
+    }
+
+    expect author().get("/stubs").int_at("stubs.size") == 0
+  })
+}
