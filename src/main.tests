@@ -1696,3 +1696,66 @@ test "a stub can't set http2-settings, which wouldn't be sent" {
     expect author().get("/stubs").int_at("stubs.size") == 0
   })
 }
+
+// Beyond those that requests have, these are the names that a server or a proxy might treat
+// specially.
+const reply_header_names = """
+  access-control-allow-credentials access-control-allow-headers access-control-allow-methods
+  access-control-allow-origin access-control-expose-headers access-control-max-age allow alt-svc
+  connection content-length content-security-policy etag expect host http2-settings keep-alive location
+  proxy proxy-authenticate proxy-connection retry-after server set-cookie strict-transport-security
+  trailer transfer-encoding vary www-authenticate x-content-type-options x-mock-call x-mock-stub
+  """
+
+// The tests' client can't read a reply whose `expect` has any other value.
+const header_value = "100-continue"
+
+fn stub_with_header(name: Str, status: Int = 200) -> Text {
+  reply =
+    json.object().put("status", status).object("headers", json.object().put(name, header_value))
+  json.object().put("path", "/h").object("reply", reply).finish()
+}
+
+test "however a header's name is spelled, it's either refused or sent" {
+  with_server(() => {
+    ann = new_tester("ann")
+    page = Sender.other_site.acting_for(ann)
+    _ = define(`{"path":"/h"}`)
+
+    // These are the marks that a name can have.
+    dash = each("-", "_", ".", "!", "#", "$", "%", "&", "'", "*", "+", "^", "`", "|", "~", "--", "")
+    for usual in senders.header_names() + reply_header_names.words().map(name => copy name) {
+      name = usual.upper_ascii().replace("-", dash)
+      replaced = author().put("/stubs/1", stub_with_header(name))
+      if replaced.status() == 400 {
+        expect replaced.text_at("field") == "reply.headers.{name}"
+        continue
+      }
+
+      for reply in [ann.get("/h"), page.call("POST", "/h")] {
+        expect reply.header_text.lines().has("{name.lower_ascii()}: {header_value}")
+      }
+    }
+  })
+}
+
+test "a name that only looks like one of the server's is sent, whatever the status" {
+  with_server(() => {
+    ann = new_tester("ann")
+    _ = define(`{"path":"/h"}`)
+    status = each(200, 204, 304, 500)
+    for name in [
+      "x_mock_call"[..],
+      "access_control_allow_origin",
+      "content--length",
+      "keepalive",
+      "http2-setting",
+      "x-upgrade",
+      "content-type",
+      "content-encoding",
+    ] {
+      replace_stub(1, stub_with_header(name, status))
+      for method in ["GET", "HEAD"] { expect ann.call(method, "/h").header(name) == header_value }
+    }
+  })
+}
