@@ -25,6 +25,7 @@ None.
 15. A stub that I turn back on has the place in the order that it had before.
 16. A body that begins with `{` or `[` is never read as a URL-encoded form.
 17. A stub finds my form's field by its whole name, even if that has dots.
+18. If a new or replaced stub is accepted, its reply is sent with each header that it sets.
 
 In rules 4, 5 and 13, conditions on different names are unrelated, even `card` and `card.kind`. A stub
 is "for" the calls that it would match if it were on. In rule 4, being on counts as a condition.
@@ -96,7 +97,9 @@ is "for" the calls that it would match if it were on. In rule 4, being on counts
 - A stub for GET doesn't answer HEAD.
 - A call that repeats an `idempotency-key` is a new call.
 - A reply has `cache-control: no-store` and `content-security-policy: sandbox` unless its stub sets them.
-  A stub can't set the framing headers, the allowed origin, `x-mock-call` or `x-mock-stub`.
+  The server's `vary` and `access-control-expose-headers` may be sent beside a stub's own.
+- A stored stub that sets a header which would now be refused answers without that header. It can be
+  shown and removed, and what replaces it is checked like any new stub.
 - A path's segment that has a bad escape, or isn't UTF-8 once decoded, is matched and echoed as it's
   written. So `/50%%20off` misses the stub `/50% off`.
 - The names in a JSON reply are sent as they're written, even if they look like placeholders.

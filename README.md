@@ -185,6 +185,14 @@ a part. It also counts as malformed if parsers could read it differently, as whe
   names one in which its text would read differently;
 - it has over 8 KB before its first boundary.
 
+**A reply's headers.** A stub is refused if it sets one that the server writes or would leave out, in any
+case. Those are:
+- `access-control-allow-credentials`, `access-control-allow-origin`, `date`, `x-mock-call` and
+  `x-mock-stub`;
+- `connection`, `content-length`, `http2-settings`, `keep-alive`, `proxy-authenticate`,
+  `proxy-authorization`, `proxy-connection`, `te`, `trailer`, `transfer-encoding` and `upgrade`, even with
+  another mark for the dash, as in `content_length`.
+
 **Echoes.** A reply's text, JSON strings and header values can have `{{method}}`, `{{path}}`,
 `{{path.NAME}}`, `{{path.*}}`, `{{query.NAME}}`, `{{header.NAME}}`, `{{body}}` and `{{body.FIELD}}`.
 The names in a JSON object can't, and are sent as they're written.

@@ -61,10 +61,22 @@ pub fn is_header_value(value: Str) -> Bool {
 
 // The server writes these itself.
 const reserved_headers: List<Text> = [
-  "access-control-allow-credentials", "access-control-allow-origin", "proxy-authenticate",
-  "proxy-authorization", "connection", "content-length", "date", "keep-alive", "proxy-connection",
-  "te", "trailer", "transfer-encoding", "upgrade", "x-mock-call", "x-mock-stub",
+  "access-control-allow-credentials", "access-control-allow-origin", "date", "x-mock-call",
+  "x-mock-stub",
 ]
+
+// These are about the connection, so the library leaves them out of a reply. It takes any mark in a
+// name for a dash, and so leaves out content_length too.
+const connection_headers: List<Text> = [
+  "connection", "content-length", "http2-settings", "keep-alive", "proxy-authenticate",
+  "proxy-authorization", "proxy-connection", "te", "trailer", "transfer-encoding", "upgrade",
+]
+
+fn is_reserved(name: Str) -> Bool {
+  lower = name.lower_ascii()
+  dashed = lower.bytes.map(c => if c.is_letter() or c.is_digit() { c } else { '-' })
+  reserved_headers.has(lower) or connection_headers.any(known => known.bytes == dashed)
+}
 
 pub fn invalid(field: Str, take why: error.Sentence) -> error.Error {
   error.with_field(error.bad_request(why, code: "bad_stub"), field)
@@ -119,7 +131,7 @@ fn Described.checked_headers(self, pattern: Pattern) -> List<(Text, List<Piece>)
   for name, value in @headers {
     field = "reply.headers.{name}"
     if not is_header_name(name) { fail invalid(field, "isn't a header's name") }
-    if reserved_headers.has(name.lower_ascii()) { fail invalid(field, "is set by the server") }
+    if is_reserved(name) { fail invalid(field, "is set by the server") }
     if not is_header_value(value) { fail invalid(field, "isn't a header's value") }
     if name.size + value.size > max_header_bytes {
       fail invalid(field, "can have at most {max_header_bytes} bytes")
