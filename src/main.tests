@@ -1759,3 +1759,27 @@ test "a name that only looks like one of the server's is sent, whatever the stat
     }
   })
 }
+
+// The program wrote this when it still accepted these two stubs: one for /users/{id}, and one for
+// /h whose reply has http2-settings.
+const data_before_braces = embed "old_data/before_braces/"
+
+test "stored stubs that would now be refused answer as before, and can be replaced or removed" {
+  with_old_data(data_before_braces, () => {
+    ann = new_tester("ann")
+    listed = author().get("/stubs")
+    expect listed.text_at("stubs.0.definition.path") == `/users/{id}`
+    expect listed.json_at("stubs.1.definition.reply.headers") == `{"http2-settings":"x"}`
+    expect ann.get("/users/%7Bid%7D").status() == 200 and ann.get("/users/7").status() == 404
+    expect ann.get("/h").status() == 200 and not ann.get("/h").contains("http2-settings")
+
+    for (id, field) in [(1, "path"[..]), (2, "reply.headers.http2-settings")] {
+      refused = author().put("/stubs/{id}", author().get("/stubs/{id}").json_at("definition"))
+      expect refused.status() == 400 and refused.text_at("field") == field
+    }
+
+    replace_stub(1, `{"path":"/users/:id"}`)
+    expect ann.stub_for("/users/7") == "1"
+    expect author().delete("/stubs/2").status() == 204 and ann.get("/h").status() == 404
+  })
+}

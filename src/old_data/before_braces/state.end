@@ -1,0 +1,2 @@
+
+459427640 5248 13 2 4584
