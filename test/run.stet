@@ -105,6 +105,21 @@ fn check_turning_off(api: web.Client, key: Str) {
   check(stub_for_every_choice(api, key) == "2", "the oldest of the stubs that are on answers")
 }
 
+// Sends the largest bodies that are labeled as forms. The heaviest stubs ask about these names.
+fn check_forms(api: web.Client, key: Str) {
+  label = "application/x-www-form-urlencoded"
+  form = List.filled_by(15_000, i => "{"a.".repeat(60)}{i / 32}.{i % 32}=2").join("&")
+  var path: Url = "/mock/{key}"
+  for _ in 0..32 { path = "{path}/{"a".repeat(63)}" }
+  miss = send_body(api, "POST", path, :bytes(label, form.bytes), 404)
+  last = miss.at("closest").item(0).at("failed").item(63)
+  check(last.at("got").opt_text() == `"2"`, "a large form's field is found by its whole name")
+
+  slip = "{" ".repeat(1_000_000)}[{"1,".repeat(499_999)}]"
+  echoed = send_body(api, "POST", "/mock/{key}/echo", :bytes(label, slip.bytes), 200)
+  check(echoed.json() == json.quote(slip), "large JSON with a slip in it isn't a form")
+}
+
 // Sends GETs on several connections, and closes those without reading the replies.
 fn call_and_hang_up(path: Str, count: Size) {
   port = settings.port("PORT") else panic("PORT isn't set")
@@ -173,6 +188,7 @@ fn main() {
   listed = journal.at("calls").list(f: call => call.at("number").int())
   check(listed == List.filled_by(824, i => i + 1), "each call is in the journal once")
 
+  check_forms(api, key)
   check_choices(api, key)
   check_turning_off(api, key)
   check(exec.stop(server, :term, 10s) is :exited(0), "the server stops cleanly")
