@@ -75,17 +75,23 @@ spec fn sent_as(name: Str, lines: [(Text, Text)]) -> [u8]? {
 
 // JSON is recognized whatever its content type, since curl and fetch both mislabel it by default.
 fn fields_of(body: [u8], headers: Map<Text, Text>) -> Fields? {
-  tree = json.parse(body).tree() catch _ { return :flat(form_fields(try form_of(body, headers))) }
-  :nested(tree)
-}
-
-fn form_of(body: [u8], headers: Map<Text, Text>) -> Map<Text, Text>? {
   // A body that begins as JSON does is never read as a URL-encoded form.
-  claim if result is not none and begins_with_bracket(body) {
+  claim if result is some(:flat(_)) and begins_with_bracket(body) {
     headers.get("content-type") is some(label)
       and label.cut(';').0.trim().lower_ascii() == "multipart/form-data"
   }
 
+  tree = json.parse(body).tree() catch _ { return :flat(form_fields(try form_of(body, headers))) }
+  :nested(tree)
+}
+
+spec fn begins_with_bracket(body: [u8]) -> Bool {
+  any at in 0..body.size {
+    body[at] is '{' | '[' and every blank in 0..at { body[blank] is ' ' | '\t' | '\r' | '\n' }
+  }
+}
+
+fn form_of(body: [u8], headers: Map<Text, Text>) -> Map<Text, Text>? {
   if is_compressed(body, headers.get("content-encoding") else "") { return none }
 
   content_type = headers.get("content-type") else ""
@@ -100,12 +106,6 @@ const blanks = ascii_set(" \t\r\n")
 
 // Any bytes parse as a URL-encoded form, so JSON with a slip in it would seem to have other fields.
 fn looks_like_json(body: [u8]) -> Bool { body.get(body.skip(0, blanks)) is some('{' | '[') }
-
-spec fn begins_with_bracket(body: [u8]) -> Bool {
-  any at in 0..body.size {
-    body[at] is '{' | '[' and every blank in 0..at { body[blank] is ' ' | '\t' | '\r' | '\n' }
-  }
-}
 
 const gzip_start: [u8] = [0x1f, 0x8b]
 const compressions: List<Text> = ["br", "compress", "deflate", "gzip", "zstd"]
