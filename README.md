@@ -18,7 +18,8 @@ them, each with their own scenario state and journal. A call that no stub matche
 | `HOSTS` | | The names that it's called by, and those of pages behind a dev proxy, as in `app.test,mocks.test` |
 
 Data from before stubs had a `query` or an `enabled` opens as it is. But an older program may then
-refuse it, so keep a backup if you may go back.
+refuse it, so keep a backup if you may go back. A stored stub whose path has a brace, or whose reply has
+a header that's now refused, answers as it did. What replaces it is checked like any new stub.
 
 In another shell with the same `AUTHOR_TOKEN`, add a stub and a tester, and call the stub twice:
 
@@ -216,9 +217,9 @@ and values in those conditions.
 ## What's checked
 
 The rules in the table are proved, within these limits:
-- **Reading a request is only tested.** That's finding the tester from the key, taking the base URL
-  off, splitting and decoding the path and the query, fetching the headers, reading the body, finding a
-  field in it, and telling that two numbers are equal.
+- **Reading a request is only tested,** but for the one rule under Bodies. That's finding the tester from
+  the key, taking the base URL off, splitting and decoding the path and the query, fetching and decoding
+  the headers, reading the body, finding a field in it, and telling that two numbers are equal.
 - **So is the code around the proved functions.** That's whether the routes do anything more, the
   wording of messages, notes and warnings, and what the library does to a response, such as CORS.
 - **The order and the warnings treat each name as unrelated to the rest,** and able to have any value.
@@ -230,9 +231,10 @@ The rules in the table are proved, within these limits:
 | | Proved | Only tested |
 |-|-|-|
 | **Stubs** | An accepted definition gives just the conditions and the scenario move that its author wrote. It's off just if its `enabled` is `false`. A new stub's id is higher than any before it | Which definitions are accepted. Reading a path's pattern, a reply, and the member of a condition such as `{"present":true}`. That the routes store the result. That an older program's stubs keep their meaning |
+| **Bodies** | A body that begins with `{` or `[`, after any spaces, tabs or line ends, is never read as a form unless it's labeled as multipart | That other forms are read. That a form's field is found by its whole name |
 | **Matching** | A call gets a stub's reply just if some stub that's on matches it, given its tester's scenarios. Of those, the first in the order above answers. A stub for just some of another's calls goes before it, whichever is older | |
 | **Turning off** | A stub that's stored as off never answers or moves a scenario. Changing just `enabled` changes neither its path, nor its conditions, nor how it ranks | That replacing a stub stores the change and keeps its id. So winning the same ties once it's back on is only tested |
-| **Replies** | The response has the status, headers and body that are stored for the stub, with the echoes filled in. The app adds only its default headers, `x-mock-call` and `x-mock-stub`. It's 500 `reply_too_large` instead just if the reply would be over its limits | What each echo says, and how it's escaped. The default `content-type` |
+| **Replies** | The response has the status, headers and body that are stored for the stub, with the echoes filled in. The app adds only its default headers, `x-mock-call` and `x-mock-stub`. It's 500 `reply_too_large` instead just if the reply would be over its limits | What each echo says, and how it's escaped. The default `content-type`. That the library sends each header of a stub that's accepted. It doesn't say which it leaves out, so the list above was found by trying names |
 | **Scenarios** | A call moves only its own tester's scenario, as the stub that answers says. A reset clears just that tester's. A tester is shown their own state in each scenario that a stub names or that they have away from `start`, and no other | Writing that list as JSON |
 | **Journals** | A call that gets a reply adds just one entry, at the end of its tester's journal, in the same change that moves their scenario. The entry has its method, path and query, and the stub that answered or none. No route edits an entry, leaves a gap, or removes one while its tester exists. A page has just that tester's next entries, in order | Telling a call from a preflight. That a call is handled and saved once when calls overlap, clients hang up, the server crashes or the disk fills. That an entry's time is right. Writing a page as JSON |
 | **No match** | The 404 lists the five closest stubs in order, or all if there are fewer. NOTES.md says how paths are compared. Each stub has at least one failure, and just those conditions that the call failed. Being off is one, and comes last. Each `got` is right, and so is an exact value's `wanted`. There's a `note` just for a missing header that the server can't see, or for a field of a body that isn't empty and couldn't be read | Which words are a typo apart. Which headers the server can't see. The `wanted` of a condition that isn't an exact value. The order of the method, query, header, body and scenario failures |
@@ -245,6 +247,6 @@ server, so that it refuses calls.
 Checked on every change: only an author changes stubs, or adds or removes testers.
 
 Also only tested: who counts as an author, and who may use each route; that a form has the same fields
-in either encoding; that a stub can't have a dot segment; and CORS, which headers reach the stubs, and
-which requests are refused, though not in a real browser. The tests compare the server with a plain
-model, and run the largest inputs through the built program.
+in either encoding; that a stub's path can't have a dot segment or a brace; and CORS, which headers reach
+the stubs, and which requests are refused, though not in a real browser. The tests compare the server
+with a plain model, and run the largest inputs through the built program.
