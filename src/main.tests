@@ -4,15 +4,15 @@ import json
 import tasks
 import server/scenarios { anonymous, kill, set_disk_fault, start, wait }
 import ./forms { multipart_body, multipart_type }
-import ./helpers { TestTester, author, define, new_tester }
+import ./helpers {
+  TestTester, all_warnings, author, closest_in, conditions_in, crash_and_restart, define, got_by,
+  new_tester, refusal_in, refusal_of, remove_stub, replace_stub, stub_count, with_old_data,
+  with_server,
+}
 import ./model
 import ./senders { Credentials, Method, Sender }
 
 with scenarios
-
-fn with_server(scene: fn()) {
-  scenarios.run(main, settings: [helpers.token_setting, "BROWSER_HEADERS=X-A"], scene)
-}
 
 test "only an author can add a tester, and each gets a key of their own" {
   with_server(() => {
@@ -31,15 +31,14 @@ test "only an author can add a tester, and each gets a key of their own" {
 test "stubs can be listed, replaced and removed, and survive a crash" {
   with_server(() => {
     expect define(`{"path":"/a"}`) == 1 and define(`{"path":"/b"}`) == 2
-    expect author().put("/stubs/1", `{"path":"/c","reply":{"json":[1.50]}}`).status() == 200
-    kill()
-    start([])
+    replace_stub(1, `{"path":"/c","reply":{"json":[1.50]}}`)
+    crash_and_restart()
     expect author().get("/stubs/1").json_at("definition.reply.json") == "[1.50]"
     first = author().get("/stubs?limit=1")
     expect first.text_at("stubs.0.definition.path") == "/c"
     expect author().get("/stubs?from={first.text_at("next")}").int_at("stubs.0.id") == 2
 
-    expect author().delete("/stubs/2").status() == 204
+    remove_stub(2)
     for method in ["GET", "PUT", "DELETE"] {
       expect author().call(method, "/stubs/2", `{"path":"/b"}`).status() == 404
     }
@@ -59,7 +58,7 @@ test "a bad definition is refused, with the field that's wrong" {
       expect reply.status() == 400 and reply.text_at("field") == field
     }
 
-    expect author().get("/stubs").int_at("stubs.size") == 0
+    expect stub_count() == 0
   })
 }
 
@@ -80,7 +79,7 @@ test "a call gets the reply of the stub that its method, path, headers and body 
     accepted = ann.call("POST", "/login?next=1", `{"user":{"pin":12.0},"other":1}`)
     expect accepted.body == `{"ok":true}` and accepted.header("content-type") == "application/json"
     expect accepted.header("cache-control") == "no-store" and accepted.header("x-mock-call") == "2"
-    expect ann.get("/login").status() == 404 and ann.get("/me").header("x-mock-stub") == "none"
+    expect ann.get("/login").status() == 404 and ann.stub_for("/me") == "none"
     signed_in = ann.with_header("authorization", "Bearer x").with_header("cookie", "a=b")
     expect signed_in.as_own_script().get("/me").status() == 200
     expect signed_in.call("POST", "/me").status() == 200
@@ -97,10 +96,10 @@ test "a stub keeps its age when it's replaced" {
   with_server(() => {
     ann = new_tester("ann")
     (older, newer) = (define(`{"path":"/a"}`), define(`{"path":"/:x/b"}`))
-    expect author().put("/stubs/{older}", `{"path":"/a/:y"}`).status() == 200
-    expect ann.get("/a/b").header("x-mock-stub") == "{older}"
-    _ = author().delete("/stubs/{older}")
-    expect ann.get("/a/b").header("x-mock-stub") == "{newer}"
+    replace_stub(older, `{"path":"/a/:y"}`)
+    expect ann.stub_for("/a/b") == "{older}"
+    remove_stub(older)
+    expect ann.stub_for("/a/b") == "{newer}"
   })
 }
 
@@ -147,9 +146,8 @@ test "a journal has its own tester's calls in order, each with its stub or none"
     _ = bo.call("HEAD", "/a")
     repeater = ann.with_header("idempotency-key", "k")
     for _ in 0..2 { _ = repeater.call("POST", "/b%20c", "\{") }
-    _ = author().delete("/stubs/1")
-    kill()
-    start([])
+    remove_stub(1)
+    crash_and_restart()
 
     expect ann.journal_lines() == ["1 GET /a 1", "2 POST /b%20c null", "3 POST /b%20c null"]
     expect bo.journal_lines() == ["1 HEAD /a 1"]
@@ -228,7 +226,7 @@ test "a call is journaled even if its client hangs up while the server is busy" 
   with_server(() => {
     ann = new_tester("ann")
     (method, count) = each(("GET", 512), ("POST", 600))
-    hasty = TestTester { ..ann, client: ann.client.with_timeout(100ms) }
+    hasty = ann.with_timeout(100ms)
     set_disk_fault(:slow(2s))
     _ = tasks.map_index(count, _ => hasty.call(method, "/a"))
     set_disk_fault(:ok)
@@ -243,7 +241,7 @@ test "a request that an overloaded server turns away isn't a call" {
 
     // A call that's taken may then wait 40 s for this disk.
     (method, late_status) = each(("GET", 504), ("POST", 404))
-    patient = TestTester { ..ann, client: ann.client.with_timeout(1h) }
+    patient = ann.with_timeout(1h)
     set_disk_fault(:slow(20s))
     statuses = tasks.map_index(1200, _ => patient.call(method, "/a").status())
     set_disk_fault(:ok)
@@ -281,8 +279,7 @@ test "each tester moves and resets only their own scenarios" {
     expect ann.get("/ticket").status() == 404
     expect ann.call("POST", "/buy").status() == 200 and ann.call("POST", "/buy").status() == 409
     expect bo.get("/ticket").status() == 404 and bo.get("/refund").status() == 200
-    kill()
-    start([])
+    crash_and_restart()
     expect ann.scenarios() == `{"shop":"sold"}` and bo.scenarios() == `{"shop":"start"}`
     expect ann.get("/ticket").status() == 200 and bo.call("POST", "/buy").status() == 200
 
@@ -350,8 +347,7 @@ test "an unmatched call is told the closest stubs, and the conditions that each 
     _ = define(`{"method":"GET","path":"/orders/:id"}`)
 
     reply = ann.with_header("x-ok", "1").call("POST", "/orders/7", `{"count":"2","ok":true}`)
-    expect reply.status() == 404
-    expect [0, 1, 2].map(i => reply.int_at("closest.{i}.stub")) == [3, 2, 1]
+    expect closest_in(reply) == [3, 2, 1]
     expect reply.text_at("closest.1.path") == "/orders/:id"
     expect reply.json_at("closest.1.failed")
       == "["
@@ -385,7 +381,7 @@ test "an author is warned for as long as a stub is hidden" {
     expect hider.int_at("warnings.0.stub") == 2 and hider.int_at("warnings.1.stub") == 4
     expect author().get("/stubs").int_at("stubs.1.warnings.0.hidden_by") == 1
 
-    for id in [1, 2] { _ = author().delete("/stubs/{id}") }
+    for id in [1, 2] { remove_stub(id) }
     expect author().get("/stubs/4").int_at("warnings.size") == 0
   })
 }
@@ -625,7 +621,7 @@ test "a miss has a note for a header that the server can't see, and for no other
     define_signed_in_api()
     missing = `{"condition":"header","name":"authorization","wanted":"Token abc","got":null}`
     unsent = ann.get("/me")
-    expect unsent.status() == 404 and unsent.int_at("closest.0.stub") == 1
+    expect closest_in(unsent)[0] == 1
     expect unsent.json_at("closest.0.failed") == "[{missing}]"
 
     page = Sender.other_site.acting_for(ann)
@@ -642,7 +638,7 @@ test "a miss has a note for a header that the server can't see, and for no other
     proxy =
       Sender.plain_proxy.acting_for(ann).with_header("cookie", "sid=1").with_header("x-tenant", "t")
     cart = proxy.call("POST", "/cart", `{"item":1}`)
-    expect cart.status() == 404 and cart.int_at("closest.0.stub") == 3
+    expect closest_in(cart)[0] == 3
     expect cart.int_at("closest.0.failed.size") == 2
     for at in 0..2 {
       expect cart.text_at("closest.0.failed.{at}.note").contains("a dev proxy that removes Origin")
@@ -671,7 +667,7 @@ test "a header that's sent is matched, or else the miss says that it can't be se
         expect sent.text_at("closest.0.failed.0.note").contains("can't see this header")
       }
 
-      _ = author().delete("/stubs/{id}")
+      remove_stub(id)
     }
   })
 }
@@ -842,7 +838,7 @@ test "a miss says when the body couldn't be read" {
       ann.post("/avatar", multipart_type, avatar_upload()[..750_000]),
       ann.post("/avatar", "multipart/form-data", avatar_upload()),
     ] {
-      expect reply.status() == 404 and reply.int_at("closest.0.stub") == 1
+      expect closest_in(reply)[0] == 1
       expect reply.json_at("closest.0.failed")
         == `[{"condition":"body","name":"user","wanted":"\"ann\"","got":null,"note":"`
           + "The body couldn't be read: it has to be uncompressed, and either valid JSON that repeats no name and is at most 100 deep, a URL-encoded form that doesn't begin with \{ or [, or a well-formed multipart form with at most 1,000 parts and 8 KB of headers in each."
@@ -864,7 +860,7 @@ test "a miss has no note if the body was empty, or was read" {
       (ann.post("/avatar", multipart_type, multipart_body([forms.text("name", "ann")])), "null"),
       (ann.post("/avatar", multipart_type, multipart_body([forms.text("user", "bo")])), `"\"bo\""`),
     ] {
-      expect reply.status() == 404 and reply.int_at("closest.0.stub") == 1
+      expect closest_in(reply)[0] == 1
       expect reply.json_at("closest.0.failed")
         == `[{"condition":"body","name":"user","wanted":"\"ann\"","got":` + got + "}]"
     }
@@ -880,8 +876,7 @@ test "a stub whose path has a dot segment is refused" {
       author().post("/stubs", `{"path":"/a/%2e/b"}`),
       author().put("/stubs/2", `{"path":"/.."}`),
     ] {
-      expect reply.status() == 400
-      expect reply.text_at("error") == "bad_stub" and reply.text_at("field") == "path"
+      _ = refusal_in(reply, "path")
     }
 
     expect author().get("/stubs").body == before
@@ -915,10 +910,10 @@ test "a tester is shown a scenario that they've moved, after its last stub is re
     (ann, bo) = (new_tester("ann"), new_tester("bo"))
     define_shop_api()
     expect ann.scenarios() == `{"cart":"start","order":"start"}`
-    expect ann.get("/pay").status() == 200 and author().delete("/stubs/3").status() == 204
+    expect ann.get("/pay").status() == 200
+    remove_stub(3)
     expect ann.scenarios() == `{"cart":"start","order":"paid"}`
-    kill()
-    start([])
+    crash_and_restart()
     expect ann.scenarios() == `{"cart":"start","order":"paid"}`
     expect bo.scenarios() == `{"cart":"start"}`
     expect ann.reset().status() == 204 and ann.scenarios() == `{"cart":"start"}`
@@ -930,7 +925,7 @@ test "a scenario that no stub names isn't shown if a call moved it back to start
     ann = new_tester("ann")
     define_ticket_shop()
     for path in ["/buy", "/refund"] { expect ann.call("POST", path).status() == 200 }
-    for id in 1..=4 { _ = author().delete("/stubs/{id}") }
+    for id in 1..=4 { remove_stub(id) }
     expect ann.scenarios() == `{}`
   })
 }
@@ -978,17 +973,8 @@ test "a query is decoded as echoes decode it, and a stub's names and values aren
 
 test "an author who puts a query in a path is told where it goes" {
   with_server(() => {
-    reply = author().post("/stubs", `{"path":"/items?page=2"}`)
-    expect reply.status() == 400 and reply.text_at("field") == "path"
-    expect reply.text_at("message").contains("in `query`")
+    expect refusal_of(`{"path":"/items?page=2"}`, "path").contains("in `query`")
   })
-}
-
-// Starts the server on files that an older program left in its data folder.
-fn with_old_data(data: [(Str, [u8])], scene: fn()) {
-  paths = data.map(file => "data/{file.0}")
-  files = List.filled_by(paths.size, at => (paths[at][..], data[at].1[..]))
-  scenarios.run(main, settings: [helpers.token_setting], files: files, scene)
 }
 
 // The program wrote this when every condition was an exact value. It has README.md's example, and a
@@ -1000,14 +986,14 @@ test "stubs, scenarios and journals that an older program stored work as they di
   with_old_data(data_before_query, () => {
     bo = new_tester("bo").with_header("x-tag", `"red"`)
     kinds = `{"text":"a\"é\n\\","digits":"1","number":1,"flag":true,"nothing":null}`
-    expect bo.call("POST", "/kinds", kinds).header("x-mock-stub") == "2"
+    expect bo.stub_for("/kinds", "POST", kinds) == "2"
     expect bo.call("POST", "/kinds", kinds.replace(`"1"`, "1").replace("true", `"true"`))
         .json_at("closest.0.failed")
       == `[{"condition":"body","name":"digits","wanted":"\"1\"","got":"1"},`
         + `{"condition":"body","name":"flag","wanted":"true","got":"\"true\""}]`
     twin = author().post("/stubs", author().get("/stubs/2").json_at("definition"))
     expect twin.int_at("warnings.0.hidden_by") == 2
-    for id in [2, 3] { _ = author().delete("/stubs/{id}") }
+    for id in [2, 3] { remove_stub(id) }
 
     ann = TestTester { id: "", key: old_key, client: anonymous() }
     expect ann.journal_lines() == ["1 POST /orders/7/pay 1", "2 POST /orders/7/pay null"]
@@ -1019,15 +1005,12 @@ test "stubs, scenarios and journals that an older program stored work as they di
         + `{"stub":1,"path":"/orders/:id/pay","failed":[`
         + `{"condition":"scenario","name":"order","wanted":"start","got":"paid"}]}]}`
 
-    kill()
-    start([])
+    crash_and_restart()
     expect ann.reset().status() == 204
     paid = ann.call("POST", "/orders/7/pay", payment)
     expect paid.status() == 201 and paid.body == `{"order":"7","paid":250}`
   })
 }
-
-fn TestTester.stub_for(self, path: Str) -> Text { @get(path).header("x-mock-stub") }
 
 test "a name is present even if its value is empty, null, a list or an object" {
   with_server(() => {
@@ -1045,11 +1028,11 @@ test "a name is present even if its value is empty, null, a list or an object" {
     expect sends_empty.stub_for("/headers") == "3" and ann.stub_for("/headers") == "4"
 
     for value in [`""`[..], "null", "false", "[]", `{}`] {
-      expect ann.call("POST", "/body", "\{\"a\":{value}}").header("x-mock-stub") == "5"
+      expect ann.stub_for("/body", "POST", "\{\"a\":{value}}") == "5"
     }
 
     for body in [""[..], `{}`, "5", `{"b":{"a":1}}`] {
-      expect ann.call("POST", "/body", body).header("x-mock-stub") == "6"
+      expect ann.stub_for("/body", "POST", body) == "6"
     }
   })
 }
@@ -1090,7 +1073,7 @@ test "of prefixes that match, the one with the most bytes of its own answers" {
       (`{"a":"\"\n.","b":"€5"}`, "3"),
       (`{"a":"\"\n","b":"€5"}`, "4"),
     ] {
-      expect ann.call("POST", "/a", body).header("x-mock-stub") == stub
+      expect ann.stub_for("/a", "POST", body) == stub
     }
 
     expect ann.get("/a").text_at("closest.1.failed.0.wanted") == `{"starts_with":"\"\n"}`
@@ -1157,11 +1140,6 @@ fn check_paging(tester: TestTester) {
   }
 }
 
-fn closest_in(miss: scenarios.Reply) -> List<Int> {
-  expect miss.status() == 404
-  json.parse(miss.body).at("closest").items().map(each => each.at("stub").int())
-}
-
 test "a page is answered by the narrowest stub that allows it" { with_front_end_api(check_paging) }
 
 test "a search is answered by the narrowest stub that allows it, or is told what it failed" {
@@ -1214,10 +1192,10 @@ test "a stub can ask for a missing email, or for some kind of one" {
       (`{"email":"ann"}`, "14"),
       (`{"email":1.0}`, "15"),
     ] {
-      expect ann.call("POST", "/signup", body).header("x-mock-stub") == stub
+      expect ann.stub_for("/signup", "POST", body) == stub
     }
 
-    expect ann.post("/signup", forms.url_encoded_type, "email=ann").header("x-mock-stub") == "14"
+    expect ann.post_form("/signup", "email=ann").header("x-mock-stub") == "14"
 
     miss = ann.call("POST", "/signup", `{"email":"ann",}`)
     expect closest_in(miss)[..4] == [12, 13, 14, 15]
@@ -1227,18 +1205,6 @@ test "a stub can ask for a missing email, or for some kind of one" {
       expect miss.text_at("closest.{at}.failed.0.note").starts_with("The body couldn't be read")
     }
   })
-}
-
-// Returns each warning as the stub that has it, the one that's hidden and the one that hides it.
-fn all_warnings() -> List<(Int, Int, Int)> {
-  var found = List<(Int, Int, Int)>()
-  for stub in json.parse(author().get("/stubs").body).at("stubs").items() {
-    for each in stub.at("warnings").items() {
-      found.push((stub.at("id").int(), each.at("stub").int(), each.at("hidden_by").int()))
-    }
-  }
-
-  found
 }
 
 const more_pages: List<Text> = [
@@ -1254,14 +1220,6 @@ test "a stub is hidden by one for the same calls, however their conditions are w
     expect all_warnings() == [(4, 16, 4), (5, 17, 5), (16, 16, 4), (17, 17, 5)]
     expect ann.stub_for("/items?page=3") == "4" and ann.stub_for("/items?page=5") == "18"
   })
-}
-
-// Returns the message.
-fn refusal_of(definition: Str, field: Str) -> Text {
-  reply = author().post("/stubs", definition)
-  expect reply.status() == 400
-  expect reply.text_at("error") == "bad_stub" and reply.text_at("field") == field
-  reply.text_at("message")
 }
 
 test "any other condition is refused, with its name" {
@@ -1285,7 +1243,7 @@ test "any other condition is refused, with its name" {
 
     names = List.filled_by(33, i => "\"{i}\":\"a\"").join(",")
     _ = refusal_of(`{"path":"/a","query":{` + names + "}}", "query")
-    expect author().get("/stubs").int_at("stubs.size") == 15
+    expect stub_count() == 15
   })
 }
 
@@ -1293,8 +1251,7 @@ test "after a restart, conditions are shown as they were written, and match as t
   with_front_end_api(ann => {
     added = more_pages.map(condition => paged(condition))
     for stub in added { _ = define(stub) }
-    kill()
-    start([])
+    crash_and_restart()
 
     for at, stub in front_end_api() + added {
       shown = author().get("/stubs/{at + 1}")
@@ -1306,10 +1263,6 @@ test "after a restart, conditions are shown as they were written, and match as t
     check_paging(ann)
     expect all_warnings().size == 4
   })
-}
-
-fn replace_stub(id: Int, definition: Str) {
-  expect author().put("/stubs/{id}", definition).status() == 200
 }
 
 fn with_enabled(definition: Str, enabled: Bool) -> Text {
@@ -1373,7 +1326,7 @@ test "enabled is true or false, and a stub that's off is checked like any other"
     }
 
     _ = refusal_of(`{"path":"x","enabled":false}`, "path")
-    expect author().get("/stubs").int_at("stubs.size") == 2
+    expect stub_count() == 2
   })
 }
 
@@ -1385,13 +1338,6 @@ fn define_checkout() {
   define_carts()
   _ = define(`{"path":"/:kind/new","enabled":true}`)
   _ = define(with_enabled(paying, false))
-}
-
-// Returns the conditions that each of the closest stubs failed, as in "path enabled".
-fn conditions_in(miss: scenarios.Reply) -> List<Text> {
-  json.parse(miss.body).at("closest").items().map(stub => {
-    stub.at("failed").items().map(failure => failure.at("condition").text()).join(" ")
-  })
 }
 
 test "a call that's only for a stub that's off is told so, and moves no scenario" {
@@ -1422,7 +1368,7 @@ test "a scenario stays where it was moved when its stub is turned off" {
     define_checkout()
     _ = define(`{"method":"PUT","path":"/pay"}`)
     replace_stub(4, with_enabled(paying, true))
-    expect ann.call("POST", "/pay").header("x-mock-stub") == "4"
+    expect ann.stub_for("/pay", "POST") == "4"
     replace_stub(4, with_enabled(paying, false))
     expect ann.scenarios() == `{"order":"paid"}`
 
@@ -1448,8 +1394,7 @@ test "of stubs for the same calls, the oldest that's on hides those after it" {
 test "a stub is still off after a restart" {
   with_server(() => {
     define_checkout()
-    kill()
-    start([])
+    crash_and_restart()
     for id in [2, 4] {
       expect author().get("/stubs/{id}").json_at("definition.enabled") == "false"
     }
@@ -1493,19 +1438,6 @@ test "a call that overlaps turning its stub off is either answered and moves, or
       }
     }
   })
-}
-
-fn TestTester.post_form(self, path: Str, body: Str) -> scenarios.Reply {
-  @post(path, forms.url_encoded_type, body)
-}
-
-// Returns the `got` of the one condition that this stub failed, and whether that has a note.
-fn got_by(miss: scenarios.Reply, stub: Int, name: Str) -> Text {
-  failed = "closest.0.failed"
-  expect closest_in(miss)[0] == stub
-  expect miss.int_at("{failed}.size") == 1 and miss.text_at("{failed}.0.name") == name
-  note = if miss.json_at("{failed}.0").contains(`"note":`) { " with a note" } else { "" }
-  miss.text_at("{failed}.0.got") + note
 }
 
 const refusing_signup = `{"path":"/signup","body":{"email":{"present":false}},"scenario":{"name":"signup","to":"refused"},"reply":{"status":422}}`
@@ -1593,9 +1525,8 @@ test "a stub whose path has a brace is refused, but a call can have one" {
       author().post("/stubs", `{"path":"/users/id}"}`),
       author().put("/stubs/1", `{"path":"/users/{id}"}`),
     ] {
-      expect reply.status() == 400
-      expect reply.text_at("error") == "bad_stub" and reply.text_at("field") == "path"
-      for advice in [":name", "%7B", "%7D"] { expect reply.text_at("message").contains(advice) }
+      message = refusal_in(reply, "path")
+      for advice in [":name", "%7B", "%7D"] { expect message.contains(advice) }
     }
 
     expect author().get("/stubs").body == before
@@ -1693,7 +1624,7 @@ test "a stub can't set http2-settings, which wouldn't be sent" {
       expect refusal_of(stub, "reply.headers.{name}").contains("is set by the server")
     }
 
-    expect author().get("/stubs").int_at("stubs.size") == 0
+    expect stub_count() == 0
   })
 }
 
@@ -1728,7 +1659,7 @@ test "however a header's name is spelled, it's either refused or sent" {
       name = usual.upper_ascii().replace("-", dash)
       replaced = author().put("/stubs/1", stub_with_header(name))
       if replaced.status() == 400 {
-        expect replaced.text_at("field") == "reply.headers.{name}"
+        _ = refusal_in(replaced, "reply.headers.{name}")
         continue
       }
 
@@ -1775,11 +1706,12 @@ test "stored stubs that would now be refused answer as before, and can be replac
 
     for (id, field) in [(1, "path"[..]), (2, "reply.headers.http2-settings")] {
       refused = author().put("/stubs/{id}", author().get("/stubs/{id}").json_at("definition"))
-      expect refused.status() == 400 and refused.text_at("field") == field
+      _ = refusal_in(refused, field)
     }
 
     replace_stub(1, `{"path":"/users/:id"}`)
     expect ann.stub_for("/users/7") == "1"
-    expect author().delete("/stubs/2").status() == 204 and ann.get("/h").status() == 404
+    remove_stub(2)
+    expect ann.get("/h").status() == 404
   })
 }
