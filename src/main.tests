@@ -783,17 +783,7 @@ test "a tester is sent the same, whatever another does meanwhile" (
   })
 }
 
-// These are stubs 1 to 4.
-fn define_shop_api() {
-  _ = define(
-    `{"method":"POST","path":"/avatar","body":{"user":"ann"},"reply":{"status":201,"json":{"photo":"{{body.photo}}","all":"{{body}}"}}}`
-  )
-  _ = define(
-    `{"path":"/echo","reply":{"headers":{"x-q":"{{query.userId}}"},"json":{"q":"{{query.userId}}","n":"{{body.firstName}}"}}}`
-  )
-  _ = define(`{"path":"/pay","scenario":{"name":"order","to":"paid"}}`)
-  _ = define(`{"path":"/cart","scenario":{"name":"cart","from":"start"}}`)
-}
+const anns_avatar = `{"method":"POST","path":"/avatar","body":{"user":"ann"},"reply":{"status":201,"json":{"photo":"{{body.photo}}","all":"{{body}}"}}}`
 
 fn avatar_upload() -> List<u8> {
   photo = forms.file("photo", "me.png", List.filled_by(1_500_000, i => u8.wrap(i)))
@@ -803,7 +793,7 @@ fn avatar_upload() -> List<u8> {
 test "an upload is matched on its fields, and they're echoed" {
   with_server(() => {
     ann = new_tester("ann")
-    define_shop_api()
+    _ = define(anns_avatar)
     uploaded = ann.post("/avatar", multipart_type, avatar_upload())
     expect uploaded.status() == 201
     expect uploaded.body == `{"photo":"me.png","all":{"user":"ann","photo":"me.png"}}`
@@ -828,7 +818,7 @@ const gzipped_json = "1f8b0800000000000203ab562a2d4e2d52b2524acccb53aa0500eca1bc
 test "a miss says when the body couldn't be read" {
   with_server(() => {
     ann = new_tester("ann")
-    define_shop_api()
+    _ = define(anns_avatar)
     gzipped = codec.from_hex(gzipped_json) else panic("it's hex")
     for reply in [
       ann.call("POST", "/avatar", `{"user":"ann",}`),
@@ -852,7 +842,7 @@ test "a miss says when the body couldn't be read" {
 test "a miss has no note if the body was empty, or was read" {
   with_server(() => {
     ann = new_tester("ann")
-    define_shop_api()
+    _ = define(anns_avatar)
     for (reply, got) in [
       (ann.call("POST", "/avatar"), "null"[..]),
       (ann.call("POST", "/avatar", `{}`), "null"),
@@ -869,18 +859,18 @@ test "a miss has no note if the body was empty, or was read" {
 
 test "a stub whose path has a dot segment is refused" {
   with_server(() => {
-    define_shop_api()
+    _ = define(`{"path":"/a"}`)
     before = author().get("/stubs").body
     for reply in [
       author().post("/stubs", `{"path":"/a/../b"}`),
       author().post("/stubs", `{"path":"/a/%2e/b"}`),
-      author().put("/stubs/2", `{"path":"/.."}`),
+      author().put("/stubs/1", `{"path":"/.."}`),
     ] {
       _ = refusal_in(reply, "path")
     }
 
     expect author().get("/stubs").body == before
-    expect define(`{"path":"/.well-known/x"}`) == 5 and define(`{"path":"/a/..."}`) == 6
+    expect define(`{"path":"/.well-known/x"}`) == 2 and define(`{"path":"/a/..."}`) == 3
   })
 }
 
@@ -908,10 +898,11 @@ test "a stub's path is accepted just if a call can have it" {
 test "a tester is shown a scenario that they've moved, after its last stub is removed" {
   with_server(() => {
     (ann, bo) = (new_tester("ann"), new_tester("bo"))
-    define_shop_api()
+    paying_stub = define(`{"path":"/pay","scenario":{"name":"order","to":"paid"}}`)
+    _ = define(`{"path":"/cart","scenario":{"name":"cart","from":"start"}}`)
     expect ann.scenarios() == `{"cart":"start","order":"start"}`
     expect ann.get("/pay").status() == 200
-    remove_stub(3)
+    remove_stub(paying_stub)
     expect ann.scenarios() == `{"cart":"start","order":"paid"}`
     crash_and_restart()
     expect ann.scenarios() == `{"cart":"start","order":"paid"}`
@@ -930,10 +921,12 @@ test "a scenario that no stub names isn't shown if a call moved it back to start
   })
 }
 
+const name_echo = `{"path":"/echo","reply":{"headers":{"x-q":"{{query.userId}}"},"json":{"q":"{{query.userId}}","n":"{{body.firstName}}"}}}`
+
 test "a placeholder's query or field name keeps its case" {
   with_server(() => {
     ann = new_tester("ann")
-    define_shop_api()
+    _ = define(name_echo)
     reply = ann.call("POST", "/echo?userid=1&userId=2", `{"firstname":"x","firstName":"Ann"}`)
     expect reply.status() == 200 and reply.body == `{"q":"2","n":"Ann"}`
     expect reply.header("x-q") == "2"
@@ -943,7 +936,7 @@ test "a placeholder's query or field name keeps its case" {
 test "an echo in a header encodes just what isn't printable ASCII" {
   with_server(() => {
     ann = new_tester("ann")
-    define_shop_api()
+    _ = define(name_echo)
     for byte in 0..128 {
       sent = "a%{byte.hex(2).upper_ascii()}b"
       reply = ann.get("/echo?userId={sent}")
