@@ -1,5 +1,5 @@
 import codec
-import ./forms
+import ./helpers/forms
 
 fn Call.spelled(self, subject: Subject) -> Text? { subject.spell(try @value_of(subject)) }
 

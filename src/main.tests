@@ -3,14 +3,18 @@ import codec
 import json
 import tasks
 import server/scenarios { anonymous, kill, set_disk_fault, start, wait }
-import ./forms { multipart_body, multipart_type }
-import ./helpers {
+import ./helpers/forms { multipart_body, multipart_type }
+import ./helpers/harness {
   TestTester, all_warnings, author, closest_in, conditions_in, crash_and_restart, define, got_by,
   new_tester, refusal_in, refusal_of, remove_stub, replace_stub, stub_count, with_old_data,
   with_server,
 }
+import ./helpers/samples {
+  any_cart, define_signed_in_api, define_ticket_shop, front_end_api, more_pages, paged, stub_json,
+  with_enabled, with_front_end_api,
+}
+import ./helpers/senders { Credentials, Method, Sender }
 import ./model
-import ./senders { Credentials, Method, Sender }
 
 with scenarios
 
@@ -260,16 +264,6 @@ test "a call that can't be journaled isn't answered" {
     set_disk_fault(:ok)
     expect ann.get("/a").status() == 200 and ann.journal_lines() == ["1 GET /a 1"]
   })
-}
-
-// The last ticket can be bought once.
-fn define_ticket_shop() {
-  _ = define(`{"method":"POST","path":"/buy","reply":{"status":409}}`)
-  _ = define(
-    `{"method":"POST","path":"/buy","scenario":{"name":"shop","from":"start","to":"sold"}}`
-  )
-  _ = define(`{"path":"/refund","scenario":{"name":"shop","to":"start"}}`)
-  _ = define(`{"path":"/ticket","scenario":{"name":"shop","from":"sold"}}`)
 }
 
 test "each tester moves and resets only their own scenarios" {
@@ -548,7 +542,7 @@ test "the other requests that README.md lists get the status that it gives, and 
 }
 
 test "with its name in HOSTS, a page on plain http can send any header through its dev proxy" {
-  scenarios.run(main, settings: [helpers.token_setting, "HOSTS=app.test"], () => {
+  scenarios.run(main, settings: [harness.token_setting, "HOSTS=app.test"], () => {
     ann = new_tester("ann")
     define_signed_in_api()
     proxy = Sender.plain_proxy.acting_for(ann).with_header("cookie", "sid=1")
@@ -589,15 +583,6 @@ test "another site's preflight and framing headers are as README.md lists them" 
       ]
     }
   })
-}
-
-// These are stubs 1, 2 and 3.
-fn define_signed_in_api() {
-  _ = define(
-    `{"method":"GET","path":"/me","headers":{"authorization":"Token abc"},"reply":{"json":{"name":"Ann"}}}`
-  )
-  _ = define(`{"path":"/echo","reply":{"text":"[{{header.authorization}}]"}}`)
-  _ = define(`{"method":"POST","path":"/cart","headers":{"cookie":"sid=1","x-tenant":"t"}}`)
 }
 
 test "a script's GET needn't have a bearer token to be matched, echoed and journaled" {
@@ -696,7 +681,7 @@ test "whoever sends it, no call is turned away for its credentials" (credentials
 }
 
 test "no made-up credentials open an author's route" (credentials: Credentials, sender: Sender) {
-  if credentials.secret.contains(helpers.token) { return }
+  if credentials.secret.contains(harness.token) { return }
   with_server(() => {
     ann = new_tester("ann")
     _ = define(`{"path":"/a"}`)
@@ -1085,40 +1070,6 @@ test "a miss shows a one_of as it was written, unless it has just one distinct v
   })
 }
 
-fn stub_json(path: Str, part: Str, name: Str, condition: Str) -> Text {
-  "\{\"path\":\"{path}\",\"{part}\":\{\"{name}\":{condition}}}"
-}
-
-fn paged(condition: Str) -> Text { stub_json("/items", "query", "page", condition) }
-
-// These are stubs 1 to 15, of a front end that pages, searches and signs in.
-fn front_end_api() -> List<Text> {
-  pages = [`{"present":true}`[..], `{"one_of":["2","3","4"]}`, `{"one_of":["2","3"]}`, `"2"`]
-  words = [`{"starts_with":"new"}`[..], `{"starts_with":"new y"}`, `{"one_of":["c++","new york"]}`]
-  tokens = [`{"starts_with":"Bearer "}`[..], `{"present":false}`]
-  emails = [
-    `{"present":false}`[..],
-    `{"present":true}`,
-    `{"starts_with":"a"}`,
-    `{"one_of":[1,false]}`,
-  ]
-
-  var stubs: List<Text> = [`{"path":"/items"}`]
-  stubs.append(pages.map(paged))
-  stubs.append(words.map(condition => stub_json("/search", "query", "q", condition)))
-  stubs.push(`{"path":"/search","query":{"q":{"present":true},"f[lang]":{"present":true}}}`)
-  stubs.append(tokens.map(condition => stub_json("/me", "headers", "Authorization", condition)))
-  stubs.append(emails.map(condition => stub_json("/signup", "body", "email", condition)))
-  stubs
-}
-
-fn with_front_end_api(scene: fn(TestTester)) {
-  with_server(() => {
-    for stub in front_end_api() { _ = define(stub) }
-    scene(new_tester("ann"))
-  })
-}
-
 fn check_paging(tester: TestTester) {
   for (query, stub) in [
     ("", "1"),
@@ -1200,12 +1151,6 @@ test "a stub can ask for a missing email, or for some kind of one" {
   })
 }
 
-const more_pages: List<Text> = [
-  `{"one_of":["3","2","3"]}`,
-  `{"one_of":["2","2"]}`,
-  `{"one_of":["3","5"]}`,
-]
-
 test "a stub is hidden by one for the same calls, however their conditions are written" {
   with_front_end_api(ann => {
     expect all_warnings().is_empty()
@@ -1258,11 +1203,6 @@ test "after a restart, conditions are shown as they were written, and match as t
   })
 }
 
-fn with_enabled(definition: Str, enabled: Bool) -> Text {
-  "{definition.trim_suffix("}")},\"enabled\":{enabled}}"
-}
-
-const any_cart = `{"path":"/cart/:id","reply":{"text":"ok"}}`
 const broken_cart = `{"path":"/cart/7","reply":{"status":500}}`
 
 // These are stubs 1 and 2, and the second is off.

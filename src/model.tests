@@ -2,8 +2,8 @@
 // with the real one. Each thing has only a few values, so that stubs often overlap.
 import json
 import server/scenarios { Reply }
-import ./forms
-import ./helpers { TestTester, author }
+import ./helpers/forms
+import ./helpers/harness { TestTester, author }
 
 // `distances` has NOTES.md's distance to each Target in turn, worked out by hand.
 table Route | pattern: Str | specificity: Int | fitting: Str                | distances: Str {
@@ -309,7 +309,7 @@ fn Model.take_step(edit self, testers: [TestTester], step: Step) {
     :define(rule) => {
       @last_id += 1
       @rules[@last_id] = rule
-      expect helpers.define(rule.json()) == @last_id
+      expect harness.define(rule.json()) == @last_id
     }
     :repeat(n) => if @rules.get(Int(n) % (@last_id + 1)) is some(rule) {
       @take_step(testers, :define(rule.respelled()))
@@ -341,7 +341,7 @@ pub data Round { step: Step, asks: [Ask; 3] }
 
 // Plays the rounds on the server that's running, and on the model.
 pub fn compare(first_rules: [Rule], rounds: [Round]) {
-  testers = [helpers.new_tester("ann"), helpers.new_tester("bo")]
+  testers = [harness.new_tester("ann"), harness.new_tester("bo")]
   var model = Model {}
   for rule in first_rules { model.take_step(testers, :define(rule)) }
   for round in rounds {

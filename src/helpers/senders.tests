@@ -1,5 +1,5 @@
 // The ways in which a request reaches the mocks, and what README.md says of each.
-import ./helpers { TestTester }
+import ./harness { TestTester }
 
 // `is_foreign` says that the request's Origin is another site.
 pub table Sender       | is_foreign: Bool {

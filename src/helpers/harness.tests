@@ -2,7 +2,7 @@
 import json
 import server/scenarios { Reply, TestClient, anonymous, as_user }
 import ./forms
-import ./main
+import ../main
 
 pub const token = "a-token-for-the-authors"
 
