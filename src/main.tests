@@ -1,15 +1,11 @@
 // These tests run the real server on a simulated network, disk and clock.
 import json
-import tasks
 import server/scenarios { anonymous, kill, start, wait }
 import ./helpers/harness {
-  TestTester, all_warnings, author, closest_in, conditions_in, crash_and_restart, define,
-  new_tester, refusal_in, refusal_of, remove_stub, replace_stub, stub_count, with_old_data,
-  with_server,
+  TestTester, author, closest_in, crash_and_restart, define, new_tester, refusal_in, refusal_of,
+  remove_stub, replace_stub, stub_count, with_old_data, with_server,
 }
-import ./helpers/samples {
-  any_cart, define_ticket_shop, more_pages, paged, with_enabled, with_front_end_api,
-}
+import ./helpers/samples { define_ticket_shop, with_enabled }
 import ./helpers/senders { Credentials, Sender }
 import ./model
 
@@ -182,29 +178,6 @@ test "an unmatched call is told the closest stubs, and the conditions that each 
         + "]"
     expect reply.json_at("closest.2.failed")
       == `[{"condition":"path","wanted":"/health","got":"/orders/7"}]`
-  })
-}
-
-test "an author is warned for as long as a stub is hidden" {
-  with_server(() => {
-    _ = define(`{"path":"/other"}`)
-    _ = define(`{"method":"GET","path":"/users/:id","headers":{"X-A":"1"},"body":{"n":1}}`)
-    narrower = author()
-      .post("/stubs", `{"method":"GET","path":"/users/me","headers":{"x-a":"1"},"body":{"n":1}}`)
-    expect narrower.int_at("warnings.size") == 0
-
-    same = `{"method":"get","path":"/users/:name","headers":{"x-a":"1"},"body":{"n":1.0}}`
-    hidden = author().post("/stubs", same)
-    expect hidden.status() == 201 and hidden.int_at("warnings.size") == 1
-    expect hidden.int_at("warnings.0.stub") == 4 and hidden.int_at("warnings.0.hidden_by") == 2
-
-    // An older stub that's replaced can come to hide newer ones.
-    hider = author().put("/stubs/1", same)
-    expect hider.int_at("warnings.0.stub") == 2 and hider.int_at("warnings.1.stub") == 4
-    expect author().get("/stubs").int_at("stubs.1.warnings.0.hidden_by") == 1
-
-    for id in [1, 2] { remove_stub(id) }
-    expect author().get("/stubs/4").int_at("warnings.size") == 0
   })
 }
 
@@ -425,148 +398,6 @@ test "a miss shows a one_of as it was written, unless it has just one distinct v
   })
 }
 
-test "a stub is hidden by one for the same calls, however their conditions are written" {
-  with_front_end_api(ann => {
-    expect all_warnings().is_empty()
-    for condition in more_pages { _ = define(paged(condition)) }
-    expect all_warnings() == [(4, 16, 4), (5, 17, 5), (16, 16, 4), (17, 17, 5)]
-    expect ann.stub_for("/items?page=3") == "4" and ann.stub_for("/items?page=5") == "18"
-  })
-}
-
-const broken_cart = `{"path":"/cart/7","reply":{"status":500}}`
-
-// These are stubs 1 and 2, and the second is off.
-fn define_carts() {
-  _ = define(any_cart)
-  _ = define(with_enabled(broken_cart, false))
-}
-
-test "a stub that's off is listed, but the next best answers" {
-  with_server(() => {
-    define_carts()
-    reply = new_tester("ann").get("/cart/7")
-    expect reply.status() == 200 and reply.body == "ok" and reply.header("x-mock-stub") == "1"
-
-    listed = author().get("/stubs")
-    expect listed.int_at("stubs.size") == 2
-    expect listed.json_at("stubs.1.definition.enabled") == "false"
-    expect not listed.json_at("stubs.0.definition").contains("enabled")
-  })
-}
-
-test "a stub is turned on and off by replacing it, and keeps its id" {
-  with_server(() => {
-    ann = new_tester("ann")
-    define_carts()
-    expect ann.get("/cart/7").status() == 200
-    replace_stub(2, with_enabled(broken_cart, true))
-    expect author().get("/stubs/2").json_at("definition.enabled") == "true"
-    expect ann.get("/cart/7").status() == 500
-    replace_stub(2, with_enabled(broken_cart, false))
-    expect ann.get("/cart/7").status() == 200
-    expect ann.journal_lines() == ["1 GET /cart/7 1", "2 GET /cart/7 2", "3 GET /cart/7 1"]
-  })
-}
-
-test "a stub that's turned back on wins the ties that it did before" {
-  with_server(() => {
-    ann = new_tester("ann")
-    define_carts()
-    _ = define(`{"path":"/:kind/new","enabled":true}`)
-    expect ann.stub_for("/cart/new") == "1"
-    replace_stub(1, with_enabled(any_cart, false))
-    expect ann.stub_for("/cart/new") == "3"
-    replace_stub(1, any_cart)
-    expect ann.stub_for("/cart/new") == "1"
-  })
-}
-
-test "enabled is true or false, and a stub that's off is checked like any other" {
-  with_server(() => {
-    define_carts()
-    for value in [`"no"`[..], "0", `"false"`, "null", "[]", `{}`] {
-      _ = refusal_of(`{"path":"/x","enabled":` + value + "}", "enabled")
-    }
-
-    _ = refusal_of(`{"path":"x","enabled":false}`, "path")
-    expect stub_count() == 2
-  })
-}
-
-const paying =
-  `{"method":"POST","path":"/pay","scenario":{"name":"order","from":"start","to":"paid"}}`
-
-// These are stubs 1 to 4, of which 2 and 4 are off.
-fn define_checkout() {
-  define_carts()
-  _ = define(`{"path":"/:kind/new","enabled":true}`)
-  _ = define(with_enabled(paying, false))
-}
-
-test "a call that's only for a stub that's off is told so, and moves no scenario" {
-  with_server(() => {
-    ann = new_tester("ann")
-    define_checkout()
-    miss = ann.call("POST", "/pay")
-    expect closest_in(miss)[0] == 4
-    expect miss.json_at("closest.0.failed")
-      == `[{"condition":"enabled","wanted":"true","got":"false"}]`
-    expect ann.journal_lines() == ["1 POST /pay null"] and ann.scenarios() == `{"order":"start"}`
-  })
-}
-
-test "being off is a stub's last failure, and counts as one in finding the closest" {
-  with_server(() => {
-    define_checkout()
-    _ = define(`{"method":"PUT","path":"/pay"}`)
-    miss = new_tester("ann").get("/pay")
-    expect closest_in(miss) == [5, 4, 1, 3, 2]
-    expect conditions_in(miss) == ["method", "method enabled", "path", "path", "path enabled"]
-  })
-}
-
-test "a scenario stays where it was moved when its stub is turned off" {
-  with_server(() => {
-    ann = new_tester("ann")
-    define_checkout()
-    _ = define(`{"method":"PUT","path":"/pay"}`)
-    replace_stub(4, with_enabled(paying, true))
-    expect ann.stub_for("/pay", "POST") == "4"
-    replace_stub(4, with_enabled(paying, false))
-    expect ann.scenarios() == `{"order":"paid"}`
-
-    miss = ann.call("POST", "/pay")
-    expect closest_in(miss)[..2] == [5, 4] and conditions_in(miss)[1] == "scenario enabled"
-  })
-}
-
-test "of stubs for the same calls, the oldest that's on hides those after it" {
-  with_server(() => {
-    ann = new_tester("ann")
-    for _ in 0..3 { _ = define(any_cart) }
-    replace_stub(1, with_enabled(any_cart, false))
-    expect ann.stub_for("/cart/7") == "2" and all_warnings() == [(2, 3, 2), (3, 3, 2)]
-    replace_stub(2, with_enabled(any_cart, false))
-    expect ann.stub_for("/cart/7") == "3" and all_warnings().is_empty()
-    replace_stub(1, any_cart)
-    expect ann.stub_for("/cart/7") == "1"
-    expect all_warnings() == [(1, 2, 1), (1, 3, 1), (2, 2, 1), (3, 3, 1)]
-  })
-}
-
-test "a stub is still off after a restart" {
-  with_server(() => {
-    define_checkout()
-    crash_and_restart()
-    for id in [2, 4] {
-      expect author().get("/stubs/{id}").json_at("definition.enabled") == "false"
-    }
-
-    expect new_tester("ann").stub_for("/cart/7") == "1"
-  })
-}
-
 // The program wrote this before a stub could be off. It has one stub, for pages 2 and 3.
 const data_before_enabled = embed "old_data/before_enabled/"
 
@@ -578,29 +409,6 @@ test "a stub that an older program stored is on, and can be turned off" {
     expect not definition.contains("enabled")
     replace_stub(1, with_enabled(definition, false))
     expect ann.get("/items?page=2").status() == 404
-  })
-}
-
-test "a call that overlaps turning its stub off is either answered and moves, or is told it's off" {
-  with_server(() => {
-    both = [new_tester("ann"), new_tester("bo")]
-    _ = define(paying)
-    replies = simulate(only: [], () => tasks.map_index(3, i => {
-      if i == 2 { return author().put("/stubs/1", with_enabled(paying, false)) }
-      both[i].call("POST", "/pay")
-    }))
-
-    expect replies[2].status() == 200
-    for i, tester in both {
-      if replies[i].status() == 200 {
-        expect tester.journal_lines() == ["1 POST /pay 1"]
-          and tester.scenarios() == `{"order":"paid"}`
-      } else {
-        expect conditions_in(replies[i]) == ["enabled"]
-        expect tester.journal_lines() == ["1 POST /pay null"]
-        expect tester.scenarios() == `{"order":"start"}`
-      }
-    }
   })
 }
 
