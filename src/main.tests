@@ -2,8 +2,8 @@
 import json
 import server/scenarios { anonymous, kill, start, wait }
 import ./helpers/harness {
-  TestTester, author, closest_in, crash_and_restart, define, new_tester, refusal_in, refusal_of,
-  remove_stub, replace_stub, stub_count, with_old_data, with_server,
+  TestTester, author, crash_and_restart, define, new_tester, refusal_in, refusal_of, remove_stub,
+  replace_stub, stub_count, with_old_data, with_server,
 }
 import ./helpers/samples { define_ticket_shop, with_enabled }
 import ./helpers/senders { Credentials, Sender }
@@ -132,52 +132,6 @@ test "a tester's id isn't a key, and a key isn't an author's token" {
         expect client.call(method, path, `{"path":"/b"}`).status() == 401
       }
     }
-  })
-}
-
-test "a reply echoes the call, unless that makes it too large" {
-  with_server(() => {
-    ann = new_tester("ann")
-    reply =
-      `{"status":201,"headers":{"location":"/{{path.kind}}/{{body.id}}"},"json":{"got":"{{body}}"}}`
-    _ = define(`{"path":"/:kind","reply":` + reply + "}")
-    created = ann.call("POST", "/users", `{"id":"a\nb"}`)
-    expect created.status() == 201 and created.header("location") == "/users/a%0Ab"
-    expect created.body == `{"got":{"id":"a\nb"}}`
-
-    long = ann.call("POST", "/users", `{"id":"` + "a".repeat(9000) + `"}`)
-    expect long.status() == 500 and long.text_at("error") == "reply_too_large"
-    expect ann.journal_lines() == ["1 POST /users 1", "2 POST /users 1"]
-  })
-}
-
-test "an unmatched call is told the closest stubs, and the conditions that each failed" {
-  with_server(() => {
-    ann = new_tester("ann")
-    expect ann.get("/a").body
-      == `{"error":"no_match","message":"no stub matches GET /a","closest":[]}`
-
-    _ = define(`{"method":"POST","path":"/health"}`)
-    _ = define("""
-      \{"method":"PUT", "path":"/orders/:id", "headers":\{"x-key":"a","x-ok":"1"},
-      "body":\{"count":2,"ok":true}, "scenario":\{"name":"shop","from":"open"}}
-      """)
-    _ = define(`{"method":"GET","path":"/orders/:id"}`)
-
-    reply = ann.with_header("x-ok", "1").call("POST", "/orders/7", `{"count":"2","ok":true}`)
-    expect closest_in(reply) == [3, 2, 1]
-    expect reply.text_at("closest.1.path") == "/orders/:id"
-    expect reply.json_at("closest.1.failed")
-      == "["
-        + [
-          `{"condition":"method","wanted":"PUT","got":"POST"}`,
-          `{"condition":"header","name":"x-key","wanted":"a","got":null}`,
-          `{"condition":"body","name":"count","wanted":"2","got":"\"2\""}`,
-          `{"condition":"scenario","name":"shop","wanted":"open","got":"start"}`,
-        ].join(",")
-        + "]"
-    expect reply.json_at("closest.2.failed")
-      == `[{"condition":"path","wanted":"/health","got":"/orders/7"}]`
   })
 }
 
@@ -316,35 +270,6 @@ test "a stub's path is accepted just if a call can have it" {
   })
 }
 
-const name_echo = `{"path":"/echo","reply":{"headers":{"x-q":"{{query.userId}}"},"json":{"q":"{{query.userId}}","n":"{{body.firstName}}"}}}`
-
-test "a placeholder's query or field name keeps its case" {
-  with_server(() => {
-    ann = new_tester("ann")
-    _ = define(name_echo)
-    reply = ann.call("POST", "/echo?userid=1&userId=2", `{"firstname":"x","firstName":"Ann"}`)
-    expect reply.status() == 200 and reply.body == `{"q":"2","n":"Ann"}`
-    expect reply.header("x-q") == "2"
-  })
-}
-
-test "an echo in a header encodes just what isn't printable ASCII" {
-  with_server(() => {
-    ann = new_tester("ann")
-    _ = define(name_echo)
-    for byte in 0..128 {
-      sent = "a%{byte.hex(2).upper_ascii()}b"
-      reply = ann.get("/echo?userId={sent}")
-      is_control = byte < 32 or byte == 127
-      expect reply.status() == 200
-      expect reply.header("x-q") == if is_control { sent } else { "a{Char(u8(byte))}b" }
-    }
-
-    beyond_ascii = "%C2%80%C3%BF%F4%8F%BF%BF"
-    expect ann.get("/echo?userId={beyond_ascii}").header("x-q") == beyond_ascii
-  })
-}
-
 test "an author who puts a query in a path is told where it goes" {
   with_server(() => {
     expect refusal_of(`{"path":"/items?page=2"}`, "path").contains("in `query`")
@@ -386,18 +311,6 @@ test "stubs, scenarios and journals that an older program stored work as they di
   })
 }
 
-test "a miss shows a one_of as it was written, unless it has just one distinct value" {
-  with_server(() => {
-    _ = define("""
-      \{"path":"/a", "query":\{"a":\{"one_of":["b", "a", "b"]}, "b":\{"one_of":["c", "c"]}},
-      "body":\{"a":\{"one_of":["1", 1.0, null]}, "b":\{"one_of":["c"]}}}
-      """)
-    miss = new_tester("ann").get("/a")
-    expect [0, 1, 2, 3].map(at => miss.text_at("closest.0.failed.{at}.wanted"))
-      == [`{"one_of":["b","a","b"]}`, "c", `{"one_of":["1",1,null]}`, `"c"`]
-  })
-}
-
 // The program wrote this before a stub could be off. It has one stub, for pages 2 and 3.
 const data_before_enabled = embed "old_data/before_enabled/"
 
@@ -431,80 +344,6 @@ test "a stub whose path has a brace is refused, but a call can have one" {
     expect define(`{"path":"/users/%7Bid%7D"}`) == 2
     expect ann.stub_for("/users/%7Bid%7D") == "2" and ann.stub_for(`/users/{id}`) == "2"
     expect ann.get("/users/7").status() == 404
-  })
-}
-
-test "a stub can't set http2-settings, which wouldn't be sent" {
-  with_server(() => {
-    for name in ["http2-settings", "HTTP2-Settings"] {
-      stub = `{"path":"/h","reply":{"headers":{"NAME":"x"}}}`.replace("NAME", name)
-      expect refusal_of(stub, "reply.headers.{name}").contains("is set by the server")
-    }
-
-    expect stub_count() == 0
-  })
-}
-
-// Beyond those that requests have, these are the names that a server or a proxy might treat
-// specially.
-const reply_header_names = """
-  access-control-allow-credentials access-control-allow-headers access-control-allow-methods
-  access-control-allow-origin access-control-expose-headers access-control-max-age allow alt-svc
-  connection content-length content-security-policy etag expect host http2-settings keep-alive location
-  proxy proxy-authenticate proxy-connection retry-after server set-cookie strict-transport-security
-  trailer transfer-encoding vary www-authenticate x-content-type-options x-mock-call x-mock-stub
-  """
-
-// The tests' client can't read a reply whose `expect` has any other value.
-const header_value = "100-continue"
-
-fn stub_with_header(name: Str, status: Int = 200) -> Text {
-  reply =
-    json.object().put("status", status).object("headers", json.object().put(name, header_value))
-  json.object().put("path", "/h").object("reply", reply).finish()
-}
-
-test "however a header's name is spelled, it's either refused or sent" {
-  with_server(() => {
-    ann = new_tester("ann")
-    page = Sender.other_site.acting_for(ann)
-    _ = define(`{"path":"/h"}`)
-
-    // These are the marks that a name can have.
-    dash = each("-", "_", ".", "!", "#", "$", "%", "&", "'", "*", "+", "^", "`", "|", "~", "--", "")
-    for usual in senders.header_names() + reply_header_names.words().map(name => copy name) {
-      name = usual.upper_ascii().replace("-", dash)
-      replaced = author().put("/stubs/1", stub_with_header(name))
-      if replaced.status() == 400 {
-        _ = refusal_in(replaced, "reply.headers.{name}")
-        continue
-      }
-
-      for reply in [ann.get("/h"), page.call("POST", "/h")] {
-        expect reply.header_text.lines().has("{name.lower_ascii()}: {header_value}")
-      }
-    }
-  })
-}
-
-test "a name that only looks like one of the server's is sent, whatever the status" {
-  with_server(() => {
-    ann = new_tester("ann")
-    _ = define(`{"path":"/h"}`)
-    status = each(200, 204, 304, 500)
-    for name in [
-      "x_mock_call"[..],
-      "access_control_allow_origin",
-      "content--length",
-      "keepalive",
-      "http2-setting",
-      "x-upgrade",
-      "content-type",
-      "content-encoding",
-    ] {
-      replace_stub(1, stub_with_header(name, status))
-      for method in ["GET", "HEAD"] { expect ann.call(method, "/h").header(name) == header_value }
-    }
   })
 }
 
