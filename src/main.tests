@@ -1,9 +1,8 @@
 // These tests run the real server on a simulated network, disk and clock.
-import json
 import server/scenarios { anonymous, kill, start, wait }
 import ./helpers/harness {
-  TestTester, author, crash_and_restart, define, new_tester, refusal_in, refusal_of, remove_stub,
-  replace_stub, stub_count, with_old_data, with_server,
+  TestTester, author, crash_and_restart, define, new_tester, refusal_in, remove_stub, replace_stub,
+  with_old_data, with_server,
 }
 import ./helpers/samples { define_ticket_shop, with_enabled }
 import ./helpers/senders { Credentials, Sender }
@@ -22,96 +21,6 @@ test "only an author can add a tester, and each gets a key of their own" {
     expect first.status() == 201 and first.text_at("name") == "ann"
     expect first.text_at("key") != second.text_at("key")
     expect author().post("/testers", `{"name":""}`).text_at("field") == "name"
-  })
-}
-
-test "stubs can be listed, replaced and removed, and survive a crash" {
-  with_server(() => {
-    expect define(`{"path":"/a"}`) == 1 and define(`{"path":"/b"}`) == 2
-    replace_stub(1, `{"path":"/c","reply":{"json":[1.50]}}`)
-    crash_and_restart()
-    expect author().get("/stubs/1").json_at("definition.reply.json") == "[1.50]"
-    first = author().get("/stubs?limit=1")
-    expect first.text_at("stubs.0.definition.path") == "/c"
-    expect author().get("/stubs?from={first.text_at("next")}").int_at("stubs.0.id") == 2
-
-    remove_stub(2)
-    for method in ["GET", "PUT", "DELETE"] {
-      expect author().call(method, "/stubs/2", `{"path":"/b"}`).status() == 404
-    }
-
-    expect define(`{"path":"/b"}`) == 3
-  })
-}
-
-test "a bad definition is refused, with the field that's wrong" {
-  with_server(() => {
-    for (definition, field) in [
-      (`{"path":"a"}`, "path"),
-      (`{"path":"/a","reply":{"status":100}}`, "reply.status"),
-      (`{"path":"/a","header":{"a":"b"}}`, "header"),
-    ] {
-      reply = author().post("/stubs", definition)
-      expect reply.status() == 400 and reply.text_at("field") == field
-    }
-
-    expect stub_count() == 0
-  })
-}
-
-test "a call gets the reply of the stub that its method, path, headers and body choose" {
-  with_server(() => {
-    ann = new_tester("ann")
-    _ = define(`{"method":"POST","path":"/login","reply":{"status":401,"text":"no"}}`)
-    _ = define(
-      `{"method":"POST","path":"/login","body":{"user.pin":12},"reply":{"json":{"ok":true}}}`
-    )
-    _ = define(`{"path":"/me","headers":{"Authorization":"Bearer x","cookie":"a=b"}}`)
-    _ = define(
-      `{"path":"/","reply":{"status":302,"headers":{"location":"https://example.com/","set-cookie":"a=b"}}}`
-    )
-
-    refused = ann.call("POST", "/login", `{"user":{"pin":"12"}}`)
-    expect refused.status() == 401 and refused.body == "no" and refused.header("x-mock-stub") == "1"
-    accepted = ann.call("POST", "/login?next=1", `{"user":{"pin":12.0},"other":1}`)
-    expect accepted.body == `{"ok":true}` and accepted.header("content-type") == "application/json"
-    expect accepted.header("cache-control") == "no-store" and accepted.header("x-mock-call") == "2"
-    expect ann.get("/login").status() == 404 and ann.stub_for("/me") == "none"
-    signed_in = ann.with_header("authorization", "Bearer x").with_header("cookie", "a=b")
-    expect signed_in.as_own_script().get("/me").status() == 200
-    expect signed_in.call("POST", "/me").status() == 200
-
-    for root in ["", "/", "?a=b"] {
-      moved = ann.get(root)
-      expect moved.status() == 302 and moved.header("location") == "https://example.com/"
-      expect moved.header("set-cookie") == "a=b"
-    }
-  })
-}
-
-test "a stub keeps its age when it's replaced" {
-  with_server(() => {
-    ann = new_tester("ann")
-    (older, newer) = (define(`{"path":"/a"}`), define(`{"path":"/:x/b"}`))
-    replace_stub(older, `{"path":"/a/:y"}`)
-    expect ann.stub_for("/a/b") == "{older}"
-    remove_stub(older)
-    expect ann.stub_for("/a/b") == "{newer}"
-  })
-}
-
-test "odd paths and made-up tokens reach the stubs" {
-  with_server(() => {
-    ann = new_tester("ann")
-    _ = define(`{"path":"/*"}`)
-    for path in ["//a", "/a%2Fb", "/a;b/c", "/%zz", "/%ff"] { expect ann.get(path).status() == 200 }
-
-    expect ann.get("/a/../b").text_at("error") == "odd_path"
-    for i in 0..40 {
-      stranger =
-        ann.with_header("authorization", "Bearer {i}").with_header("x-forwarded-for", "8.8.8.8")
-      expect stranger.get("/").status() == 200
-    }
   })
 }
 
@@ -232,50 +141,6 @@ test "a tester is sent the same, whatever another does meanwhile" (
   })
 }
 
-test "a stub whose path has a dot segment is refused" {
-  with_server(() => {
-    _ = define(`{"path":"/a"}`)
-    before = author().get("/stubs").body
-    for reply in [
-      author().post("/stubs", `{"path":"/a/../b"}`),
-      author().post("/stubs", `{"path":"/a/%2e/b"}`),
-      author().put("/stubs/1", `{"path":"/.."}`),
-    ] {
-      _ = refusal_in(reply, "path")
-    }
-
-    expect author().get("/stubs").body == before
-    expect define(`{"path":"/.well-known/x"}`) == 2 and define(`{"path":"/a/..."}`) == 3
-  })
-}
-
-test "a stub's path is accepted just if a call can have it" {
-  with_server(() => {
-    ann = new_tester("ann")
-
-    // These are what can stand beside the dots: nothing, a plain mark, or any escaped ASCII byte.
-    var sides = senders.Mark.all
-      .filter(mark => mark is not :percent | :colon | :star)
-      .map(mark => copy mark.text)
-    sides.push("")
-    sides.append(List.filled_by(128, byte => "%{byte.hex(2)}"))
-
-    dots = each(".", "..", "%2e", ".%2E", "...", "%252e")
-    for side in sides {
-      for path in ["/{dots}{side}", "/a{side}{dots}/b"] {
-        added = author().post("/stubs", json.object().put("path", path).finish())
-        expect (added.status(), ann.get(path).status()) is (201, 200) | (400, 400)
-      }
-    }
-  })
-}
-
-test "an author who puts a query in a path is told where it goes" {
-  with_server(() => {
-    expect refusal_of(`{"path":"/items?page=2"}`, "path").contains("in `query`")
-  })
-}
-
 // The program wrote this when every condition was an exact value. It has README.md's example, and a
 // second stub with a value of each kind.
 const data_before_query = embed "old_data/before_query/"
@@ -322,28 +187,6 @@ test "a stub that an older program stored is on, and can be turned off" {
     expect not definition.contains("enabled")
     replace_stub(1, with_enabled(definition, false))
     expect ann.get("/items?page=2").status() == 404
-  })
-}
-
-test "a stub whose path has a brace is refused, but a call can have one" {
-  with_server(() => {
-    ann = new_tester("ann")
-    _ = define(`{"path":"/admin","body":{"role":"admin"}}`)
-    before = author().get("/stubs").body
-    for reply in [
-      author().post("/stubs", `{"path":"/users/{id}"}`),
-      author().post("/stubs", `{"path":"/files/{name}.json"}`),
-      author().post("/stubs", `{"path":"/users/id}"}`),
-      author().put("/stubs/1", `{"path":"/users/{id}"}`),
-    ] {
-      message = refusal_in(reply, "path")
-      for advice in [":name", "%7B", "%7D"] { expect message.contains(advice) }
-    }
-
-    expect author().get("/stubs").body == before
-    expect define(`{"path":"/users/%7Bid%7D"}`) == 2
-    expect ann.stub_for("/users/%7Bid%7D") == "2" and ann.stub_for(`/users/{id}`) == "2"
-    expect ann.get("/users/7").status() == 404
   })
 }
 

@@ -1,0 +1,41 @@
+// The routes with which authors manage stubs.
+import server/scenarios
+import ../helpers/harness {
+  author, crash_and_restart, define, remove_stub, replace_stub, stub_count, with_server,
+}
+
+with scenarios
+
+test "stubs can be listed, replaced and removed, and survive a crash" {
+  with_server(() => {
+    expect define(`{"path":"/a"}`) == 1 and define(`{"path":"/b"}`) == 2
+    replace_stub(1, `{"path":"/c","reply":{"json":[1.50]}}`)
+    crash_and_restart()
+    expect author().get("/stubs/1").json_at("definition.reply.json") == "[1.50]"
+    first = author().get("/stubs?limit=1")
+    expect first.text_at("stubs.0.definition.path") == "/c"
+    expect author().get("/stubs?from={first.text_at("next")}").int_at("stubs.0.id") == 2
+
+    remove_stub(2)
+    for method in ["GET", "PUT", "DELETE"] {
+      expect author().call(method, "/stubs/2", `{"path":"/b"}`).status() == 404
+    }
+
+    expect define(`{"path":"/b"}`) == 3
+  })
+}
+
+test "a bad definition is refused, with the field that's wrong" {
+  with_server(() => {
+    for (definition, field) in [
+      (`{"path":"a"}`, "path"),
+      (`{"path":"/a","reply":{"status":100}}`, "reply.status"),
+      (`{"path":"/a","header":{"a":"b"}}`, "header"),
+    ] {
+      reply = author().post("/stubs", definition)
+      expect reply.status() == 400 and reply.text_at("field") == field
+    }
+
+    expect stub_count() == 0
+  })
+}
