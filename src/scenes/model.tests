@@ -2,8 +2,8 @@
 // with the real one. Each thing has only a few values, so that stubs often overlap.
 import json
 import server/scenarios { Reply }
-import ./helpers/forms
-import ./helpers/harness { TestTester, author }
+import ../helpers/forms
+import ../helpers/harness { TestTester, author, with_server }
 
 // `distances` has NOTES.md's distance to each Target in turn, worked out by hand.
 table Route | pattern: Str | specificity: Int | fitting: Str                | distances: Str {
@@ -86,7 +86,7 @@ pub data Ask {
   is_cut_short: Bool,
 }
 
-pub type Step =
+type Step =
   | define(Rule)
   | repeat(u8)
   | replace(u8, Rule)
@@ -337,10 +337,10 @@ fn Model.take_step(edit self, testers: [TestTester], step: Step) {
 }
 
 // Each step is followed by a few calls, since those are what show the state.
-pub data Round { step: Step, asks: [Ask; 3] }
+data Round { step: Step, asks: [Ask; 3] }
 
 // Plays the rounds on the server that's running, and on the model.
-pub fn compare(first_rules: [Rule], rounds: [Round]) {
+fn compare(first_rules: [Rule], rounds: [Round]) {
   testers = [harness.new_tester("ann"), harness.new_tester("bo")]
   var model = Model {}
   for rule in first_rules { model.take_step(testers, :define(rule)) }
@@ -358,4 +358,9 @@ pub fn compare(first_rules: [Rule], rounds: [Round]) {
     expect tester.journal_lines() == model.journals[who]
     expect tester.scenarios() == model.scenarios(who)
   }
+}
+
+test "the server agrees with a plain model" (rules: [Rule; 6], rounds: List<Round>) with scenarios {
+  set_time_limit(5m)
+  with_server(() => compare(rules, rounds))
 }
