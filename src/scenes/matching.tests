@@ -44,3 +44,14 @@ test "a stub keeps its age when it's replaced" {
     expect ann.stub_for("/a/b") == "{newer}"
   })
 }
+
+test "a stub for GET doesn't answer HEAD" {
+  with_server(() => {
+    ann = new_tester("ann")
+    _ = define(`{"method":"GET","path":"/doc"}`)
+    head = ann.call("HEAD", "/doc")
+    expect head.status() == 404 and head.header("x-mock-stub") == "none"
+    expect ann.get("/doc").status() == 200
+    expect ann.journal_lines() == ["1 HEAD /doc null", "2 GET /doc 1"]
+  })
+}

@@ -8,6 +8,32 @@ import ../helpers/senders { Sender }
 
 with scenarios
 
+test "a header can have 8 KB, and a call that makes it larger still moves its scenario" {
+  with_server(() => {
+    ann = new_tester("ann")
+    _ = define(
+      `{"path":"/note","scenario":{"name":"note","to":"saved"},"reply":{"headers":{"x-note":"{{body}}"}}}`
+    )
+
+    too_long = ann.call("POST", "/note", "a".repeat(8193))
+    expect too_long.status() == 500 and too_long.text_at("error") == "reply_too_large"
+    expect too_long.header("x-mock-stub") == "1"
+    expect ann.journal_lines() == ["1 POST /note 1"] and ann.scenarios() == `{"note":"saved"}`
+
+    longest = ann.call("POST", "/note", "a".repeat(8192))
+    expect longest.status() == 200 and longest.header("x-note") == "a".repeat(8192)
+  })
+}
+
+test "a JSON name isn't filled in, and a call with no body has an empty one with no fields" {
+  with_server(() => {
+    _ = define(
+      `{"path":"/echo","reply":{"json":{"{{method}}":"{{method}}","all":"{{body}}","a":"{{body.a}}"}}}`
+    )
+    expect new_tester("ann").get("/echo").body == `{"{{method}}":"GET","all":"","a":null}`
+  })
+}
+
 const name_echo = `{"path":"/echo","reply":{"headers":{"x-q":"{{query.userId}}"},"json":{"q":"{{query.userId}}","n":"{{body.firstName}}"}}}`
 
 test "a reply echoes the call, unless that makes it too large" {
@@ -50,6 +76,34 @@ test "an echo in a header encodes just what isn't printable ASCII" {
 
     beyond_ascii = "%C2%80%C3%BF%F4%8F%BF%BF"
     expect ann.get("/echo?userId={beyond_ascii}").header("x-q") == beyond_ascii
+  })
+}
+
+test "a stub's own header replaces the default one of that name, and no other" {
+  with_server(() => {
+    ann = new_tester("ann")
+    _ = define(`{"method":"GET","path":"/doc"}`)
+    _ = define(`{"path":"/logo","reply":{"headers":{"Cache-Control":"max-age=60"}}}`)
+    for (path, caching) in [("/logo", "max-age=60"), ("/doc", "no-store")] {
+      reply = ann.get(path)
+      expect reply.header_text.lines().filter(line => line.starts_with("cache-control:"))
+        == ["cache-control: {caching}"]
+      expect reply.header("content-security-policy") == "sandbox"
+    }
+  })
+}
+
+fn stub_with_many_headers(count: Size) -> Text {
+  headers = List.filled_by(count, i => "\"h{i + 1}\":\"v\"").join(",")
+  `{"path":"/many","reply":{"headers":{` + headers + "}}}"
+}
+
+test "a reply can have 64 headers" {
+  with_server(() => {
+    _ = refusal_of(stub_with_many_headers(65), "reply.headers")
+    expect define(stub_with_many_headers(64)) == 1
+    reply = new_tester("ann").get("/many")
+    for number in 1..=64 { expect reply.header("h{number}") == "v" }
   })
 }
 

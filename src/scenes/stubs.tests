@@ -25,6 +25,16 @@ test "stubs can be listed, replaced and removed, and survive a crash" {
   })
 }
 
+test "a page of stubs or testers has a limit of 1 to 200" {
+  with_server(() => {
+    for list in ["/stubs", "/testers"] {
+      for (limit, status) in [(0, 400), (1, 200), (200, 200), (201, 400)] {
+        expect author().get("{list}?limit={limit}").status() == status
+      }
+    }
+  })
+}
+
 test "a bad definition is refused, with the field that's wrong" {
   with_server(() => {
     for (definition, field) in [

@@ -19,6 +19,23 @@ test "only an author can add a tester, and each gets a key of their own" {
   })
 }
 
+test "testers are listed a page at a time, and can share a name" {
+  with_server(() => {
+    added = ["ann", "bo", "bo"].map(name => new_tester(name).id)
+    first = author().get("/testers?limit=2")
+    expect first.int_at("testers.size") == 2
+    second = author().get("/testers?limit=2&from={first.text_at("next")}")
+    expect second.int_at("testers.size") == 1 and second.json_at("next") == "null"
+
+    listed = [
+      first.text_at("testers.0.id"),
+      first.text_at("testers.1.id"),
+      second.text_at("testers.0.id"),
+    ]
+    expect Set.of(listed).size == 3 and listed.sorted() == added.sorted()
+  })
+}
+
 test "a removed tester's key stops working, and other testers keep their data" {
   with_server(() => {
     (ann, bo) = (new_tester("ann"), new_tester("bo"))
