@@ -33,14 +33,9 @@ fn author_token() -> keys.Key {
   token
 }
 
-const usual_browser_headers: List<Text> = [
-  "cache-control", "if-match", "if-none-match", "x-api-key", "x-csrf-token", "x-request-id",
-  "x-requested-with",
-]
-
-// Returns the headers, beyond the standard ones, that a page on another origin may send its mocks.
+// Returns the headers, beyond the usual ones, that a page on another origin may send its mocks.
 fn browser_headers() -> List<http.HeaderName> {
-  (usual_browser_headers + config.list("BROWSER_HEADERS")).map(name => {
+  config.list("BROWSER_HEADERS").map(name => {
     http.HeaderName.of(name.lower_ascii())
       else fail settings.invalid("BROWSER_HEADERS", "it must be a list of header names")
   })

@@ -1,13 +1,12 @@
-// The mock endpoints: every path below a tester's base URL.
-import error
+// The mock endpoints: every path below a tester's base URL. A call goes from `serve` to `send`.
 import tasks
 import server/http { Request, Response, SignedIn }
 import server/rules
 import server/saved_state
 import server/verbs { Verbs }
 import ./answering { Outcome }
+import ./browsers
 import ./call { Call }
-import ./definitions
 import ./explanations { IsUnseen }
 import ./replies { Filled }
 import ./state { database }
@@ -15,12 +14,10 @@ import ./testers
 
 // A tester is known by the key in the path. That leaves every header to the front end that's being
 // tested, whose made-up tokens and cookies stubs can then match. So these routes let in guests, and
-// pass on paths and headers as they were sent.
-//
-// But from a page on another origin, the library only passes on some standard headers, a bearer
-// token and those in `browser_headers`. README.md has the list.
+// pass on paths and headers as they were sent. But from a page on another origin, only some headers
+// get through, as browsers.stet says.
 pub fn add_routes(edit router: http.Router<Text>, browser_headers: [http.HeaderName]) {
-  readable = browser_headers + [asking_header]
+  readable = browsers.readable_headers(browser_headers)
   options = http.Options {
     caller_kinds: ["_", "guest"],
     readable_request_headers: readable,
@@ -42,9 +39,6 @@ pub fn add_routes(edit router: http.Router<Text>, browser_headers: [http.HeaderN
   })))
 }
 
-// With an Origin, this header marks a preflight, and names the method that the page wants to use.
-const asking_header: http.HeaderName = "access-control-request-method"
-
 // The library answers most preflights itself, but passes on one whose path it finds ambiguous, as
 // it does any with `//`, `;` or `%2F`.
 fn approve_or_serve(
@@ -59,35 +53,15 @@ fn approve_or_serve(
     identical(passed, request) and passed_key == key and passed_body.bytes == body.bytes
   }
 
-  claim if succeeds and not is_preflight(request) {
+  claim if succeeds and not browsers.is_preflight(http.any_wire(request)) {
     any serve_read(_, _, _, _) returned response { identical(response, result) }
   }
 
-  if is_preflight(request) { approval(readable) } else { serve_read(guest, request, key, body) }
-}
+  if browsers.is_preflight(http.any_wire(request)) {
+    return respond(204, browsers.approval(readable), "")
+  }
 
-fn is_preflight(request: Request) -> Bool {
-  headers = http.any_wire(request).headers
-  request.method == "OPTIONS"
-    and headers.get("origin") is not none
-    and headers.get(asking_header) is not none
-}
-
-// The library lets a page set these on any route.
-const always_allowed =
-  "authorization, content-type, idempotency-key, last-event-id, stet-unattended"
-
-// Allows what the library's own answer would. The library adds the allowed origin.
-fn approval(readable: [http.HeaderName]) -> Response {
-  methods = definitions.methods.join(", ")
-  headers = "{always_allowed}, {readable.join(", ")}"
-  lines: List<(Str, Str)> = [
-    ("access-control-allow-methods", methods),
-    ("access-control-allow-headers", headers),
-    ("access-control-max-age", "600"),
-  ]
-
-  http.any_response(204, lines, "")
+  serve_read(guest, request, key, body)
 }
 
 // A GET writes too, since it's journaled. But on a route that writes, the library refuses a guest's
@@ -104,27 +78,13 @@ fn serve_read(guest: SignedIn<Text>, request: Request, key: Str, body: http.Body
     any serve(_, _, _, _) returned response { identical(response, result) }
   }
 
-  if is_link_or_prefetch(request) {
-    fail error.new(
-      403,
-      "this can't be requested by another site's link or a prefetch",
-      "other_site",
-    )
-  }
+  browsers.refuse_link_or_prefetch(http.any_wire(request))
 
   time_limit = Duration.from_ms(request.time_limit_ms())
-  var nothing = ()
+  var nothing = ()  // The library has to lend the closure a value to edit, such as a stream.
   http.any_write_in_read(edit nothing, _ => {
     tasks.uncanceled(time_limit, () => serve(guest, request, key, body))
   })
-}
-
-// Another site's `fetch` isn't one of these. It has an Origin, so the library hides these headers.
-fn is_link_or_prefetch(request: Request) -> Bool {
-  headers = http.any_wire(request).headers
-  is_link = headers.get("sec-fetch-site") is some(site) and site != "same-origin" and site != "none"
-  is_prefetch = headers.get("sec-purpose") is not none or headers.get("purpose") == "prefetch"
-  is_link or (is_prefetch and request.method != "OPTIONS")
 }
 
 fn serve(_: SignedIn<Text>, request: Request, key: Str, body: http.Body) -> Response {
@@ -167,7 +127,14 @@ fn serve(_: SignedIn<Text>, request: Request, key: Str, body: http.Body) -> Resp
     rules.no_caller(),
     (state, tx) => answering.take_call(edit state, tester, call, tx.now),
   )
-  send(reply_to(outcome, call, name => is_unseen(request, name)), outcome)
+  send(reply_to(outcome, call, name => browsers.is_unseen(request, name)), outcome)
+}
+
+// Takes /mock/KEY off a request's target. The base URL by itself stands for the path /.
+fn below_base(target: Str) -> Text {
+  (path, query) = target.cut('?')
+  rest = path.trim_prefix("/").cut('/').1?.cut('/').1 else ""
+  if query is some(text) { "/{rest}?{text}" } else { "/{rest}" }
 }
 
 // Browsers send a header as Latin-1, and most scripts as UTF-8. Nothing says which it is.
@@ -192,28 +159,6 @@ fn reply_to(outcome: Outcome, call: Call, is_unseen: IsUnseen) -> Filled uses no
   } else {
     json_reply(404, explanations.explain(outcome.stubs, call, outcome.facts, is_unseen))
   }
-}
-
-// If a request's Origin is another site, the library removes all but a list of headers. It doesn't
-// say so, except by failing with 500 when it's asked for every header, or for one that's unlisted.
-fn is_unseen(request: Request, name: Str) -> Bool uses nothing {
-  fails_with_500(() => { _ = request.headers_with_prefix("") })
-    and fails_with_500(() => { _ = request.header(http.HeaderToRead.of(name)) })
-    and not kept_though_unlisted.has(name)
-}
-
-fn fails_with_500(ask: fn() fails error.Error) -> Bool {
-  ask() catch e { return e.status == 500 }
-  false
-}
-
-const kept_though_unlisted: List<Text> = ["sec-websocket-extensions", "traceparent"]
-
-// Takes /mock/KEY off a request's target. The base URL by itself stands for the path /.
-fn below_base(target: Str) -> Text {
-  (path, query) = target.cut('?')
-  rest = path.trim_prefix("/").cut('/').1?.cut('/').1 else ""
-  if query is some(text) { "/{rest}?{text}" } else { "/{rest}" }
 }
 
 const too_large =
@@ -243,7 +188,11 @@ fn send(reply: Filled, outcome: Outcome) -> Response {
   headers.extend(reply.headers)
   headers.push(("x-mock-call", "{outcome.number}"))
   headers.push(("x-mock-stub", outcome.stub.map(id => "{id}") else "none"))
-  http.any_response(u16(reply.status), headers.map(line => (line.0[..], line.1[..])), reply.body)
+  respond(u16(reply.status), headers, reply.body)
+}
+
+fn respond(status: u16, headers: [(Text, Text)], body: Str) -> Response {
+  http.any_response(status, headers.map(line => (line.0[..], line.1[..])), body)
 }
 
 // The reply's own headers are all there, followed by what its journal entry says. Before them
