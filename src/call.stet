@@ -29,7 +29,7 @@ pub fn Fields.json(self) -> Text {
 }
 
 // A header that's sent on several lines counts as one, with its values joined by commas.
-pub fn Call.new(method: Str, target: Str, header_lines: [(Text, Text)], body: [u8]) -> Call {
+pub fn Call.new(method: Str, target: Str, header_lines: [(Str, [u8])], body: [u8]) -> Call {
   claim result.method == method
   claim not result.path.has('?')
   claim target == result.path + "?" + result.query or (target == result.path and result.query == "")
@@ -42,12 +42,12 @@ pub fn Call.new(method: Str, target: Str, header_lines: [(Text, Text)], body: [u
   claim identical(result.fields, fields_of(body, result.headers))
 
   var headers = Map<Text, Text>()
-  for at, (name, value) in header_lines {
+  for at, (name, sent) in header_lines {
     invariant every done: Text {
       headers.get(done).map(text => text.bytes) == sent_as(done, header_lines[..at])
     }
 
-    key = name.lower_ascii()
+    (key, value) = (name.lower_ascii(), header_text(sent))
     headers[key] = if headers.get(key) is some(earlier) { "{earlier}, {value}" } else { value }
   }
 
@@ -65,11 +65,19 @@ pub fn Call.new(method: Str, target: Str, header_lines: [(Text, Text)], body: [u
   }
 }
 
+// Browsers send a header as Latin-1, and most scripts as UTF-8. Nothing says which it is.
+fn header_text(sent: [u8]) -> Text {
+  claim if sent.utf8() is not none { result.bytes == sent }
+
+  if sent.utf8() is some(text) { text } else { Text.from_latin1(sent) }
+}
+
 // The value that these lines give a header, whose name is in lower case.
-spec fn sent_as(name: Str, lines: [(Text, Text)]) -> [u8]? {
-  (last_name, value) = lines.last() else return none
+spec fn sent_as(name: Str, lines: [(Str, [u8])]) -> [u8]? {
+  (last_name, sent) = lines.last() else return none
   earlier = sent_as(name, lines[..lines.size - 1])
   if last_name.lower_ascii() != name { return earlier }
+  value = header_text(sent)
   if earlier is some(start) { start + ", " + value.bytes } else { value.bytes }
 }
 

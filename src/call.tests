@@ -44,7 +44,7 @@ test "a body that isn't valid JSON has no fields" {
 }
 
 test "no body or path causes a panic" (body: List<u8>, sample: json.Sample, path: Text) {
-  headers: List<(Text, Text)> = [("content-type", "application/x-www-form-urlencoded")]
+  headers: List<(Str, [u8])> = [("content-type", "application/x-www-form-urlencoded")]
   _ = Call("POST", path, headers, body).value_of(:field(path))
   _ = Call("POST", path, headers, sample.tree().json()).value_of(:field(path))
 }

@@ -117,8 +117,7 @@ fn serve(_: SignedIn<Text>, request: Request, key: Str, body: http.Body) -> Resp
   tester = testers.id_for(key)
   _ = database.state().tester(tester)  // Refuse a stranger before parsing their body.
 
-  lines =
-    http.any_wire(request).headers.list().map(line => (copy line.name, header_text(line.value)))
+  lines = http.any_wire(request).headers.list().map(line => (line.name[..], line.value[..]))
   target = below_base(request.target())
   call = request.compute(() => Frozen.of(Call(request.method, target, lines, body.bytes)))
 
@@ -135,11 +134,6 @@ fn below_base(target: Str) -> Text {
   (path, query) = target.cut('?')
   rest = path.trim_prefix("/").cut('/').1?.cut('/').1 else ""
   if query is some(text) { "/{rest}?{text}" } else { "/{rest}" }
-}
-
-// Browsers send a header as Latin-1, and most scripts as UTF-8. Nothing says which it is.
-fn header_text(value: [u8]) -> Text {
-  if value.utf8() is some(text) { text } else { Text.from_latin1(value) }
 }
 
 fn reply_to(outcome: Outcome, call: Call, is_unseen: IsUnseen) -> Filled uses nothing {
