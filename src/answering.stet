@@ -1,6 +1,7 @@
 // What a tester's requests do to the stored data.
-import ./call { Call, comparable }
+import ./call { Call }
 import ./conditions { Value }
+import ./fields { comparable }
 import ./matching { Candidate, Facts, Subject }
 import ./replies { Reply }
 import ./state { Entry, State, Stub }

@@ -1,4 +1,4 @@
-import ./call
+import ./fields { comparable }
 
 test "a prefix is met by just the strings that begin with it" (
   start: Prefix,
@@ -6,10 +6,10 @@ test "a prefix is met by just the strings that begin with it" (
   sample: json.Sample,
 ) {
   wanted = Condition.starts_with(start)
-  expect wanted.allows(call.comparable(:text(start + rest))) and not wanted.allows(none)
+  expect wanted.allows(comparable(:text(start + rest))) and not wanted.allows(none)
 
   tree = sample.tree()
-  expect wanted.allows(call.comparable(tree)) == (tree.as_text()?.starts_with(start) else false)
+  expect wanted.allows(comparable(tree)) == (tree.as_text()?.starts_with(start) else false)
 }
 
 test "a prefix isn't met by how another value is spelled" {
@@ -23,6 +23,6 @@ test "a prefix isn't met by how another value is spelled" {
     (`\`, `"\n"`),
     ("a", `"A"`),
   ] {
-    expect not Condition.starts_with(start).allows(call.comparable(json.parse(sent).tree()))
+    expect not Condition.starts_with(start).allows(comparable(json.parse(sent).tree()))
   }
 }

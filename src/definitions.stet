@@ -1,8 +1,8 @@
 // A stub as its author writes it, and the checks that turn that into a matcher and a reply.
 import error
 import json { Json }
-import ./call
 import ./conditions { max_bytes, max_choices, one_of, Condition, Prefix, Value }
+import ./fields { comparable, is_field_path }
 import ./matching { Matcher, Subject }
 import ./paths { BadPattern }
 import ./replies { Reply, invalid }
@@ -238,7 +238,7 @@ fn Definition.add_body_conditions(self, edit conditions: Map<Subject, Condition>
 
   for path, value in @body {
     field = "body.{path}"
-    if not call.is_field_path(path) { fail invalid(field, "isn't a field's path") }
+    if not is_field_path(path) { fail invalid(field, "isn't a field's path") }
     conditions[:field(path)] = read_condition(value, :field(path), field)
   }
 }
@@ -249,8 +249,8 @@ spec fn means(written: json.Tree, wanted: Condition) -> Bool {
     some(("present", :bool(true))) => wanted is :present
     some(("present", :bool(false))) => wanted is :absent
     some(("starts_with", :text(text))) => wanted is :starts_with(start) and start == text
-    some(("one_of", :list(items))) => wanted.is_one_of(items.map(call.comparable))
-    else => written is not :list(_) | :object(_) and wanted == :exactly(call.comparable(written))
+    some(("one_of", :list(items))) => wanted.is_one_of(items.map(comparable))
+    else => written is not :list(_) | :object(_) and wanted == :exactly(comparable(written))
   }
 }
 
@@ -280,7 +280,7 @@ fn read_condition(written: json.Tree, subject: Subject, field: Str) -> Condition
 const any_condition = "an exact value, or have just one of present (true or false), starts_with (a string) and one_of (a list)"
 
 fn read_choices(items: [json.Tree], subject: Subject, field: Str) -> List<Value> {
-  claim if succeeds { result == items.map(call.comparable) }
+  claim if succeeds { result == items.map(comparable) }
 
   if items.is_empty() or items.size > max_choices {
     fail invalid(field, "must have 1 to {max_choices} values in one_of")
@@ -303,9 +303,9 @@ fn read_prefix(text: Str, subject: Subject, field: Str) -> Prefix {
 }
 
 fn read_value(written: json.Tree, subject: Subject, field: Str) -> Value {
-  claim if succeeds { result == call.comparable(written) }
+  claim if succeeds { result == comparable(written) }
 
-  value = call.comparable(written)
+  value = comparable(written)
   if subject is :field(_) { return value }
   if not value.is_string { fail invalid(field, "can only ask for strings") }
   if subject is :header(_) and not replies.is_header_value(value.text) {

@@ -1,3 +1,4 @@
+import ./call
 import ./replies { Filled }
 
 fn checked(text: Str) -> Checked { json.decode_strict<Definition>(text).check() }

@@ -1,5 +1,5 @@
-import ./call
 import ./definitions { Definition }
+import ./fields
 
 fn stub(id: Int, path: Str, exact: [(Subject, Text)] = []) -> Candidate {
   conditions = Map.of(exact, ((subject, text)) => (copy subject, Condition.exactly(Value { text })))
@@ -53,7 +53,7 @@ test "an exact value that was stored as text is the same value now" (
   text: Text,
 ) {
   for tree in [sample.tree(), :text(text)] {
-    value = call.comparable(tree)
+    value = fields.comparable(tree)
     spelled = if value.is_string { tree.json() } else { value.text }
     expect value_spelled(:field("a"), spelled) == value
     expect value_spelled(:header("a"), spelled) == Value { text: spelled }

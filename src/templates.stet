@@ -1,6 +1,7 @@
 // Text and JSON with placeholders, such as {{path.id}}, that echo parts of a call.
 import json
 import ./call { Call }
+import ./fields { is_field_path }
 import ./paths { Pattern }
 
 pub type Source =
@@ -58,7 +59,7 @@ fn source_named(name: Str, pattern: Pattern) -> Source {
       :segment(pattern.position_of(param) else fail BadTemplate.unknown_param)
     ("query", some(param)) => :query(param)
     ("header", some(header)) => :header(header.lower_ascii())
-    ("body", some(path)) if call.is_field_path(path) => :field(path)
+    ("body", some(path)) if is_field_path(path) => :field(path)
     else => fail BadTemplate.unknown_source
   }
 }
