@@ -80,6 +80,15 @@ test "a body that isn't compressed is read, whatever its content encoding" {
   }
 }
 
+// Anything can come before a multipart form's first boundary.
+test "a multipart form isn't read if it seems compressed, but is if it begins as JSON does" {
+  form = forms.multipart_body([forms.file("photo", "me.png", [0xff])])
+  expect posted(forms.multipart_type, form, "gzip").fields is none
+  expect posted(forms.multipart_type, concat([[0x1f, 0x8b], "\r\n", form])).fields is none
+  expect posted(forms.multipart_type, concat([each("\{", "["), "\r\n", form])).fields?.json()
+    == `{"photo":"me.png"}`
+}
+
 table Blank       | text: Str {
   space           | " "
   tab             | "\t"
