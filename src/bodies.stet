@@ -24,27 +24,41 @@ spec fn begins_with_bracket(body: [u8]) -> Bool {
   }
 }
 
-fn form_of(body: [u8], headers: Map<Text, Text>) -> Map<Text, Text>? {
-  if is_compressed(body, headers.get("content-encoding") else "") { return none }
+type FormKind = url_encoded | multipart
 
+fn form_of(body: [u8], headers: Map<Text, Text>) -> Map<Text, Text>? {
   content_type = headers.get("content-type") else ""
+  kind = try form_kind(content_type)
+  if is_something_else(body, kind, headers.get("content-encoding") else "") { return none }
+
+  match kind {
+    :url_encoded => params_of(body.utf8_lossy())
+    :multipart => parts_of(body, content_type) catch _ { return none }
+  }
+}
+
+fn form_kind(content_type: Str) -> FormKind? {
   match content_type.cut(';').0.trim().lower_ascii() {
-    "application/x-www-form-urlencoded" if not looks_like_json(body) => params_of(body.utf8_lossy())
-    "multipart/form-data" => parts_of(body, content_type) catch _ { return none }
+    "application/x-www-form-urlencoded" => :url_encoded
+    "multipart/form-data" => :multipart
     else => none
   }
 }
 
+// Any bytes parse as a URL-encoded form. So a compressed body, or JSON with a slip in it, would
+// seem to be a form that lacks its fields. But a real multipart form can begin with a bracket.
+fn is_something_else(body: [u8], kind: FormKind, content_encoding: Str) -> Bool {
+  is_compressed(body, content_encoding) or (kind is :url_encoded and looks_like_json(body))
+}
+
 const blanks = ascii_set(" \t\r\n")
 
-// Any bytes parse as a URL-encoded form, so JSON with a slip in it would seem to have other fields.
 fn looks_like_json(body: [u8]) -> Bool { body.get(body.skip(0, blanks)) is some('{' | '[') }
 
 const gzip_start: [u8] = [0x1f, 0x8b]
 const compressions: List<Text> = ["br", "compress", "deflate", "gzip", "zstd"]
 
-// Any bytes parse as a URL-encoded form, so a compressed one would seem to lack its fields. A body
-// that's plain text is only mislabeled.
+// A body that's plain text isn't compressed, whatever its label says.
 fn is_compressed(body: [u8], content_encoding: Str) -> Bool {
   is_labeled =
     content_encoding.split(',').any(coding => compressions.has(coding.trim().lower_ascii()))
