@@ -17,32 +17,30 @@ pub fn is_field_path(path: Str) -> Bool { not path.is_empty() and not path.ends_
 // either, `\.` is a dot inside a name.
 pub fn Fields.get(self, path: Str) -> read json.Tree? {
   match self {
-    :nested(tree) => descend(tree, steps_of(path))
-    :flat(tree) => tree.get(path.replace(`\.`, "."))
+    :nested(tree) => descend(tree, path)
+    :flat(tree) => tree.get(unescaped(path))
   }
 }
 
-fn steps_of(path: Str) -> List<Text> {
-  var steps = List<Text>(), step = ""
-  for piece in path.split('.') {
-    if piece.strip_suffix("\\") is some(start) {
-      step += "{start}."
-    } else {
-      steps.push(replace(edit step, "") + piece)
-    }
-  }
+fn unescaped(name: Str) -> Text { name.replace(`\.`, ".") }
 
-  steps
-}
-
-fn descend(tree: json.Tree, steps: [Text]) -> read json.Tree? {
-  step = steps.first() else return tree
+fn descend(tree: json.Tree, path: Str) -> read json.Tree? {
+  (step, rest) = cut_first_step(path)
   inner = match tree {
     :list(items) => try items.get(try step.to_int())
-    else => try tree.get(step)
+    else => try tree.get(unescaped(step))
   }
 
-  descend(inner, steps[1..])
+  if rest is some(below) { descend(inner, below) } else { inner }
+}
+
+// Cuts a path at its first dot that isn't escaped.
+fn cut_first_step(path: Str) -> (Str, Str?) {
+  for at, byte in path.bytes {
+    if byte == '.' and not path.bytes[..at].ends_with(`\`) { return (path[..at], path[at + 1..]) }
+  }
+
+  (path, none)
 }
 
 // Returns the value by which a body's field is compared, so that 1.0 equals 1 but not "1". A
