@@ -182,7 +182,7 @@ fn facts_of(state: State, tester: Str, call: Call, stubs: [Candidate]) -> Facts 
   Facts {
     segments: call.segments,
     values: with_scenarios(take asked.values, states),
-    has_unread_body: call.has_unread_body(),
+    has_unread_body: call.fields is none and not call.body.is_empty(),
   }
 }
 

@@ -70,8 +70,6 @@ spec fn sent_as(name: Str, lines: [(Str, [u8])]) -> [u8]? {
   if earlier is some(start) { start + ", " + value.bytes } else { value.bytes }
 }
 
-pub fn Call.has_unread_body(self) -> Bool { @fields is none and not @body.is_empty() }
-
 pub fn Call.field(self, path: Str) -> read json.Tree? { (try @fields).get(path) }
 
 pub fn Call.value_of(self, subject: Subject) -> Value? {

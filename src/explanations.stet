@@ -1,7 +1,7 @@
 // Why no stub matched a call: the closest stubs, and the conditions that each failed.
 import json { Json }
 import ./call { Call }
-import ./conditions { Condition, Value }
+import ./conditions { Condition }
 import ./distance { distance_between }
 import ./matching { Candidate, Facts, Matcher, Subject }
 
@@ -108,18 +108,11 @@ fn miss(stub: Candidate, call: Call, facts: Facts, is_unseen: IsUnseen) -> Miss 
     invariant failed.size == first + done and failed[..first] == before
     invariant every at in 0..done {
       stub.matcher.conditions.get(subjects[at]) is some(value)
-        and is_failure_of(
-          failed[first + at],
-          subjects[at],
-          value,
-          facts.values.get(subjects[at]),
-          call,
-          is_unseen,
-        )
+        and is_failure_of(failed[first + at], subjects[at], value, facts, is_unseen)
     }
 
     wanted = stub.matcher.conditions[subject]
-    failed.push(failure(subject, wanted, facts.values.get(subject), call, is_unseen))
+    failed.push(failure(subject, wanted, facts, is_unseen))
   }
 
   if not stub.is_enabled {
@@ -151,14 +144,7 @@ spec fn is_miss_of(
         == Failure { condition: "path", name: none, wanted: pattern.text, got: call.path })
     and every at, subject in subjects {
       stub.matcher.conditions.get(subject) is some(wanted)
-        and is_failure_of(
-          shown.failed[first + at],
-          subject,
-          wanted,
-          facts.values.get(subject),
-          call,
-          is_unseen,
-        )
+        and is_failure_of(shown.failed[first + at], subject, wanted, facts, is_unseen)
     }
 }
 
@@ -173,10 +159,10 @@ spec fn is_failure_of(
   shown: Failure,
   subject: Subject,
   wanted: Condition,
-  got: Value?,
-  call: Call,
+  facts: Facts,
   is_unseen: IsUnseen,
 ) -> Bool {
+  got = facts.values.get(subject)
   is_named = match subject {
     :method => shown.condition == "method" and shown.name is none
     :query(name) => shown.condition == "query" and shown.name == some(some(name))
@@ -187,7 +173,7 @@ spec fn is_failure_of(
 
   needs_note = got is none and match subject {
     :header(name) => is_unseen(name)
-    :field(_) => call.body != "" and call.fields is none
+    :field(_) => facts.has_unread_body
     :method | :query(_) | :scenario(_) => false
   }
 
@@ -208,16 +194,11 @@ spec fn stands_for(shown: Str, value: Str) -> Bool {
   8 * 1024 - 4 < kept <= 8 * 1024 and shown.bytes == value.bytes[..kept] + "…".bytes
 }
 
-fn failure(
-  subject: Subject,
-  asked: Condition,
-  got: read Value?,
-  call: Call,
-  is_unseen: IsUnseen,
-) -> Failure {
-  claim is_failure_of(result, subject, asked, got, call, is_unseen)
+fn failure(subject: Subject, asked: Condition, facts: Facts, is_unseen: IsUnseen) -> Failure {
+  claim is_failure_of(result, subject, asked, facts, is_unseen)
 
   wanted = describe(subject, asked)
+  got = facts.values.get(subject)
   (condition, name): (Text, Text??) = match subject {
     :method => ("method", none)
     :query(param) => ("query", some(some(param)))
@@ -230,7 +211,7 @@ fn failure(
     return Failure { condition, name, wanted, got: none, note: some(some(note_about(header))) }
   }
 
-  if got is none and subject is :field(_) and call.has_unread_body() {
+  if got is none and subject is :field(_) and facts.has_unread_body {
     return Failure { condition, name, wanted, got: none, note: some(some(unread_body_note)) }
   }
 
