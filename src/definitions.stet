@@ -5,8 +5,9 @@ import ./conditions { max_bytes, max_choices, one_of, Condition, Prefix, Value }
 import ./fields { comparable, is_field_path }
 import ./matching { Matcher, Subject }
 import ./paths { BadPattern }
-import ./replies { Reply, invalid }
+import ./replies { Reply }
 import ./state { Move }
+import ./validation { invalid, is_header_name, is_header_value }
 
 pub type PathText = Text where it.size <= 2048
 
@@ -214,7 +215,7 @@ fn Definition.add_header_conditions(self, edit conditions: Map<Subject, Conditio
   if @headers.size > max_conditions { fail invalid("headers", "can have at most {max_conditions}") }
   for name, value in @headers {
     (field, subject) = ("headers.{name}", Subject.header(name.lower_ascii()))
-    if not replies.is_header_name(name) { fail invalid(field, "isn't a header's name") }
+    if not is_header_name(name) { fail invalid(field, "isn't a header's name") }
     wanted = read_condition(value, subject, field)
     if conditions.has(subject) { fail invalid(field, "is listed twice") }
     conditions[subject] = wanted
@@ -295,7 +296,7 @@ fn read_choices(items: [json.Tree], subject: Subject, field: Str) -> List<Value>
 
 fn read_prefix(text: Str, subject: Subject, field: Str) -> Prefix {
   // A header's value can't end in a space, but it can go on after one.
-  if subject is :header(_) and not replies.is_header_value("{text}a") {
+  if subject is :header(_) and not is_header_value("{text}a") {
     fail invalid(field, "isn't the start of a header's value")
   }
 
@@ -308,7 +309,7 @@ fn read_value(written: json.Tree, subject: Subject, field: Str) -> Value {
   value = comparable(written)
   if subject is :field(_) { return value }
   if not value.is_string { fail invalid(field, "can only ask for strings") }
-  if subject is :header(_) and not replies.is_header_value(value.text) {
+  if subject is :header(_) and not is_header_value(value.text) {
     fail invalid(field, "isn't a header's value")
   }
 

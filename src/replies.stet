@@ -4,6 +4,7 @@ import json { Json }
 import ./call { Call }
 import ./paths { Pattern }
 import ./templates { BadTemplate, Piece }
+import ./validation { invalid, is_header_name, is_header_value }
 
 pub type Status = Int where 200 <= it <= 599
 
@@ -48,17 +49,6 @@ pub fn Reply.fill(self, call: Call) -> Filled {
   Filled { status: @status, headers, body: templates.fill(@body, call, max_body_bytes) }
 }
 
-const token_bytes =
-  ascii_set_where(c => c.is_letter() or c.is_digit() or "!#$%&'*+-.^_`|~".bytes.has(c))
-
-pub fn is_header_name(name: Str) -> Bool {
-  not name.is_empty() and name.bytes.all(c => token_bytes.has(c))
-}
-
-pub fn is_header_value(value: Str) -> Bool {
-  value == value.trim() and value.bytes.all(c => c == '\t' or (c >= ' ' and c != 0x7f))
-}
-
 // The server writes these itself.
 const reserved_headers: List<Text> = [
   "access-control-allow-credentials", "access-control-allow-origin", "date", "x-mock-call",
@@ -76,10 +66,6 @@ fn is_reserved(name: Str) -> Bool {
   lower = name.lower_ascii()
   dashed = lower.bytes.map(c => if c.is_letter() or c.is_digit() { c } else { '-' })
   reserved_headers.has(lower) or connection_headers.any(known => known.bytes == dashed)
-}
-
-pub fn invalid(field: Str, take why: error.Sentence) -> error.Error {
-  error.with_field(error.bad_request(why, code: "bad_stub"), field)
 }
 
 pub fn Described.check(self, pattern: Pattern) -> Reply {

@@ -6,8 +6,8 @@ import server/verbs { Verbs }
 import ./definitions { Definition }
 import ./hiding { Warning }
 import ./matching { Candidate }
-import ./replies
 import ./state { database, Content, Stub }
+import ./validation
 
 const max_stubs = 2000
 
@@ -56,7 +56,7 @@ fn rows_for(definition: Definition) -> (Stub, Content) {
 
   checked = definition.check()
   text = json.encode_deep(definition) catch _ {
-    fail replies.invalid("reply.json", "is nested too deeply")
+    fail validation.invalid("reply.json", "is nested too deeply")
   }
 
   (
