@@ -6,7 +6,7 @@ import ./fields { comparable, is_field_path }
 import ./matching { Matcher, Subject }
 import ./paths { BadPattern }
 import ./replies { Reply }
-import ./state { Move }
+import ./state { Move, Stub }
 import ./validation { invalid, is_header_name, is_header_value }
 
 pub type PathText = Text where it.size <= 2048
@@ -27,42 +27,45 @@ pub data Definition is Json {
   reply: replies.Described = replies.Described { json: none, text: none },
 }
 
-pub data Checked { matcher: Matcher, move: Move?, reply: Reply, is_enabled: Bool }
+pub data Checked { stub: Stub, reply: Reply }
 
-pub const methods: List<Text> = ["GET", "HEAD", "POST", "PUT", "PATCH", "DELETE", "OPTIONS"]
+pub const methods: List<Literal> = ["GET", "HEAD", "POST", "PUT", "PATCH", "DELETE", "OPTIONS"]
 const max_conditions = 32  // on each of the query, the headers and the body
 
 pub fn Definition.check(self) -> Checked {
   // The stub has each condition that its author gave, and no other.
   claim if succeeds {
     paths.parse(@path) returns pattern
-      and result.matcher.path == pattern
-      and (every subject, wanted in result.matcher.conditions { @asks(subject, wanted) })
-      and result.matcher.conditions.has(:method) == (@method is not none)
-      and (if @query is some(query) { has_query(result.matcher.conditions, query) })
-      and has_headers(result.matcher.conditions, @headers)
-      and has_fields(result.matcher.conditions, @body)
+      and result.stub.matcher.path == pattern
+      and (every subject, wanted in result.stub.matcher.conditions { @asks(subject, wanted) })
+      and result.stub.matcher.conditions.has(:method) == (@method is not none)
+      and (if @query is some(query) { has_query(result.stub.matcher.conditions, query) })
+      and has_headers(result.stub.matcher.conditions, @headers)
+      and has_fields(result.stub.matcher.conditions, @body)
       and if @scenario is some(step) {
-        result.matcher.conditions.get(:scenario(step.name)) == step.from.map(from => exact(from))
+        result.stub.matcher.conditions.get(:scenario(step.name))
+          == step.from.map(from => exact(from))
       }
   }
 
-  claim if succeeds { result.matcher.is_valid() }
+  claim if succeeds { result.stub.matcher.is_valid() }
   claim if succeeds {
     if @scenario is some(step) and step.to is some(to) {
-      result.move == Move { scenario: step.name, to }
+      result.stub.move == Move { scenario: step.name, to }
     } else {
-      result.move is none
+      result.stub.move is none
     }
   }
 
-  claim if succeeds { result.is_enabled == (@enabled is not some(:bool(false))) }
+  claim if succeeds {
+    result.stub.is_enabled == (@enabled is not some(:bool(false)))
+  }
 
   path = paths.parse(@path) catch e { fail invalid("path", describe(e)) }
   var conditions = Map<Subject, Condition>()
   if @method is some(method) {
-    if not methods.has(method.upper_ascii()) {
-      fail invalid("method", "must be GET, HEAD, POST, PUT, PATCH, DELETE or OPTIONS")
+    if not methods.any(known => known == method.upper_ascii()) {
+      fail invalid("method", "must be {any_method()}")
     }
 
     conditions[:method] = exact(method.upper_ascii())
@@ -86,7 +89,16 @@ pub fn Definition.check(self) -> Checked {
   }
 
   reply = @reply.check(path)
-  Checked { matcher: Matcher { path, conditions }, move, reply, is_enabled: @is_enabled() }
+  matcher = Frozen.of(Matcher { path, conditions })
+  Checked { stub: Stub { matcher, move, is_enabled: @is_enabled() }, reply }
+}
+
+// Lists the methods, as in "GET, HEAD or POST".
+fn any_method() -> error.Sentence {
+  last = methods.size - 1
+  var listed: error.Sentence = "{methods[0]}"
+  for method in methods[1..last] { listed = "{listed}, {method}" }
+  "{listed} or {methods[last]}"
 }
 
 fn Definition.is_enabled(self) -> Bool {
@@ -101,12 +113,12 @@ fn Definition.is_enabled(self) -> Bool {
 pub proof fn enabled_leaves_the_matcher(definition: Definition, enabled: json.Tree?) {
   claim if definition.check() returns before
       and Definition { ..definition, enabled }.check() returns after {
-    after.matcher == before.matcher
+    after.stub.matcher == before.stub.matcher
   }
 
   if definition.check() returns before
       and Definition { ..definition, enabled }.check() returns after {
-    (was, now) = (before.matcher.conditions, after.matcher.conditions)
+    (was, now) = (before.stub.matcher.conditions, after.stub.matcher.conditions)
     prove every written: json.Tree {
       every a: Condition {
         every b: Condition {

@@ -12,9 +12,9 @@ fn refused_field(members: Str) -> Text? {
 }
 
 test "a definition's conditions are put in the form that a call's values have" {
-  stub =
+  given =
     checked(`{"method":"post","path":"/a","headers":{"X-Tag":"Red"},"body":{"n":1.0,"s":null}}`)
-  expect stub.matcher.conditions == Map<Subject, Condition>.of_pairs([
+  expect given.stub.matcher.conditions == Map<Subject, Condition>.of_pairs([
     (:method, exact("POST")),
     (:header("x-tag"), exact("Red")),
     (:field("n"), :exactly(Value { text: "1", is_string: false })),
@@ -66,7 +66,7 @@ test "conditions on the query, headers and the body share a limit in bytes" {
   kind = each("query", "headers")
   half = "b".repeat(4094)
   start = "\{\"path\":\"/\",\"{kind}\":\{\"a\":\"{half}\"},\"body\":\{\"a\":\"{half}"
-  expect checked(start + `"}}`).matcher.conditions.size == 2
+  expect checked(start + `"}}`).stub.matcher.conditions.size == 2
   expect checked(start + `b"}}`) fails error.Error { status: 400, .. }
 }
 
@@ -138,6 +138,6 @@ test "every kind of condition counts toward the limit in bytes" {
   )
   filler = "b".repeat(Size(8192 - "a".size - "f".size - bytes))
   start = "\{\"path\":\"/\",\"body\":\{\"f\":{condition}},\"query\":\{\"a\":\"{filler}"
-  expect checked(start + `"}}`).matcher.conditions.size == 2
+  expect checked(start + `"}}`).stub.matcher.conditions.size == 2
   expect checked(start + `b"}}`) fails error.Error { status: 400, .. }
 }

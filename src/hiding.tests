@@ -129,7 +129,7 @@ fn matchers_of_every_kind() -> List<Frozen<Matcher>> {
       written_conditions + ["1", `{"one_of":[1,1.0]}`, `{"one_of":[1,"a"]}`],
     ) {
       text = "\{\"path\":\"/\",\"query\":{query},\"body\":{body}}"
-      matchers.push(Frozen.of(json.decode<Definition>(text).check().matcher))
+      matchers.push(json.decode<Definition>(text).check().stub.matcher)
     }
   }
 

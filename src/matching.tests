@@ -78,7 +78,7 @@ test "each step in the order of conditions outweighs all that come after it" {
 
   stubs = List.filled_by(loosest_first.size, id => {
     text = `{"path":"/","query":{` + loosest_first[id] + "}}"
-    Candidate { id, matcher: Frozen.of(json.decode<Definition>(text).check().matcher) }
+    Candidate { id, matcher: json.decode<Definition>(text).check().stub.matcher }
   })
 
   sent = Value { text: "abcd" }

@@ -59,14 +59,7 @@ fn rows_for(definition: Definition) -> (Stub, Content) {
     fail validation.invalid("reply.json", "is nested too deeply")
   }
 
-  (
-    Stub {
-      matcher: Frozen.of(checked.matcher),
-      move: checked.move,
-      is_enabled: checked.is_enabled,
-    },
-    Content { definition: text, reply: checked.reply },
-  )
+  (checked.stub, Content { definition: text, reply: checked.reply })
 }
 
 fn add(author: SignedIn<Text>, request: Request, definition: Definition) -> Response {

@@ -1,7 +1,7 @@
 // The routes with which authors manage stubs.
 import server/scenarios
 import ../helpers/harness {
-  author, crash_and_restart, define, remove_stub, replace_stub, stub_count, with_server,
+  author, crash_and_restart, define, refusal_of, remove_stub, replace_stub, stub_count, with_server,
 }
 
 with scenarios
@@ -47,5 +47,12 @@ test "a bad definition is refused, with the field that's wrong" {
     }
 
     expect stub_count() == 0
+  })
+}
+
+test "an author who gives another method is told the ones that there are" {
+  with_server(() => {
+    expect refusal_of(`{"method":"FETCH","path":"/a"}`, "method")
+      .ends_with("must be GET, HEAD, POST, PUT, PATCH, DELETE or OPTIONS")
   })
 }
