@@ -30,7 +30,6 @@ pub data Definition is Json {
 pub data Checked { stub: Stub, reply: Reply }
 
 pub const methods: List<Literal> = ["GET", "HEAD", "POST", "PUT", "PATCH", "DELETE", "OPTIONS"]
-const max_conditions = 32  // on each of the query, the headers and the body
 
 pub fn Definition.check(self) -> Checked {
   // The stub has each condition that its author gave, and no other.
@@ -71,9 +70,9 @@ pub fn Definition.check(self) -> Checked {
     conditions[:method] = exact(method.upper_ascii())
   }
 
-  @add_query_conditions(edit conditions)
-  @add_header_conditions(edit conditions)
-  @add_body_conditions(edit conditions)
+  if @query is some(query) { add_conditions(:query, query, edit conditions) }
+  add_conditions(:headers, @headers, edit conditions)
+  add_conditions(:body, @body, edit conditions)
   if size_of(conditions) > max_bytes {
     fail error.bad_request(
       "query, headers and body can have at most {max_bytes} bytes together",
@@ -190,69 +189,64 @@ fn describe(problem: BadPattern) -> error.Sentence {
   }
 }
 
-fn Definition.add_query_conditions(self, edit conditions: Map<Subject, Condition>) {
-  claim conditions.size <= (old conditions).size + max_conditions
-  claim if succeeds {
-    (if @query is some(given) { has_query(conditions, given) }) and every subject: Subject {
-      conditions.get(subject) == (old conditions).get(subject)
-        or (subject is :query(_)
-          and conditions.get(subject) is some(wanted)
-          and @asks(subject, wanted))
-    }
-  }
+// The fields of a definition that have a condition for each name, and how each words a refusal.
+table Section | unit: Literal | bad_name: Literal {
+  query       | " names"      | "needs a name"
+  headers     | ""            | "isn't a header's name"
+  body        | " fields"     | "isn't a field's path"
+}
 
-  query = @query else return
-  if query.size > max_conditions {
-    fail invalid("query", "can have at most {max_conditions} names")
-  }
+const max_conditions = 32  // in each section
 
-  for name, value in query {
-    field = "query.{name}"
-    if name.is_empty() { fail invalid(field, "needs a name") }
-    conditions[:query(name)] = read_condition(value, :query(name), field)
+fn Section.allows(self, name: Str) -> Bool {
+  match self {
+    :query => not name.is_empty()
+    :headers => is_header_name(name)
+    :body => is_field_path(name)
   }
 }
 
-fn Definition.add_header_conditions(self, edit conditions: Map<Subject, Condition>) {
+fn Section.subject(self, name: Str) -> Subject {
+  match self {
+    :query => :query(name)
+    :headers => :header(name.lower_ascii())
+    :body => :field(name)
+  }
+}
+
+fn add_conditions(
+  section: Section,
+  written: Map<Text, json.Tree>,
+  edit conditions: Map<Subject, Condition>,
+) {
   claim conditions.size <= (old conditions).size + max_conditions
+
+  // Each condition that's written is added, and nothing else changes.
   claim if succeeds {
-    has_headers(conditions, @headers) and every subject: Subject {
-      conditions.get(subject) == (old conditions).get(subject)
-        or (subject is :header(_)
-          and conditions.get(subject) is some(wanted)
-          and @asks(subject, wanted))
+    every name, value in written {
+      conditions.get(section.subject(name)) is some(wanted) and means(value, wanted)
     }
   }
 
-  if @headers.size > max_conditions { fail invalid("headers", "can have at most {max_conditions}") }
-  for name, value in @headers {
-    (field, subject) = ("headers.{name}", Subject.header(name.lower_ascii()))
-    if not is_header_name(name) { fail invalid(field, "isn't a header's name") }
+  claim if succeeds {
+    every subject: Subject {
+      conditions.get(subject) == (old conditions).get(subject)
+        or any name, _ in written { section.subject(name) == subject }
+    }
+  }
+
+  if written.size > max_conditions {
+    fail invalid(section.name, "can have at most {max_conditions}{section.unit}")
+  }
+
+  for name, value in written {
+    (field, subject) = ("{section.name}.{name}", section.subject(name))
+    if not section.allows(name) { fail invalid(field, "{section.bad_name}") }
     wanted = read_condition(value, subject, field)
+
+    // Two names only have one subject if they're a header's, in different cases.
     if conditions.has(subject) { fail invalid(field, "is listed twice") }
     conditions[subject] = wanted
-  }
-}
-
-fn Definition.add_body_conditions(self, edit conditions: Map<Subject, Condition>) {
-  claim conditions.size <= (old conditions).size + max_conditions
-  claim if succeeds {
-    has_fields(conditions, @body) and every subject: Subject {
-      conditions.get(subject) == (old conditions).get(subject)
-        or (subject is :field(_)
-          and conditions.get(subject) is some(wanted)
-          and @asks(subject, wanted))
-    }
-  }
-
-  if @body.size > max_conditions {
-    fail invalid("body", "can have at most {max_conditions} fields")
-  }
-
-  for path, value in @body {
-    field = "body.{path}"
-    if not is_field_path(path) { fail invalid(field, "isn't a field's path") }
-    conditions[:field(path)] = read_condition(value, :field(path), field)
   }
 }
 
