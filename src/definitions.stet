@@ -1,4 +1,6 @@
 // A stub as its author writes it, and the checks that turn that into a matcher and a reply.
+part proofs/definitions
+
 import error
 import json { Json }
 import ./conditions { max_bytes, max_choices, one_of, Condition, Prefix, Value }
@@ -132,14 +134,6 @@ pub proof fn enabled_leaves_the_matcher(definition: Definition, enabled: json.Tr
     prove every subject, wanted in now { was.get(subject) == wanted }
     pigeonhole(was.keys(), subject => subject, now.keys())
     pigeonhole(now.keys(), subject => subject, was.keys())
-  }
-}
-
-proof fn has_one_meaning(written: json.Tree, a: Condition, b: Condition) {
-  claim if means(written, a) and means(written, b) { a == b }
-
-  if means(written, a) and means(written, b) and a is :one_of(own) and b is :one_of(others) {
-    same_members_sorted(own.distinct, others.distinct, (x, y) => x < y)
   }
 }
 

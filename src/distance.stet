@@ -1,4 +1,6 @@
 // How near a call's path is to a stub's pattern.
+part proofs/distance
+
 import ./paths { Part, Pattern }
 
 // What it costs to turn a path into one that fits. A typo is nearer than a forgotten prefix, such
@@ -81,17 +83,6 @@ pub fn distance_between(pattern: Pattern, segments: [Text]) -> Int {
   }
 
   costs[compared.size] + (segments.size - compared.size) * gap_cost
-}
-
-spec fn all_fit(parts: [Part], segments: [Text], n: Int) -> Bool {
-  n <= parts.size and n <= segments.size and every at in 0..n { parts[at].fits(segments[at]) }
-}
-
-proof fn is_free_just_if_it_fits(parts: [Part], m: Int, segments: [Text], n: Int) {
-  require 0 <= m <= parts.size, 0 <= n <= segments.size
-  claim (edits(parts, m, segments, n) == 0) == (m == n and all_fit(parts, segments, n))
-
-  if m > 0 and n > 0 { is_free_just_if_it_fits(parts, m - 1, segments, n - 1) }
 }
 
 fn swap_cost(part: Part, segment: Str) -> Int {

@@ -21,9 +21,14 @@ pub fn Subject.spell(self, value: Value) -> Text {
 // The calls that a stub is for: those that fit its path, and meet each subject's condition.
 pub data Matcher { path: Pattern, conditions: Map<Subject, Condition> }
 
-// What's true of every stub that's accepted. It can ask about its method and its scenario, and
-// about 32 names in each of the query, the headers and the body.
-pub spec fn Matcher.is_valid(self) -> Bool { @path.is_valid() and @conditions.size <= 2 + 3 * 32 }
+// A stub can ask about its method and its scenario, and about 32 names in each of the query, the
+// headers and the body.
+const most_conditions = 2 + 3 * 32
+
+// What's true of every stub that's accepted.
+pub spec fn Matcher.is_valid(self) -> Bool {
+  @path.is_valid() and @conditions.size <= most_conditions
+}
 
 pub Matcher is store.Row {
   version = 2

@@ -1,5 +1,7 @@
 // The routes with which a tester looks at their own journal and scenarios. The key in the path says
 // who they are.
+part proofs/progress
+
 import json { Json }
 import server/http { Anyone, NoLimit, Request }
 import server/rules
@@ -90,23 +92,6 @@ pub fn journal_page(state: State, tester: Str, wanted: Wanted) -> JournalView {
   }
 
   JournalView { calls, total }
-}
-
-// If a rising list has every number in a range, and no other, it counts through that range.
-proof fn counts_up(calls: [CallView], after: Int, last: Int) {
-  require after <= last
-  require every call in calls { after < call.number <= last }
-  require every i in 0..calls.size {
-    every j in i + 1..calls.size { calls[i].number < calls[j].number }
-  }
-
-  require every number in after + 1..=last {
-    any call in calls { call.number == number }
-  }
-
-  claim calls.size == last - after and every at, call in calls { call.number == after + at + 1 }
-
-  if after < last { counts_up(calls[..calls.size - 1], after, last - 1) }
 }
 
 pub data ScenariosView is Json { scenarios: Map<Text, Text> }

@@ -1,4 +1,4 @@
-// When one condition allows all that another does.
+// Steps that show when one condition allows all that another does.
 part of conditions
 
 // Whatever meets this condition meets `wide`.

@@ -1,4 +1,4 @@
-// Why `hides` finds every stub that another hides, and no other.
+// Steps that show that `hides` finds every stub that another hides, and no other.
 part of hiding
 
 spec fn is_found_rightly(front: Candidate, back: Candidate) -> Bool {

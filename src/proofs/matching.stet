@@ -1,4 +1,4 @@
-// Why a stub for just some of another's calls is the more specific.
+// Steps that show that a stub for just some of another's calls is the more specific.
 part of matching
 
 spec fn Rank.is_of(self, matcher: Matcher) -> Bool {
@@ -41,7 +41,7 @@ pub proof fn covered_call(wide: Matcher, narrow: Matcher, facts: Facts) {
 
 // Returns a call that `narrow` matches, and that `wide` only matches if it covers `narrow`.
 pub fn telling_call(wide: Matcher, narrow: Matcher) -> Facts {
-  require narrow.path.parts.size <= 32, narrow.conditions.size <= 98
+  require narrow.path.parts.size <= paths.max_parts, narrow.conditions.size <= most_conditions
 
   claim never panics
   claim narrow.is_for(result)
@@ -76,7 +76,7 @@ fn telling_values(
   wide: Map<Subject, Condition>,
   narrow: Map<Subject, Condition>,
 ) -> Map<Subject, Value> {
-  require narrow.size <= 98
+  require narrow.size <= most_conditions
 
   claim never panics
   claim every subject, own in narrow { own.holds_for(result.get(subject)) }
@@ -92,7 +92,7 @@ fn telling_values(
 
   spec before = values
   for subject, own in narrow {
-    invariant values.size + _rest.size() <= 99
+    invariant values.size + _rest.size() <= most_conditions + 1  // The one more is `forbidden`.
     invariant every key: Subject {
       if narrow.get(key) is some(done) and not _rest.has(key) {
         done.holds_for(values.get(key))
