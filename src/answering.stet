@@ -176,7 +176,7 @@ fn facts_of(state: State, tester: Str, call: Call, stubs: [Candidate]) -> Facts 
   claim are_facts_of(result, stubs, call, state, tester)
   claim every subject, value in result.values { value_for(subject, call, state, tester) == value }
 
-  // The store is read here, and not in a loop, so that privacy.stet can compare two runs.
+  // The store is read here, and not in a loop, so that promises/privacy.stet can compare two runs.
   asked = asked_by(stubs, call)
   states = asked.scenarios.keys().map(name => (copy name, state.scenario(tester, name)))
   Facts {

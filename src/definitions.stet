@@ -1,5 +1,5 @@
 // A stub as its author writes it, and the checks that turn that into a matcher and a reply.
-part proofs/definitions
+part proofs/definitions, promises/definitions
 
 import error
 import json { Json }
@@ -107,33 +107,6 @@ fn Definition.is_enabled(self) -> Bool {
     none => true
     some(:bool(given)) => given
     some(_) => fail invalid("enabled", "must be true or false")
-  }
-}
-
-// Turning a stub off or on leaves its path and its conditions, which are what the order goes by.
-pub proof fn enabled_leaves_the_matcher(definition: Definition, enabled: json.Tree?) {
-  claim if definition.check() returns before
-      and Definition { ..definition, enabled }.check() returns after {
-    after.stub.matcher == before.stub.matcher
-  }
-
-  if definition.check() returns before
-      and Definition { ..definition, enabled }.check() returns after {
-    (was, now) = (before.stub.matcher.conditions, after.stub.matcher.conditions)
-    prove every written: json.Tree {
-      every a: Condition {
-        every b: Condition {
-          if means(written, a) and means(written, b) { a == b }
-        }
-      }
-    } by {
-      has_one_meaning(written, a, b)
-    }
-
-    prove every subject, wanted in was { now.get(subject) == wanted }
-    prove every subject, wanted in now { was.get(subject) == wanted }
-    pigeonhole(was.keys(), subject => subject, now.keys())
-    pigeonhole(now.keys(), subject => subject, was.keys())
   }
 }
 

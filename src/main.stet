@@ -10,7 +10,7 @@ import server/http
 import server/saved_state
 import server/saved_state_disk
 import ./mock
-import ./privacy
+import ./promises/privacy  // so that its claims are proved
 import ./progress
 import ./state { database }
 import ./stubs

@@ -1,5 +1,5 @@
 // Which stub answers a call.
-part proofs/matching
+part proofs/matching, promises/matching
 
 import json
 import server/store
@@ -169,15 +169,6 @@ pub spec fn goes_before(a: Candidate, b: Candidate) -> Bool {
 // Of the stubs that match a call, the one with the highest standing answers.
 pub fn Candidate.standing(self) -> (Rank, Int) { (@matcher.rank(), -@id) }
 
-pub proof fn higher_standing_goes_first(a: Candidate, b: Candidate) {
-  claim (a.standing() > b.standing()) == goes_before(a, b)
-}
-
-pub proof fn being_on_doesnt_change_the_order(stub: Candidate, other: Candidate, is_enabled: Bool) {
-  claim goes_before(Candidate { ..stub, is_enabled }, other) == goes_before(stub, other)
-  claim goes_before(other, Candidate { ..stub, is_enabled }) == goes_before(other, stub)
-}
-
 // Returns the position of the stub that answers.
 pub fn choose(stubs: [Candidate], facts: Facts) -> Int? {
   claim (result is none) == every stub in stubs { not stub.can_answer(facts) }
@@ -208,23 +199,4 @@ pub fn choose(stubs: [Candidate], facts: Facts) -> Int? {
   }
 
   best?.0
-}
-
-// A stub for just some of another's calls goes first, whichever is older.
-pub proof fn narrower_goes_first(narrow: Candidate, wide: Candidate, extra: Facts) {
-  require narrow.matcher.is_valid(), is_within(narrow.matcher, wide.matcher)
-  require wide.matcher.is_for(extra), not narrow.matcher.is_for(extra)
-
-  claim goes_before(narrow, wide) and not goes_before(wide, narrow)
-
-  covers_just_if_within(wide.matcher, narrow.matcher)
-  wider_is_less_specific(wide.matcher, narrow.matcher)
-  if covers(narrow.matcher, wide.matcher) { covered_call(narrow.matcher, wide.matcher, extra) }
-}
-
-// Whenever `narrow` matches, so does `wide`. Every path has a segment, even "/".
-pub spec fn is_within(narrow: Matcher, wide: Matcher) -> Bool {
-  every facts: Facts {
-    if facts.segments.size >= 1 and narrow.is_for(facts) { wide.is_for(facts) }
-  }
 }

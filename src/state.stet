@@ -1,4 +1,6 @@
 // The stored data, and the rules that every change to it follows.
+part promises/state
+
 import error
 import server/saved_state { Tx }
 import server/store
@@ -73,8 +75,6 @@ pub spec fn State.has_whole_journals(self) -> Bool {
     }
   }
 }
-
-pub proof fn new_state_has_whole_journals() { claim State {}.has_whole_journals() }
 
 pub const database = saved_state.Database<State>.new()
 

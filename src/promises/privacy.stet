@@ -1,4 +1,5 @@
-// Proves that nothing a tester is sent depends on another tester. Nothing calls this code.
+// What's promised of privacy: nothing that a tester is sent depends on another tester. These
+// functions are there for their claims, and are never run.
 //
 // There are two halves. Whatever others do, the data looks the same to me. And if two copies of the
 // data look the same to me, any request of mine gets the same answer from both, and leaves them
@@ -6,10 +7,10 @@
 //
 // Each of a tester's routes needs a function in the second half, and if it writes, in the first.
 import error
-import ./answering { reset_scenarios, take_call }
-import ./call { Call }
-import ./progress { Wanted, journal_page, moved_scenarios, scenarios_of }
-import ./state { State }
+import ../answering { reset_scenarios, take_call }
+import ../call { Call }
+import ../progress { Wanted, journal_page, moved_scenarios, scenarios_of }
+import ../state { State }
 
 // The two have the same stubs, and the same rows for this tester. Others' may differ in any way.
 spec fn look_the_same(a: State, b: State, tester: Str) -> Bool {
