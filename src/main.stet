@@ -10,8 +10,8 @@ import server/http
 import server/saved_state
 import server/saved_state_disk
 import ./mock
-import ./promises/privacy  // so that its claims are proved
 import ./progress
+import ./promises/privacy  // so that its claims are proved
 import ./state { database }
 import ./stubs
 import ./testers

@@ -16,9 +16,9 @@ pub fn add_routes(edit router: http.Router<Text>) {
   router.write("DELETE /tester/:key/scenarios", reset)
 }
 
-pub type PageSize = Int where 1 <= it <= 1000
+pub type CallsPerPage = Int where 1 <= it <= 1000
 pub type CallNumber = Int where it >= 0
-pub data Wanted is http.Query { after: CallNumber = 0, limit: PageSize = 100 }
+pub data WantedCalls is http.Query { after: CallNumber = 0, limit: CallsPerPage = 100 }
 
 pub data CallView { number: Int, at: Moment, method: Text, path: Text, query: Text, stub: Int? }
 CallView is Json { writes_null = true }
@@ -26,7 +26,7 @@ CallView is Json { writes_null = true }
 // `total` is the number of the journal's last call.
 pub data JournalView is Json { calls: List<CallView>, total: Int }
 
-fn journal(_: Anyone, request: Request, key: Str, wanted: Wanted) -> JournalView {
+fn journal(_: Anyone, request: Request, key: Str, wanted: WantedCalls) -> JournalView {
   claim before journal_page(_, owner, asked) { owner == testers.id_for(key) and asked == wanted }
   claim if succeeds {
     any journal_page(_, _, _) returned page { identical(page, result) }
@@ -36,7 +36,7 @@ fn journal(_: Anyone, request: Request, key: Str, wanted: Wanted) -> JournalView
   database.read(request, state => journal_page(state, tester, wanted))
 }
 
-pub fn journal_page(state: State, tester: Str, wanted: Wanted) -> JournalView {
+pub fn journal_page(state: State, tester: Str, wanted: WantedCalls) -> JournalView {
   claim succeeds == (state.testers.row(tester) is not none)
   claim if succeeds { state.testers.row(tester)?.calls == result.total }
 

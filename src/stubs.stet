@@ -6,6 +6,7 @@ import server/verbs { Verbs }
 import ./definitions { Definition }
 import ./hiding { Warning }
 import ./matching { Candidate }
+import ./paging { WantedPage }
 import ./state { database, Content, Stub }
 import ./validation
 
@@ -27,13 +28,10 @@ fn view_of(stubs: [Candidate], id: Int, content: Content) -> StubView {
   StubView { id, definition, warnings: hiding.warnings_about(stub, stubs) }
 }
 
-type PageSize = Int where 1 <= it <= 200
-data Wanted is http.Query { from: Text = "", limit: PageSize = 50 }
-
 data StubsView { stubs: List<StubView>, next: Text? }
 StubsView is Json { writes_null = true }
 
-fn list(_: SignedIn<Text>, request: Request, wanted: Wanted) -> StubsView {
+fn list(_: SignedIn<Text>, request: Request, wanted: WantedPage) -> StubsView {
   database.read(request, state => {
     stubs = state.candidates()
     page = state.contents.all()

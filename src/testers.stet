@@ -7,6 +7,7 @@ import server/http { Created, Reply, Request, Response, SignedIn }
 import server/jobs
 import server/saved_state { Tx }
 import server/verbs { Verbs }
+import ./paging { WantedPage }
 import ./state { database, State, Tester, TesterName }
 
 const max_testers = 100_000
@@ -21,14 +22,11 @@ pub fn add_routes(edit router: http.Router<Text>) {
 // A tester's id is a hash of their key, so neither the store nor a list of testers gives keys away.
 pub fn id_for(key: Str) -> Text { codec.hex(sha256.sha256(key)[..16]) }
 
-type PageSize = Int where 1 <= it <= 200
-data Wanted is http.Query { from: Text = "", limit: PageSize = 50 }
-
 data TesterView is Json { id: Text, name: Text }
 data TestersView { testers: List<TesterView>, next: Text? }
 TestersView is Json { writes_null = true }
 
-fn list(_: SignedIn<Text>, request: Request, wanted: Wanted) -> TestersView {
+fn list(_: SignedIn<Text>, request: Request, wanted: WantedPage) -> TestersView {
   database.read(request, state => {
     page = state.testers.all()
       .page(wanted.from, wanted.limit, (id, tester) => some(TesterView { id, name: tester.name }))

@@ -9,7 +9,7 @@
 import error
 import ../answering { reset_scenarios, take_call }
 import ../call { Call }
-import ../progress { Wanted, journal_page, moved_scenarios, scenarios_of }
+import ../progress { WantedCalls, journal_page, moved_scenarios, scenarios_of }
 import ../state { State }
 
 // The two have the same stubs, and the same rows for this tester. Others' may differ in any way.
@@ -80,7 +80,7 @@ pub fn my_resets_agree(edit a: State, edit b: State, me: Str) -> ProofOnly<Bool>
   proof_only(identical(from_a, from_b) and look_the_same(a, b, me))
 }
 
-pub fn my_journals_agree(a: State, b: State, me: Str, wanted: Wanted) -> ProofOnly<Bool>
+pub fn my_journals_agree(a: State, b: State, me: Str, wanted: WantedCalls) -> ProofOnly<Bool>
     fails nothing {
   proved require look_the_same(a, b, me), a.has_whole_journals(), b.has_whole_journals()
   claim result
