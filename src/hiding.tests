@@ -32,7 +32,8 @@ fn condition_sets() -> List<Map<Subject, Condition>> {
   )
 }
 
-fn every_matcher() -> List<Frozen<Matcher>> {
+// Each has one of the patterns, and may ask for an exact method and an exact state.
+fn matchers_varied_by_path() -> List<Frozen<Matcher>> {
   var matchers = List<Frozen<Matcher>>()
   for pattern in patterns {
     path = paths.parse(pattern)
@@ -43,19 +44,31 @@ fn every_matcher() -> List<Frozen<Matcher>> {
 }
 
 // There's a call here that tells any two different matchers apart.
-fn every_call() -> List<Facts> {
+fn calls_varied_by_path() -> List<Facts> {
   paths_to_try.flat_map(path => {
     value_sets().map(values => Facts { segments: paths.segments_of(path), values })
   })
 }
 
-fn check_warnings(matchers: [Frozen<Matcher>], calls: [Facts]) {
+// Of any two stubs, each is warned about just if it would never answer, even once it's on.
+fn check_warnings(
+  matchers: [Frozen<Matcher>],
+  calls: [Facts],
+  older_is_on: Bool = true,
+  newer_is_on: Bool = true,
+) {
   for older in matchers {
     for newer in matchers {
-      stubs = [Candidate { id: 0, matcher: older }, Candidate { id: 1, matcher: newer }]
+      stubs = [
+        Candidate { id: 0, matcher: older, is_enabled: older_is_on },
+        Candidate { id: 1, matcher: newer, is_enabled: newer_is_on },
+      ]
+
       for at, stub in stubs {
+        var once_on = copy stubs
+        once_on[at].is_enabled = true
         is_warned = warnings_about(stub, stubs).any(warning => warning.stub == at)
-        expect is_warned == calls.all(facts => matching.choose(stubs, facts) != at)
+        expect is_warned == calls.all(facts => matching.choose(once_on, facts) != at)
       }
     }
   }
@@ -74,31 +87,16 @@ fn check_order(matchers: [Frozen<Matcher>], calls: [Facts]) {
 }
 
 test "of any two stubs, one is warned about just if it never answers" {
-  check_warnings(every_matcher(), every_call())
+  check_warnings(matchers_varied_by_path(), calls_varied_by_path())
 }
 
 test "a stub that's off hides none, and is warned about just if it wouldn't answer once it's on" {
-  (matchers, calls) = (every_matcher(), every_call())
   (older_is_on, newer_is_on) = each((false, true), (true, false), (false, false))
-  for older in matchers {
-    for newer in matchers {
-      stubs = [
-        Candidate { id: 0, matcher: older, is_enabled: older_is_on },
-        Candidate { id: 1, matcher: newer, is_enabled: newer_is_on },
-      ]
-
-      for at, stub in stubs {
-        var once_on = copy stubs
-        once_on[at].is_enabled = true
-        is_warned = warnings_about(stub, stubs).any(warning => warning.stub == at)
-        expect is_warned == calls.all(facts => matching.choose(once_on, facts) != at)
-      }
-    }
-  }
+  check_warnings(matchers_varied_by_path(), calls_varied_by_path(), older_is_on, newer_is_on)
 }
 
 test "a stub for just some of another's calls always goes before it" {
-  check_order(every_matcher(), every_call())
+  check_order(matchers_varied_by_path(), calls_varied_by_path())
 }
 
 const written_conditions: List<Text> = [
@@ -121,7 +119,7 @@ fn objects_with(name: Str, values: [Text]) -> List<Text> {
 }
 
 // Each has any kind of condition, or none, on a query's name and on a body's field.
-fn matchers_of_every_kind() -> List<Frozen<Matcher>> {
+fn matchers_varied_by_condition() -> List<Frozen<Matcher>> {
   var matchers = List<Frozen<Matcher>>()
   for query in objects_with("q", written_conditions) {
     for body in objects_with(
@@ -137,7 +135,7 @@ fn matchers_of_every_kind() -> List<Frozen<Matcher>> {
 }
 
 // There's a call here that tells any two of those apart, unless they're for the same calls.
-fn calls_of_every_kind() -> List<Facts> {
+fn calls_varied_by_value() -> List<Facts> {
   strings = ["a", "ab", "abc", "abd", "ac", "b", "z"].map(text => some(Value { text }))
   var calls: List<Facts> = [Facts { segments: [""], values: Map(), has_unread_body: true }]
   for param in strings + [none] {
@@ -153,9 +151,9 @@ fn calls_of_every_kind() -> List<Facts> {
 }
 
 test "whatever its conditions, a stub is warned about just if it never answers" {
-  check_warnings(matchers_of_every_kind(), calls_of_every_kind())
+  check_warnings(matchers_varied_by_condition(), calls_varied_by_value())
 }
 
 test "whatever its conditions, a stub for just some of another's calls goes before it" {
-  check_order(matchers_of_every_kind(), calls_of_every_kind())
+  check_order(matchers_varied_by_condition(), calls_varied_by_value())
 }
