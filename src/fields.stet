@@ -18,29 +18,41 @@ pub fn is_field_path(path: Str) -> Bool { not path.is_empty() and not path.ends_
 pub fn Fields.get(self, path: Str) -> read json.Tree? {
   match self {
     :nested(tree) => descend(tree, path)
-    :flat(tree) => tree.get(unescaped(path))
+    :flat(tree) => tree.get(first_name(path, is_nested: false).0)
   }
 }
 
-fn unescaped(name: Str) -> Text { name.replace(`\.`, ".") }
-
 fn descend(tree: json.Tree, path: Str) -> read json.Tree? {
-  (step, rest) = cut_first_step(path)
+  (step, rest) = first_name(path, is_nested: true)
   inner = match tree {
     :list(items) => try items.get(try step.to_int())
-    else => try tree.get(unescaped(step))
+    else => try tree.get(step)
   }
 
   if rest is some(below) { descend(inner, below) } else { inner }
 }
 
-// Cuts a path at its first dot that isn't escaped.
-fn cut_first_step(path: Str) -> (Str, Str?) {
-  for at, byte in path.bytes {
-    if byte == '.' and not path.bytes[..at].ends_with(`\`) { return (path[..at], path[at + 1..]) }
+// Returns a path's first name, with each `\.` as a dot, and the rest of the path. If the fields are
+// nested, any other dot ends the name. A call may look up thousands of paths, so this is one pass.
+fn first_name(path: Str, is_nested: Bool) -> (Text, Str?) {
+  var name = "", copied = 0
+  name.reserve(path.size)
+  var dot = next_dot(path, 0, is_nested)
+  while dot < path.size and path.get(dot - 1) == '\\' {
+    name.add(path[copied..dot - 1])
+    copied = dot
+    dot = next_dot(path, dot + 1, is_nested)
   }
 
-  (path, none)
+  name.add(path[copied..dot])
+  (name, path.slice(dot + 1, path.size))
+}
+
+// Returns where the next dot that matters is, or the path's size. In a form, only escaped ones do.
+fn next_dot(path: Str, from: Int, is_nested: Bool) -> Int {
+  rest = path.bytes[from..]
+  if is_nested { return from + rest.find_or_end('.') }
+  if rest.find_bytes(`\.`) is some(at) { from + at + 1 } else { path.size }
 }
 
 // Returns the value by which a body's field is compared, so that 1.0 equals 1 but not "1". A
