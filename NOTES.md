@@ -31,7 +31,6 @@ is "for" the calls that it would match if it were on.
 ## Other rules
 
 ### Stubs
-- One server has one set of stubs, which all its authors share.
 - There's no warning if it takes several stubs to hide one, such as one for each method, or if a stub
   asks for a state that's never reached, as with a misspelled `from`. Nor is there for a stub behind one
   whose scenario nothing moves.
@@ -53,8 +52,6 @@ is "for" the calls that it would match if it were on.
 - A path's segment that has a bad escape, or isn't UTF-8 once decoded, is matched and echoed as it's
   written. So `/50%%20off` misses the stub `/50% off`.
 - Of a repeated query or form name, the first counts.
-- A GET, HEAD or OPTIONS call that takes over 30 s, as on a stalled disk, gets 504 in place of its
-  reply, and one with a large reply may get 503 while memory is short. It may still be journaled.
 
 ### Bodies
 - A body that's valid JSON has fields whatever its content type. One that repeats a name, or is nested
@@ -82,8 +79,6 @@ is "for" the calls that it would match if it were on.
 - Echoes are text, so a body's or a query's bytes that aren't UTF-8 become U+FFFD. In a header, what
   isn't printable ASCII is percent-encoded as UTF-8, even if it was sent as Latin-1. In `text`, nothing
   is escaped.
-- If echoes take a reply's body over 16 MiB, or a header over 8 KB, the call gets 500 `reply_too_large`.
-  Its stub still counts as having answered, and its scenario moves.
 
 ### Misses
 - The nearest path is the one that costs least to turn into the call's: 1 for a typo or an empty
