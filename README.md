@@ -121,9 +121,9 @@ Of the stubs that match a call, the one that answers is the one with:
 9. then the most bytes in its `starts_with` texts,
 10. and then the oldest. A stub that's replaced keeps its age.
 
-So a stub for just some of another's calls always goes first. A stub is *hidden*, and never answers, just
-if an older one that's on is for the very same calls, however their conditions are written.
-It's still saved, and both have `warnings` for as long as that lasts. For the order, the warnings and the
+So a stub for just some of another's calls always goes first. A stub is *hidden* just if an older one
+that's on is for the very same calls, however their conditions are written. It then never answers, but
+it's still saved, and both have `warnings` for as long as that lasts. For the order, the warnings and the
 reply to an unmatched call, conditions on different names are unrelated, even `card` and `card.kind`.
 
 ### Turning a stub off
