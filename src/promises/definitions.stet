@@ -11,6 +11,8 @@ pub proof fn enabled_leaves_the_matcher(definition: Definition, enabled: json.Tr
   if definition.check() returns before
       and Definition { ..definition, enabled }.check() returns after {
     (was, now) = (before.stub.matcher.conditions, after.stub.matcher.conditions)
+
+    // Both have the conditions that are written, and what's written has only one meaning.
     prove every written: json.Tree {
       every a: Condition {
         every b: Condition {
