@@ -8,5 +8,6 @@ limits src/main.stet
   may edit ($DATA or data) including $MORE_DATA
   only src/main, test/run may use files, network, settings, keys
   // Mock calls are passed on, and answered, without the library's usual protections.
-  only src/mock may use http.any_wire, http.any_response, http.Router.any_path, http.any_write_in_read
+  only src/mock, src/browsers may use http.any_wire
+  only src/mock may use http.any_response, http.Router.any_path, http.any_write_in_read
   nobody may use saved_state.Tx.skip_proof

@@ -2,7 +2,6 @@
 // README.md lists those headers under "What reaches the stubs".
 import error
 import server/http { HeaderName, Request }
-import server/http_parser
 import ./definitions
 
 // The library lets a page set these on any route.
@@ -28,10 +27,11 @@ pub fn readable_headers(configured: [HeaderName]) -> List<HeaderName> {
   usual_headers + configured + [asking_header]
 }
 
-pub fn is_preflight(sent: http_parser.Request) -> Bool {
-  sent.method == "OPTIONS"
-    and sent.headers.get("origin") is not none
-    and sent.headers.get(asking_header) is not none
+pub fn is_preflight(request: Request) -> Bool {
+  headers = http.any_wire(request).headers
+  request.method == "OPTIONS"
+    and headers.get("origin") is not none
+    and headers.get(asking_header) is not none
 }
 
 // Returns the headers that allow what the library's own answer to a preflight would. The library
@@ -45,11 +45,11 @@ pub fn approval(readable: [HeaderName]) -> List<(Text, Text)> {
 }
 
 // Another site's `fetch` isn't one of these. It has an Origin, so the library hides these headers.
-pub fn refuse_link_or_prefetch(sent: http_parser.Request) {
-  headers = sent.headers
+pub fn refuse_link_or_prefetch(request: Request) {
+  headers = http.any_wire(request).headers
   is_link = headers.get("sec-fetch-site") is some(site) and site != "same-origin" and site != "none"
   is_prefetch = headers.get("sec-purpose") is not none or headers.get("purpose") == "prefetch"
-  if is_link or (is_prefetch and sent.method != "OPTIONS") {
+  if is_link or (is_prefetch and request.method != "OPTIONS") {
     fail error.new(
       403,
       "this can't be requested by another site's link or a prefetch",

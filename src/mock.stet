@@ -53,14 +53,11 @@ fn approve_or_serve(
     identical(passed, request) and passed_key == key and passed_body.bytes == body.bytes
   }
 
-  claim if succeeds and not browsers.is_preflight(http.any_wire(request)) {
+  claim if succeeds and not browsers.is_preflight(request) {
     any serve_read(_, _, _, _) returned response { identical(response, result) }
   }
 
-  if browsers.is_preflight(http.any_wire(request)) {
-    return respond(204, browsers.approval(readable), "")
-  }
-
+  if browsers.is_preflight(request) { return respond(204, browsers.approval(readable), "") }
   serve_read(guest, request, key, body)
 }
 
@@ -78,7 +75,7 @@ fn serve_read(guest: SignedIn<Text>, request: Request, key: Str, body: http.Body
     any serve(_, _, _, _) returned response { identical(response, result) }
   }
 
-  browsers.refuse_link_or_prefetch(http.any_wire(request))
+  browsers.refuse_link_or_prefetch(request)
 
   time_limit = Duration.from_ms(request.time_limit_ms())
   var nothing = ()  // The library has to lend the closure a value to edit, such as a stream.
